@@ -1,0 +1,32 @@
+# Notes
+
+## Open questions
+- **May someone be moved on the day itself?** They may already be sitting down. So today's seating is never shuffled just to improve the clusters, and nobody can pin a desk that someone else has today. An unpinned person is still moved if that's the only way to give someone the equipment they need. Their screen shows it, but no mail is sent.
+- **May a manager overrule a pin?** Not now. While a desk is pinned for today or later, it can't be removed, moved on the grid or stripped of what that person needs. The manager is told whom to ask.
+- **What happens to a leaver's days?** Disabling an account frees its bookings from today on, or they would block desks for weeks. That's the only way to lose a day without canceling it yourself.
+- **What is "most of a team"?** More than half of your teammates, not counting you. The days with the highest turnout are marked too, even if that's half or less.
+
+## Rules that always hold
+1. Nobody loses a confirmed day, unless they cancel it or a manager disables their account.
+2. Nobody is moved from a desk that they've pinned, and that desk stays where it is.
+3. From today on, everyone who is booked has a desk with all the equipment they ticked.
+4. No desk is given to two people on one day, and nobody has two desks. If two people try for the last suitable desk, only one is confirmed.
+5. Only you can book a day in your name, or change what you need or what you've pinned. Managers are no exception.
+6. A day that has passed never changes.
+7. Only a manager changes the desks, the teams, who is in them and the office's calendar.
+8. Two desks never share a square or a name.
+
+## Other rules
+- A visitor sees only the sign-in form. People join by a manager's invitation.
+- An employee sees the floor, everyone's name and team, who sits where on each day, and whether they've pinned it.
+- What you tick is shown only to you, though others can see what your desk has. Only managers see email addresses.
+- A manager books like anyone else. An admin is a manager who also gives out roles.
+- A person is in at most one team. Deleting a team leaves its people in none, with their bookings.
+- You can book an open day from today to 8 weeks ahead, by the office's time zone. A new office is open Monday to Friday, on UTC.
+- Closing a weekday stops new bookings, and keeps those already made.
+- A change of time zone is refused while it would end or reopen a day that has bookings.
+- A booking is refused for lack of a desk only if no way of moving the unpinned people would fit everyone.
+- You can pin a desk that someone has been given for a later day, if they haven't pinned it and can sit elsewhere.
+- A change to a desk is refused if it would leave anyone who is booked without a suitable one.
+- Two desks are next to each other if their squares touch, at a side or a corner.
+- The grid has up to 24 columns and 16 rows.
