@@ -14,3 +14,42 @@ fieldset[name=code] { display: contents }
 .lobby > hgroup { text-align: center }
 .lobby .brand { display: inline-flex; align-items: center; gap: .5rem; font-size: 1.5rem; font-weight: 650; color: var(--primary-text) }
 .short-form { max-width: 32rem }
+
+/* Parts that several screens share */
+main.flow:not(.narrow) { max-width: 84rem }
+.card h2 { margin: 0; font-size: 1.05rem }
+.with-icon { display: inline-flex; align-items: center; gap: .5em }
+.with-icon > svg { flex: none; color: var(--muted-foreground) }
+.with-sidebar { display: grid; grid-template-columns: minmax(0, 1fr) 19rem; gap: 1.5rem; align-items: start }
+@media (width < 56rem) { .with-sidebar { grid-template-columns: minmax(0, 1fr) } }
+.tally { display: grid; gap: .5rem; margin: 0; padding: 0; list-style: none }
+.tally > li { display: flex; align-items: center; justify-content: space-between; gap: 1rem }
+.equipment-boxes { display: grid; grid-template-columns: repeat(auto-fill, minmax(11rem, 1fr)); gap: .5rem }
+.equipment-icons { display: inline-flex; flex-wrap: wrap; justify-content: center; gap: .2em }
+
+/* The floor. Everything on it is sized by the width of one square. */
+.floor-frame { padding: .75rem; border: 1px solid var(--border); border-radius: calc(var(--radius) * 1.5); background: var(--muted) }
+.floor-frame.scrolling { overflow-x: auto }
+.floor-frame.scrolling .floor { min-width: calc(var(--columns) * 3.5rem) }
+.floor { container-type: inline-size; width: 100%; max-width: calc(var(--columns) * 7rem); margin-inline: auto }
+.squares {
+  --square: calc(100cqw / var(--columns));
+  display: grid;
+  grid-template: repeat(var(--rows), var(--square)) / repeat(var(--columns), var(--square));
+  font-size: calc(var(--square) * .175);
+}
+.tile {
+  position: relative; display: flex; flex-direction: column; align-items: center; justify-content: center; gap: .25em;
+  width: auto; min-width: 0; height: auto; min-height: 0; margin: .18em; padding: .2em; overflow: hidden;
+  border: 1px solid transparent; border-radius: .6em; font: inherit; line-height: 1.15; user-select: none;
+  transition: background-color .2s, opacity .2s;
+}
+.tile > b { max-width: 100%; overflow: hidden; font-weight: 600; text-overflow: ellipsis; white-space: nowrap }
+.tile svg { width: .9em; height: .9em }
+.tile .equipment-icons { min-height: .9em; opacity: .75 }
+.desk { border-color: color-mix(in oklab, var(--foreground) 22%, transparent); background: var(--card) }
+.desk:hover { border-color: var(--primary) }
+.desk.lifted { border: 2px dashed var(--primary); opacity: .6 }
+.vacant { border: 1px dashed color-mix(in oklab, var(--foreground) 15%, transparent); color: transparent }
+.vacant svg { width: 1.4em; height: 1.4em }
+.vacant:is(:hover, :focus-visible, .target) { border-color: var(--primary); background: var(--card); color: var(--primary-text) }

@@ -1,20 +1,82 @@
 // The desks, which a manager places on the grid.
-import server/backend { User }
+import calls { Edit, Seen }
+import unicode
+import server/backend { Staff, Tx, User }
 import ../share/equipment { Equipment }
 import ../share/grid { Square }
 import ./access
-import ./state { State }
+import ./state { Desk, State }
 
 pub type DeskName = state.DeskName
 
 pub data Details { name: DeskName, equipment: List<Equipment> }
 pub data PlacedDesk { key id: Text, square: Square, details: Details }
 
-fn PlacedDesk.new(id: Str, desk: state.Desk) -> PlacedDesk {
+fn PlacedDesk.new(id: Str, desk: Desk) -> PlacedDesk {
   details = Details { name: desk.name, equipment: desk.equipment }
   PlacedDesk { id, square: desk.square, details }
 }
 
 export query list(user: User, db: State) -> List<PlacedDesk> {
   access.desks(db, user).map(((id, desk)) => PlacedDesk(id, desk))
+}
+
+// The new desk is named by the lowest number that's free. Returns its id.
+export mutation add(
+  _: Staff,
+  edit db: State,
+  edit tx: Tx,
+  square: Square,
+  kinds: List<Equipment>,
+) -> Text {
+  check_empty(db, square)
+  id = tx.new_id()
+  db.desks.insert(id, Desk { name: next_name(db), square, equipment: equipment.in_order(kinds) })
+  id
+}
+
+export mutation update(_: Staff, edit db: State, id: Text, change: Edit<Details>) -> Details {
+  saved = find(db, id)
+  typed = change.over(PlacedDesk(id, saved).details)
+  if id_by_name(db, typed.name) is some(other) and other != id {
+    fail calls.invalid("Another desk has that name.", field: "name")
+  }
+
+  desk = Desk { ..saved, name: typed.name, equipment: equipment.in_order(typed.equipment) }
+  db.desks.put(id, desk)
+  PlacedDesk(id, desk).details
+}
+
+export mutation move(_: Staff, edit db: State, id: Text, square: Square) {
+  saved = find(db, id)
+  if saved.square == square { return }
+  check_empty(db, square)
+  db.desks.put(id, Desk { ..saved, square })
+}
+
+export mutation remove(_: Staff, edit db: State, seen: Seen<PlacedDesk>) {
+  id = seen.value.id
+  saved = db.desks.get(id) else return
+  seen.check_unchanged(PlacedDesk(id, saved))
+  db.desks.remove(id)
+}
+
+fn find(db: State, id: Str) -> Desk {
+  db.desks.get(id) else fail calls.not_found("That desk has been removed.")
+}
+
+fn check_empty(db: State, square: Square) {
+  if db.desks.find(it => it.square, (square.row, square.column)) is not none {
+    fail calls.invalid("There's already a desk on that square.")
+  }
+}
+
+fn id_by_name(db: State, name: Str) -> Text? {
+  db.desks.find(it => it.name, unicode.name_key(name))?.0
+}
+
+fn next_name(db: State) -> DeskName {
+  var number = 1
+  while id_by_name(db, "{number}") is not none { number += 1 }
+  DeskName.of("{number}") else panic("the grid holds only a few hundred desks")
 }

@@ -1,0 +1,102 @@
+import test_tabs { css }
+import server/scenarios { TestClient }
+import ./account { joined, signed_in }
+import ./main { play }
+
+with scenarios
+
+// Adds a desk to the top row, and returns its id.
+pub fn add_desk(manager: TestClient, column: grid.Column, kinds: List<Equipment> = []) -> Text {
+  manager.send(Server.desks.add(Square { column, row: 1 }, kinds))
+}
+
+pub fn desk_named(client: TestClient, name: Str) -> PlacedDesk {
+  all_desks = client.send(Server.desks.list())
+  copy (all_desks.first_where(desk => desk.details.name == name) else panic("no such desk"))
+}
+
+test "a manager adds, equips, renames, moves and removes desks" with test_tabs {
+  play(() => {
+    manager = signed_in("admin")
+    tab = manager.open_tab("/")
+    tab.click("Add a desk at row 1, column 2")
+    tab.click("Standing desk")
+    tab.click("Add a desk at row 3, column 1")
+    expect desk_named(manager, "2").square == Square { column: 1, row: 3 }
+    expect tab.is_visible("2 desks")
+    expect tab.texts(css(".tally b")) == ["2", "0", "0", "1", "0", "0"]
+
+    tab.click("Desk 1")
+    tab.type("Name", "Window")
+    tab.click(css("dialog input[value=dock]"))
+    tab.click("Save")
+    expect desk_named(manager, "Window").details.equipment == [:monitor, :dock]
+
+    tab.click("Desk Window")
+    tab.click("Move")
+    tab.click("Move it to row 2, column 5")
+    expect desk_named(manager, "Window").square == Square { column: 5, row: 2 }
+
+    tab.click("Desk 2")
+    tab.click("Remove")
+    tab.click("Remove it")
+    expect tab.texts(css(".desk b")) == ["Window"]
+  })
+}
+
+test "a desk is dragged to another square" with test_tabs {
+  play(() => {
+    manager = signed_in("admin")
+    _ = add_desk(manager, 1)
+    tab = manager.open_tab("/")
+    tab.drag("Desk 1", "Add a desk at row 3, column 4")
+    expect desk_named(manager, "1").square == Square { column: 4, row: 3 }
+    expect not tab.is_visible("Save")
+  })
+}
+
+test "two desks can't share a square or a name" {
+  play(() => {
+    manager = signed_in("admin")
+    (first, _) = (add_desk(manager, 1), add_desk(manager, 2))
+    occupied = "There's already a desk on that square."
+    expect add_desk(manager, 2) fails e and e.message == occupied
+    expect manager.send(Server.desks.move(first, Square { column: 2, row: 1 })) fails e
+      and e.message == occupied
+
+    renaming = Edit.of(desk_named(manager, "1").details, Details { name: " 2", equipment: [] })
+    expect manager.send(Server.desks.update(first, renaming)) fails e
+      and e.message == "Another desk has that name."
+  })
+}
+
+test "a desk that has changed isn't edited or removed from a screen that's behind" {
+  play(() => {
+    manager = signed_in("admin")
+    id = add_desk(manager, 1)
+    seen = desk_named(manager, "1")
+    _ = manager.send(Server.desks.update(id, Edit.of(seen.details, Details {
+      name: "A",
+      equipment: [],
+    })))
+
+    late_edit = Edit.of(seen.details, Details { name: "B", equipment: [] })
+    expect manager.send(Server.desks.update(id, late_edit)) fails e
+      and e.code == "changed_elsewhere"
+    expect manager.send(Server.desks.remove(Seen.of(seen))) fails e
+      and e.code == "changed_elsewhere"
+  })
+}
+
+test "an employee can't change the desks" {
+  play(() => {
+    (id, ann) = (add_desk(signed_in("admin"), 1), joined("ann"))
+    seen = desk_named(ann, "1")
+    renaming = Edit.of(seen.details, Details { name: "Mine", equipment: [] })
+    expect add_desk(ann, 2) fails e and e.kind is :forbidden
+    expect ann.send(Server.desks.update(id, renaming)) fails e and e.kind is :forbidden
+    expect ann.send(Server.desks.move(id, Square { column: 2, row: 2 })) fails e
+      and e.kind is :forbidden
+    expect ann.send(Server.desks.remove(Seen.of(seen))) fails e and e.kind is :forbidden
+  })
+}
