@@ -53,3 +53,23 @@ main.flow:not(.narrow) { max-width: 84rem }
 .vacant { border: 1px dashed color-mix(in oklab, var(--foreground) 15%, transparent); color: transparent }
 .vacant svg { width: 1.4em; height: 1.4em }
 .vacant:is(:hover, :focus-visible, .target) { border-color: var(--primary); background: var(--card); color: var(--primary-text) }
+
+/* Teams. Each has a hue, from which its three shades are worked out. */
+.team-0 { --hue: 250 }
+.team-1 { --hue: 55 }
+.team-2 { --hue: 155 }
+.team-3 { --hue: 350 }
+.team-4 { --hue: 300 }
+.team-5 { --hue: 95 }
+.team-6 { --hue: 200 }
+.team-7 { --hue: 22 }
+.team-8 { --hue: 125 }
+.team-9 { --hue: 325 }
+[class*="team-"] {
+  --team: oklch(.66 .15 var(--hue));
+  --team-fill: light-dark(oklch(.91 .06 var(--hue)), oklch(.37 .07 var(--hue)));
+  --team-ink: light-dark(oklch(.34 .09 var(--hue)), oklch(.94 .04 var(--hue)));
+}
+.team-badge { display: inline-block; padding: .1em .6em; border-radius: 1em; background: var(--team-fill); color: var(--team-ink); font-size: .85em; font-weight: 550 }
+.team-cards { display: grid; grid-template-columns: repeat(auto-fill, minmax(min(22rem, 100%), 1fr)); gap: 1rem }
+.team-card { align-content: start; border-top: 4px solid var(--team) }

@@ -12,6 +12,15 @@ import ./roles { Role }
 pub type UserName = Text
   where not it.is_blank() and it.char_count() <= 100, "Enter a name of up to 100 characters."
 
+pub type TeamName = Text
+  where not it.is_blank() and it.char_count() <= 40, "Enter a name of up to 40 characters."
+
+// `color` is a position in the page's list of team colors.
+pub data Team { name: TeamName, color: Int }
+
+// `has_left` is true while their account is disabled.
+pub data Employee { name: UserName, team_id: Text? = none, has_left: Bool = false }
+
 pub type DeskName = Text
   where not it.is_blank() and it.char_count() <= 8, "Enter a name of up to 8 characters."
 
@@ -27,8 +36,8 @@ pub DeskIndexes is store.Indexes<Text, Desk> {
 }
 
 pub type State {
-  // By user id. Show these to others, and not email addresses.
-  pub names: store.Table<Text, UserName> = store.Table(),
+  pub employees: store.Table<Text, Employee> = store.Table(),                       // by user id
+  pub teams: store.Table<Text, Team> = store.Table(),                               // by id
   pub desks: store.Table<Text, Desk, store.InMemory, DeskIndexes> = store.Table(),  // by id
 }
 
@@ -56,16 +65,31 @@ pub State is saved_state.Stored {
   // nothing is saved. To add a rule, copy one of these, and test it in state.tests.
   fn rules(before: State, after: State, edit tx: saved_state.Tx) {
     // A new table won't compile until it's listed here. Give it a rule, or write `name: _`.
-    State { names, desks } = after
-
-    only_own_name = names.all_changes(before.names, (member_id, _, _) => member_id == tx.user_id)
-    tx.guard_rule(
-      "only staff can set someone else's name",
-      only_own_name or tx.role >= Role.staff.rank(),
-    )
+    State { employees, teams, desks } = after
 
     is_manager = tx.role >= Role.staff.rank()
-    same_desks = desks.all_changes(before.desks, (_, _, _) => false)
-    tx.guard_rule("only a manager changes the desks", is_manager or same_desks)
+    same_office = desks.all_changes(before.desks, (_, _, _) => false)
+      and teams.all_changes(before.teams, (_, _, _) => false)
+    tx.guard_rule("only a manager changes the desks and the teams", is_manager or same_office)
+
+    is_just_joining = employees.all_changes(before.employees, (id, previous, current) => {
+      id == tx.user_id and previous is none and current?.team_id is none
+    })
+
+    tx.guard_rule("only a manager changes who is in a team", is_manager or is_just_joining)
+  }
+
+  fn invariants(before: State, after: State, edit checks: saved_state.Checks) {
+    State { employees, teams, .. } = after
+    team_exists = employees.all_new_values(
+      before.employees,
+      employee => employee.team_id,
+      team_id => if team_id is some(id) { teams.has(id) } else { true },
+    )
+    nobody_left_in_it = teams.all_changes(before.teams, (id, _, team) => {
+      team is not none or employees.all().values().all(employee => employee.team_id != id)
+    })
+
+    checks.guard_rule("everyone's team exists", team_exists and nobody_left_in_it)
   }
 }

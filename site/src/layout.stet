@@ -49,6 +49,7 @@ pub view Shell(children: view()) in Layout {
       <nav>
         <a href="/" aria-current={current("")}><Icon name={icons.pencil_ruler}/>"Floor"</a>
         if @is_manager {
+          <a href="/teams" aria-current={current("teams")}><Icon name={icons.shapes}/>"Teams"</a>
           <a href="/people" aria-current={current("people")}><Icon name={icons.users}/>"People"</a>
         }
       </nav>
@@ -59,6 +60,13 @@ pub view Shell(children: view()) in Layout {
     </header>
     <main class="flow">children()</main>
   </div>
+}
+
+// Goes around the manager's screens. It only saves confusion, since the server checks each call.
+pub view ManagerShell(children: view()) in Shell {
+  live is_manager = await Server.account.is_staff()
+
+  if @is_manager { children() } else { <p class="empty">"This screen is for office managers."</p> }
 }
 
 // The `aria-current` of a link to the screens whose paths begin with `section`.
