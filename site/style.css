@@ -16,7 +16,6 @@ fieldset[name=code] { display: contents }
 .short-form { max-width: 32rem }
 
 /* Parts that several screens share */
-main.flow:not(.narrow) { max-width: 84rem }
 .card h2 { margin: 0; font-size: 1.05rem }
 .with-icon { display: inline-flex; align-items: center; gap: .5em }
 .with-icon > svg { flex: none; color: var(--muted-foreground) }

@@ -35,6 +35,9 @@ pub DeskIndexes is store.Indexes<Text, Desk> {
   }
 }
 
+// One person's day. Unless it's pinned, its desk may change whenever the day is rearranged.
+pub data Booking { desk_id: Text, needs: List<Equipment>, is_pinned: Bool }
+
 pub type State {
   pub employees: store.Table<Text, Employee> = store.Table(),                       // by user id
   pub teams: store.Table<Text, Team> = store.Table(),                               // by id
