@@ -12,6 +12,14 @@ pub fn square_at(column: Int, row: Int) -> Square? {
   Square { column: try Column.of(column), row: try Row.of(row) }
 }
 
+// Whether the squares meet at a side or a corner.
+pub fn Square.touches(self, other: Square) -> Bool { 1 <= @distance_squared(other) <= 2 }
+
+pub fn Square.distance_squared(self, other: Square) -> Int {
+  (across, down) = (@column - other.column, @row - other.row)
+  across * across + down * down
+}
+
 // A rectangle of squares, from its top left corner to its bottom right one.
 pub data Area { first: Square, last: Square }
 

@@ -1,16 +1,24 @@
 // Works out one day's seating. Nothing in this folder reads the store or the clock.
 import ../../share/equipment
 import ../state { Booking, Desk }
+import ./clusters
 import ./matching
 import ./plan { Plan }
 
 // Returns each booking's desk, as a position in `desks`, or none if they can't all be seated.
-pub fn arrange(desks: List<(Text, Desk)>, bookings: List<Booking>) -> List<Int>? {
+// `team_ids` has the team of each booking's owner.
+pub fn arrange(
+  desks: List<(Text, Desk)>,
+  bookings: List<Booking>,
+  team_ids: [Text?],
+  is_today: Bool,
+) -> List<Int>? {
   claim if result is some(seats) { is_sound(desks, bookings, seats) }
 
   var plan = Plan(desks, bookings)
   matching.seat_everyone(edit plan)
   if plan.seats.any(seat => seat is none) { return none }
+  clusters.gather(edit plan, team_ids, is_today)
   plan.seats.map(seat => seat else panic("everyone has been seated"))
 }
 

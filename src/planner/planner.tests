@@ -36,25 +36,34 @@ fn seated(desk: Int, needs: List<Equipment> = []) -> Booking {
 
 fn pinned(desk: Int) -> Booking { Booking { ..seated(desk), is_pinned: true } }
 
+// Reads a letter for each person's team, or `-` if they have none.
+fn teams(letters: Str) -> List<Text?> {
+  letters.bytes.map(letter => if letter == '-' { none } else { some("{Char(letter)}") })
+}
+
 // ## Fitting everyone in
 
+fn fit(desks: List<(Text, Desk)>, bookings: List<Booking>) -> List<Int>? {
+  arrange(desks, bookings, teams("-".repeat(bookings.size)), is_today: false)
+}
+
 test "an empty floor seats nobody" {
-  expect arrange([], []) == some([])
-  expect arrange([], [newcomer()]) is none
+  expect fit([], []) == some([])
+  expect fit([], [newcomer()]) is none
 }
 
 test "two people move along to free the only standing desk" {
   bookings = [seated(0, [:monitor]), seated(1), newcomer([:standing])]
-  expect arrange(floor(["bm."]), bookings) == some([1, 2, 0])
+  expect fit(floor(["bm."]), bookings) == some([1, 2, 0])
 }
 
 test "a pinned person isn't moved to make room" {
-  expect arrange(floor(["s."]), [pinned(0), newcomer([:standing])]) is none
+  expect fit(floor(["s."]), [pinned(0), newcomer([:standing])]) is none
 }
 
 test "a pin displaces someone who hasn't pinned, but not someone who has" {
-  expect arrange(floor([".."]), [seated(0), pinned(0)]) == some([1, 0])
-  expect arrange(floor([".."]), [pinned(0), pinned(0)]) is none
+  expect fit(floor([".."]), [seated(0), pinned(0)]) == some([1, 0])
+  expect fit(floor([".."]), [pinned(0), pinned(0)]) is none
 }
 
 // Lists every acceptable seating that begins with `chosen`. It shares no code with the planner.
@@ -90,7 +99,8 @@ test "a day is refused only if there's no way to seat everyone" {
   for seed in 0..500 {
     (desks, bookings) = random_day(seed)
     acceptable = all_seatings(desks, bookings)
-    if arrange(desks, bookings) is some(seats) {
+    if arrange(desks, bookings, teams("abab-a"[..bookings.size]), is_today: seed % 2 == 0)
+        is some(seats) {
       expect acceptable.has(seats)
     } else {
       expect acceptable.is_empty()
@@ -99,4 +109,91 @@ test "a day is refused only if there's no way to seat everyone" {
   }
 
   expect 100 < refusals < 400  // Both answers were well tried.
+}
+
+// ## Clusters
+
+// Shows the team at each desk, in reading order.
+fn picture(rows: [Str], bookings: List<Booking>, letters: Str, is_today: Bool = false) -> Text {
+  desks = floor(rows)
+  seats = arrange(desks, bookings, teams(letters), is_today) else panic("they don't fit")
+  var shown = List.filled(desks.size, u8('.'))
+  for person, seat in seats { shown[seat] = letters[person] }
+  shown.utf8_lossy()
+}
+
+test "teams that are mixed up are sorted out" {
+  bookings = [pinned(0), seated(1), seated(2), seated(3), seated(4), seated(5)]
+  expect picture(["... ..."], bookings, "ababab") == "aaabbb"
+}
+
+test "a team gathers round whoever has pinned a desk, or needs a special one" {
+  expect picture([".. .. .."], [seated(0), pinned(5)], "aa") == "....aa"
+  expect picture(["...  ..s"], [seated(0), seated(1), newcomer([:standing])], "aaa") == "...aaa"
+}
+
+test "equipment comes before company" {
+  expect picture(["m....s"], [newcomer([:monitor]), newcomer([:standing])], "aa") == "a....a"
+}
+
+test "nobody is moved unless it brings teammates closer" {
+  expect picture(["bb...."], [seated(0), seated(1), seated(2)], "aab") == "aab..."
+  expect picture(["......"], [seated(0), seated(5)], "--") == "-....-"
+}
+
+test "today a newcomer joins their team only if nobody has to get up" {
+  expect picture(["....."], [seated(4), newcomer()], "aa", is_today: true) == "...aa"
+  expect picture(["....."], [seated(0), seated(1), newcomer()], "aba", is_today: true) == "aba.."
+}
+
+test "today someone still makes way for a person who needs their desk" {
+  expect picture(["s."], [seated(0), newcomer([:standing])], "ab", is_today: true) == "ba"
+}
+
+// Counts the people who have a teammate on one of the eight squares around them.
+fn in_company(desks: [(Text, Desk)], letters: Str, seats: [Int]) -> Int {
+  sitters = List.filled_by(seats.size, person => (letters[person], desks[seats[person]].1.square))
+  sitters.count(((team, here)) => sitters.any(((other_team, there)) => {
+    other_team == team
+      and max((here.row - there.row).abs(), (here.column - there.column).abs()) == 1
+  }))
+}
+
+test "on a small floor, as many people have a teammate beside them as could" {
+  for seed in 0..300 {
+    (desks, bookings) = random_day(seed)
+    letters = "ababab"[..bookings.size]
+    seats = arrange(desks, bookings, teams(letters), is_today: false) else continue
+    best = all_seatings(desks, bookings).map(other => in_company(desks, letters, other)).max()
+    expect in_company(desks, letters, seats) == best
+  }
+}
+
+test "six teams that book in any order end up with a table each" {
+  desks = floor(["... ... ...", "... ... ...", "", "... ... ...", "... ... ..."])
+  var rng = random.new(each(0..5)), order = "abcdef".repeat(6).into_bytes()
+  rng.shuffle(edit order)
+  letters = order.utf8_lossy()
+
+  var seats = List<Int>()
+  for count in 1..=36 {
+    bookings = seats.map(seat => seated(seat)) + [newcomer()]
+    seats = arrange(desks, bookings, teams(letters[..count]), is_today: false) else never
+  }
+
+  var teams_at_tables = Set<(u8, Int, Int)>()
+  for person, seat in seats {
+    square = desks[seat].1.square
+    teams_at_tables.add((letters[person], square.column / 4, square.row / 3))
+  }
+
+  expect teams_at_tables.size == 6
+}
+
+test "on the largest floor, filled at once, everyone has a teammate beside them" {
+  desks = floor(List.filled(grid.max_rows, "........................"))
+  letters = "abcdefghijklmnopqrstuvwx".repeat(grid.max_rows)
+  bookings = List.filled(desks.size, newcomer())
+  seats = arrange(desks, bookings, teams(letters), is_today: false) else never
+  expect in_company(desks, letters, seats) == grid.max_rows * grid.max_columns
 }

@@ -1,0 +1,68 @@
+// Draws teammates together. Finding the very best seating would take too long, so this improves the
+// one that it's given, a move at a time. The same day always gets the same answer.
+import random { Rng }
+import ./plan { Plan }
+import ./score { Score }
+
+// How much worse a move may make the seating, at the start of each attempt to shake it loose.
+// The first few are high enough for two teams to swap tables, which splits both along the way.
+const tolerances = [6_000, 5_000, 4_000, 3_000, 1_500, 600]
+const tries_per_person = 300
+
+// Everyone in the plan must have a seat already.
+pub fn gather(edit plan: Plan, team_ids: [Text?], is_today: Bool) {
+  move_cost = if is_today { score.cost_of_moving_today } else { score.cost_of_moving }
+  var best = Score(plan, team_ids, move_cost)
+  climb(edit plan, edit best)
+  if is_today { return }
+
+  var rng = random.new(plan.bookings.size)
+  for tolerance in tolerances {
+    var trial = copy plan, trial_score = copy best
+    shake(edit trial, edit trial_score, edit rng, tolerance)
+    climb(edit trial, edit trial_score)
+    if trial_score.total > best.total { (plan, best) = (trial, trial_score) }
+  }
+}
+
+// Makes moves that improve the seating, until there are none left.
+fn climb(edit plan: Plan, edit current: Score) {
+  loop {
+    start = current.total
+    for person in 0..plan.bookings.size {
+      for desk in 0..plan.desks.size { try_move(edit plan, edit current, person, desk, 0) }
+    }
+
+    if current.total == start { return }
+  }
+}
+
+// A team can't cross the room unless its first member makes things worse for a while. So this makes
+// random moves, and accepts less and less of a loss.
+fn shake(edit plan: Plan, edit current: Score, edit rng: Rng, tolerance: Int) {
+  tries = tries_per_person * plan.bookings.size
+  for tries_left in reverse 0..tries {
+    person = rng.below(plan.bookings.size)
+    desk = desk_to_try(current, edit rng, person) else rng.below(plan.desks.size)
+    try_move(edit plan, edit current, person, desk, tolerance * tries_left / tries)
+  }
+}
+
+// Half of the time, this suggests a desk that's next to one of their team.
+fn desk_to_try(current: Score, edit rng: Rng, person: Int) -> Int? {
+  if rng.chance(0.5) { return none }
+  teammate = try rng.choice(current.team_of(person))
+  rng.choice(current.neighbors_of(current.desk_of(teammate)))
+}
+
+// Makes the move if it's allowed, and loses less than `tolerance`.
+fn try_move(edit plan: Plan, edit current: Score, person: Int, desk: Int, tolerance: Int) {
+  if not plan.may_move(person, desk) { return }
+  (start, vacated, displaced) = (current.total, current.desk_of(person), plan.occupants[desk])
+  current.move(person, desk, displaced)
+  if current.total > start - tolerance {
+    plan.move(person, desk)
+  } else {
+    current.move(person, vacated, displaced)
+  }
+}
