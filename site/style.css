@@ -23,7 +23,7 @@ fieldset[name=code] { display: contents }
 @media (width < 56rem) { .with-sidebar { grid-template-columns: minmax(0, 1fr) } }
 .tally { display: grid; gap: .5rem; margin: 0; padding: 0; list-style: none }
 .tally > li { display: flex; align-items: center; justify-content: space-between; gap: 1rem }
-.equipment-boxes { display: grid; grid-template-columns: repeat(auto-fill, minmax(11rem, 1fr)); gap: .5rem }
+.boxes { display: grid; grid-template-columns: repeat(auto-fill, minmax(11rem, 1fr)); gap: .5rem }
 .equipment-icons { display: inline-flex; flex-wrap: wrap; justify-content: center; gap: .2em }
 
 /* The floor. Everything on it is sized by the width of one square. */

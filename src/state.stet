@@ -6,6 +6,7 @@ import server/saved_state
 import server/store
 import ../share/equipment { Equipment }
 import ../share/grid { Square }
+import ./calendar { Calendar }
 import ./roles { Role }
 
 // A form shows the message that follows each `where`.
@@ -39,6 +40,7 @@ pub DeskIndexes is store.Indexes<Text, Desk> {
 pub data Booking { desk_id: Text, needs: List<Equipment>, is_pinned: Bool }
 
 pub type State {
+  pub calendar: Calendar = Calendar {},
   pub employees: store.Table<Text, Employee> = store.Table(),                       // by user id
   pub teams: store.Table<Text, Team> = store.Table(),                               // by id
   pub desks: store.Table<Text, Desk, store.InMemory, DeskIndexes> = store.Table(),  // by id
@@ -68,12 +70,13 @@ pub State is saved_state.Stored {
   // nothing is saved. To add a rule, copy one of these, and test it in state.tests.
   fn rules(before: State, after: State, edit tx: saved_state.Tx) {
     // A new table won't compile until it's listed here. Give it a rule, or write `name: _`.
-    State { employees, teams, desks } = after
+    State { calendar: _, employees, teams, desks } = after
 
     is_manager = tx.role >= Role.staff.rank()
-    same_office = desks.all_changes(before.desks, (_, _, _) => false)
+    same_office = after.calendar == before.calendar
+      and desks.all_changes(before.desks, (_, _, _) => false)
       and teams.all_changes(before.teams, (_, _, _) => false)
-    tx.guard_rule("only a manager changes the desks and the teams", is_manager or same_office)
+    tx.guard_rule("only a manager changes the calendar, desks and teams", is_manager or same_office)
 
     is_just_joining = employees.all_changes(before.employees, (id, previous, current) => {
       id == tx.user_id and previous is none and current?.team_id is none

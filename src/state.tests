@@ -44,3 +44,8 @@ test "only a manager changes the desks" {
   expect is_allowed("bo", manager, current => current.desks.remove("plain"))
   expect not is_allowed("bo", current => current.desks.remove("plain"))
 }
+
+test "only a manager changes the calendar" {
+  expect is_allowed("bo", manager, current => { current.calendar.open_days = [1] })
+  expect not is_allowed("bo", current => { current.calendar.open_days = [1] })
+}

@@ -26,7 +26,7 @@ pub view EquipmentIcons(kinds: [Equipment]) {
 
 // A box for each kind of equipment, in a form that edits a draft.
 pub view EquipmentFields(legend: Str, edit kinds: Draft<List<Equipment>>) {
-  <fieldset class="equipment-boxes">
+  <fieldset class="boxes">
     <legend>{legend}</legend>
     for kind in Equipment.all {
       <label>

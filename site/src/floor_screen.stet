@@ -143,7 +143,7 @@ fn square_under(pointer: dragging.Point, area: Area) -> Square? {
 
 view NewDeskOptions(edit kinds: List<Equipment>) {
   <div class="card">
-    <fieldset class="equipment-boxes">
+    <fieldset class="boxes">
       <legend>"New desks come with"</legend>
       for kind in Equipment.all {
         <label>

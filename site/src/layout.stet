@@ -51,6 +51,9 @@ pub view Shell(children: view()) in Layout {
         if @is_manager {
           <a href="/teams" aria-current={current("teams")}><Icon name={icons.shapes}/>"Teams"</a>
           <a href="/people" aria-current={current("people")}><Icon name={icons.users}/>"People"</a>
+          <a href="/settings" aria-current={current("settings")}>
+            <Icon name={icons.settings}/>"Settings"
+          </a>
         }
       </nav>
       <div class="row">

@@ -22,8 +22,8 @@ fn return_to_desks(edit plan: Plan, is_pinned: Bool) {
 
 data Step { person: Int, desk: Int }
 
-// Searches breadth first for the shortest chain in which the newcomer takes someone's desk, they take
-// another's, and so on up to a free one. It's empty if there's no such chain.
+// Searches breadth first for the shortest chain in which the newcomer takes someone's desk, they
+// take another's, and so on up to a free one. It's empty if there's no such chain.
 fn steps_to_seat(plan: Plan, newcomer: Int) -> List<Step> {
   var wanted_by: List<Int?> = List.filled(plan.desks.size, none)
   var seekers = Deque<Int>()

@@ -1,5 +1,6 @@
 // One day's seating, while it's being worked out. A Plan can only be changed a step at a time, and
-// refuses a step that would break a rule, so the searches that propose the steps needn't be trusted.
+// refuses a step that would break a rule, so the searches that propose the steps needn't be
+// trusted.
 //
 // A person is a position in `bookings`, and a desk is a position in `desks`.
 import ../../share/equipment
@@ -7,14 +8,16 @@ import ../state { Booking, Desk }
 
 pub type Plan {
   pub readonly desks: List<(Text, Desk)>,  // with their ids
-  pub readonly bookings: List<Booking>,  // as they were before this plan
-  pub readonly seats: List<Int?>,  // each person's desk
-  pub readonly occupants: List<Int?>,  // each desk's person
+  pub readonly bookings: List<Booking>,    // as they were before this plan
+  pub readonly seats: List<Int?>,          // each person's desk
+  pub readonly occupants: List<Int?>,      // each desk's person
 }
   claim @seats.size == @bookings.size and @occupants.size == @desks.size
   claim every person, seat in @seats {
     if seat is some(desk) {
-      0 <= desk < @desks.size and @occupants[desk] == person and suits(@desks[desk], @bookings[person])
+      0 <= desk < @desks.size
+        and @occupants[desk] == person
+        and suits(@desks[desk], @bookings[person])
     }
   }
   claim every desk, occupant in @occupants {
@@ -23,7 +26,8 @@ pub type Plan {
 
 pub fn suits(entry: (Text, Desk), booking: Booking) -> Bool {
   (id, desk) = entry
-  equipment.covers(desk.equipment, booking.needs) and (not booking.is_pinned or id == booking.desk_id)
+  equipment.covers(desk.equipment, booking.needs)
+    and (not booking.is_pinned or id == booking.desk_id)
 }
 
 // Nobody has a seat yet.
@@ -50,7 +54,9 @@ pub fn Plan.may_move(self, person: Int, desk: Int) -> Bool {
 // Does nothing unless `may_move` allows it.
 pub fn Plan.move(edit self, person: Int, desk: Int) {
   // No step leaves anybody standing who had a seat.
-  claim every anyone, seat in old @seats { if seat is not none { @seats[anyone] is not none } }
+  claim every anyone, seat in old @seats {
+    if seat is not none { @seats[anyone] is not none }
+  }
 
   if not @may_move(person, desk) { return }
   (vacated, displaced) = (@seats[person], @occupants[desk])

@@ -24,8 +24,8 @@ data Sitter { team: Int, previous_desk: Int?, desk: Int? = none }
 
 pub type Score {
   pub readonly total: Int = 0,
-  places: List<Place>,  // by desk
-  sitters: List<Sitter>,  // by person
+  places: List<Place>,       // by desk
+  sitters: List<Sitter>,     // by person
   members: List<List<Int>>,  // by team
   move_cost: Int,
 }
@@ -35,6 +35,7 @@ pub fn Score.new(plan: Plan, team_ids: [Text?], move_cost: Int) -> Score {
     team: team_number(team_ids, person),
     previous_desk: plan.previous_desk(person),
   })
+
   var members = List.filled(sitters.size, List<Int>())
   for person, sitter in sitters { members[sitter.team].push(person) }
 
@@ -62,7 +63,10 @@ fn places_in(plan: Plan) -> List<Place> {
   })
 }
 
-pub fn Score.desk_of(self, person: Int) -> Int { @sitters[person].desk else panic("they have no seat") }
+pub fn Score.desk_of(self, person: Int) -> Int {
+  @sitters[person].desk else panic("they have no seat")
+}
+
 pub fn Score.team_of(self, person: Int) -> [Int] { @members[@sitters[person].team] }
 pub fn Score.neighbors_of(self, desk: Int) -> [Int] { @places[desk].neighbors }
 
@@ -98,7 +102,9 @@ fn Score.worth(self, person: Int, desk: Int) -> Int {
   var worth = -cost_of_spare_equipment * place.equipment_count
   if sitter.previous_desk is some(previous) and previous != desk { worth -= @move_cost }
   for teammate in @members[sitter.team] {
-    if @sitters[teammate].desk is some(theirs) { worth += closeness(place.square, @places[theirs].square) }
+    if @sitters[teammate].desk is some(theirs) {
+      worth += closeness(place.square, @places[theirs].square)
+    }
   }
 
   for neighbor in place.neighbors {

@@ -1,0 +1,27 @@
+// Which days can be booked.
+import time { Date }
+import tzdata
+
+pub const weeks_ahead = 8
+
+// Monday is 1.
+pub type Weekday = Int where 1 <= it <= 7
+
+pub data Calendar { time_zone: Text = "UTC", open_days: List<Weekday> = [1, 2, 3, 4, 5] }
+
+pub type DayStatus = past | open | closed | too_early
+
+pub fn Calendar.today(self, now: Moment) -> Date {
+  // A zone is checked when it's chosen, so UTC is only used if a later tzdata drops its name.
+  tzdata.load(@time_zone)?.to_local(now).date else time.date(now)
+}
+
+pub fn Calendar.is_open_on(self, date: Date) -> Bool {
+  @open_days.any(day => day == date.weekday())
+}
+
+pub fn Calendar.status(self, date: Date, today: Date) -> DayStatus {
+  if date < today { return :past }
+  if not @is_open_on(date) { return :closed }
+  if time.days_between(today, date) > 7 * weeks_ahead { :too_early } else { :open }
+}

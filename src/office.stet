@@ -1,0 +1,31 @@
+// The office's time zone and open days, which a manager sets.
+import calls { Edit }
+import tzdata
+import server/backend { Staff }
+import ./calendar { Calendar, Weekday }
+import ./state { State }
+
+pub data Settings { time_zone: Text, open_days: List<Weekday> }
+
+fn Settings.new(saved: Calendar) -> Settings {
+  Settings { time_zone: saved.time_zone, open_days: saved.open_days }
+}
+
+export query settings(_: Staff, db: State) -> Settings { Settings(db.calendar) }
+export query time_zones(_: Staff) -> List<Text> { tzdata.names() }
+
+export mutation update(_: Staff, edit db: State, change: Edit<Settings>) -> Settings {
+  typed = change.over(Settings(db.calendar))
+  if tzdata.load(typed.time_zone) is none {
+    fail calls.invalid("Choose a time zone from the list.", field: "time_zone")
+  }
+
+  if typed.open_days.is_empty() { fail calls.invalid("Choose at least one open day.") }
+  var open_days = List<Weekday>()
+  for weekday in 1..=7 {
+    if typed.open_days.has(weekday) { open_days.push(weekday) }
+  }
+
+  db.calendar = Calendar { time_zone: typed.time_zone, open_days }
+  Settings(db.calendar)
+}
