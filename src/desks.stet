@@ -4,7 +4,6 @@ import unicode
 import server/backend { Staff, Tx, User }
 import ../share/equipment { Equipment }
 import ../share/grid { Square }
-import ./access
 import ./state { Desk, State }
 
 pub type DeskName = state.DeskName
@@ -18,7 +17,7 @@ fn PlacedDesk.new(id: Str, desk: Desk) -> PlacedDesk {
 }
 
 export query list(user: User, db: State) -> List<PlacedDesk> {
-  access.desks(db, user).map(((id, desk)) => PlacedDesk(id, desk))
+  db.visible_desks(user).map(((id, desk)) => PlacedDesk(id, desk))
 }
 
 // The new desk is named by the lowest number that's free. Returns its id.

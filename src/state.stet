@@ -1,8 +1,13 @@
-// What the server saves, and the rules that it follows. Rows are held in memory, and each change is
-// synced to a log on disk before the reply is sent.
+// What the server saves. Rows are held in memory, and each change is synced to a log on disk before
+// the reply is sent.
+part access  // who may see what
+part rules   // what every change has to keep true
+
+import time { Date }
 import unicode
+import server/backend { User }
 import server/members
-import server/saved_state
+import server/saved_state { Tx }
 import server/store
 import ../share/equipment { Equipment }
 import ../share/grid { Square }
@@ -39,11 +44,25 @@ pub DeskIndexes is store.Indexes<Text, Desk> {
 // One person's day. Unless it's pinned, its desk may change whenever the day is rearranged.
 pub data Booking { desk_id: Text, needs: List<Equipment>, is_pinned: Bool }
 
+pub data BookingIndexes { desk: store.Index<(Text, Date)>, person: store.Index<(Text, Date)> }
+
+pub BookingIndexes is store.Indexes<(Date, Text), Booking> {
+  fn add_keys(edit self, key: (Date, Text), booking: Booking) {
+    (date, person_id) = key
+    @desk.add_unique((booking.desk_id, date))
+    @person.add((person_id, date))
+  }
+}
+
 pub type State {
   pub calendar: Calendar = Calendar {},
   pub employees: store.Table<Text, Employee> = store.Table(),                       // by user id
   pub teams: store.Table<Text, Team> = store.Table(),                               // by id
   pub desks: store.Table<Text, Desk, store.InMemory, DeskIndexes> = store.Table(),  // by id
+
+  // By day and user id. What someone needs can say something about their health, so this table is
+  // private, and other modules can only read it through access.stet.
+  bookings: store.Table<(Date, Text), Booking, store.InMemory, BookingIndexes> = store.Table(),
 }
 
 pub State is store.Tables
@@ -59,43 +78,4 @@ pub const store_options: saved_state.Options = saved_state.Options {
     // the rest, so say that in your README.
     top_role: Role.admin.rank(),
   },
-}
-
-pub State is saved_state.Stored {
-  keeps_members = true
-  keeps_jobs = true
-  staff_role = Role.staff.rank()  // The lowest rank for an export that takes `Staff`.
-
-  // This runs after every change, whichever mutation, job or sign-up made it. If a rule is broken,
-  // nothing is saved. To add a rule, copy one of these, and test it in state.tests.
-  fn rules(before: State, after: State, edit tx: saved_state.Tx) {
-    // A new table won't compile until it's listed here. Give it a rule, or write `name: _`.
-    State { calendar: _, employees, teams, desks } = after
-
-    is_manager = tx.role >= Role.staff.rank()
-    same_office = after.calendar == before.calendar
-      and desks.all_changes(before.desks, (_, _, _) => false)
-      and teams.all_changes(before.teams, (_, _, _) => false)
-    tx.guard_rule("only a manager changes the calendar, desks and teams", is_manager or same_office)
-
-    is_just_joining = employees.all_changes(before.employees, (id, previous, current) => {
-      id == tx.user_id and previous is none and current?.team_id is none
-    })
-
-    tx.guard_rule("only a manager changes who is in a team", is_manager or is_just_joining)
-  }
-
-  fn invariants(before: State, after: State, edit checks: saved_state.Checks) {
-    State { employees, teams, .. } = after
-    team_exists = employees.all_new_values(
-      before.employees,
-      employee => employee.team_id,
-      team_id => if team_id is some(id) { teams.has(id) } else { true },
-    )
-    nobody_left_in_it = teams.all_changes(before.teams, (id, _, team) => {
-      team is not none or employees.all().values().all(employee => employee.team_id != id)
-    })
-
-    checks.guard_rule("everyone's team exists", team_exists and nobody_left_in_it)
-  }
 }

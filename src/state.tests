@@ -1,23 +1,39 @@
 // These tests break each rule in `State.rules` on purpose. The mutations never do, so nothing else
 // would notice if a rule were weakened or removed. The same works for a rule that you add.
 
+import ./calendar { monday, tuesday, wednesday }
+
 const manager = Role.staff.rank()
 
-// Returns whether the rules let `user_id` make this edit, starting from a State with one desk.
-fn is_allowed(user_id: Str, role: Int = 0, make_edit: fn(edit State)) -> Bool {
-  var before = State {}
-  before.desks.insert("plain", Desk {
-    name: "A1",
-    square: Square { column: 1, row: 1 },
-    equipment: [],
-  })
+// It's Tuesday. Bo has pinned the window, and Cy needs a monitor. Bo was in on Monday too.
+fn sample_state() -> State {
+  var sample = State {}
+  sample.desks.insert("plain", desk_at(1, []))
+  sample.desks.insert("window", desk_at(2, []))
+  sample.desks.insert("screen", desk_at(3, [:monitor]))
+  sample.desks.insert("spare screen", desk_at(4, [:monitor]))
+  sample.teams.insert("design", Team { name: "Design", color: 0 })
+  sample.employees.insert("bo", Employee { name: "Bo", team_id: "design" })
+  sample.bookings.insert((monday, "bo"), bos)
+  sample.bookings.insert((tuesday, "bo"), bos)
+  sample.bookings.insert((tuesday, "cy"), cys)
+  sample
+}
 
-  before.teams.insert("design", Team { name: "Design", color: 0 })
-  before.employees.insert("bo", Employee { name: "Bo", team_id: "design" })
-  var after = copy before, tx = saved_state.fake_tx(user_id, Moment.epoch(), role)
+const bos = Booking { desk_id: "window", needs: [], is_pinned: true }
+const cys = Booking { desk_id: "screen", needs: [:monitor], is_pinned: false }
+
+fn desk_at(column: grid.Column, kinds: List<Equipment>) -> Desk {
+  Desk { name: "{column}", square: Square { column, row: 1 }, equipment: kinds }
+}
+
+// Returns whether the rules let `user_id` make this edit to the sample.
+fn is_allowed(user_id: Str, role: Int = 0, make_edit: fn(edit State)) -> Bool {
+  before = sample_state()
+  var after = copy before, tx = saved_state.fake_tx(user_id, tuesday.start_of_day(), role)
   make_edit(edit after)
   saved_state.run_rules(before, after, edit tx)
-  tx.broken_rule is none  // It's an Error, whose text() is the rule's message, or else its name.
+  tx.broken_rule is none
 }
 
 test "only a manager changes who is in a team" {
@@ -48,4 +64,49 @@ test "only a manager changes the desks" {
 test "only a manager changes the calendar" {
   expect is_allowed("bo", manager, current => { current.calendar.open_days = [1] })
   expect not is_allowed("bo", current => { current.calendar.open_days = [1] })
+}
+
+test "nobody loses a confirmed day, unless they cancel it or leave" {
+  expect is_allowed("bo", current => current.bookings.remove((tuesday, "bo")))
+  expect not is_allowed("cy", each(0, manager), current => current.bookings.remove((tuesday, "bo")))
+  expect is_allowed("cy", manager, current => {
+    current.employees.put("bo", Employee { name: "Bo", has_left: true })
+    current.bookings.remove((tuesday, "bo"))
+  })
+}
+
+test "people make only their own choices" {
+  changed = each(Booking { ..cys, needs: [] }, Booking { ..cys, is_pinned: true })
+  date = each(tuesday, wednesday)
+  expect is_allowed("cy", current => current.bookings.put((date, "cy"), changed))
+  expect not is_allowed("bo", manager, current => current.bookings.put((date, "cy"), changed))
+}
+
+test "nobody is moved from a pinned desk" {
+  moved = Booking { ..bos, desk_id: "plain" }
+  expect is_allowed("bo", current => current.bookings.put((tuesday, "bo"), moved))
+  expect not is_allowed("cy", manager, current => current.bookings.put((tuesday, "bo"), moved))
+}
+
+test "a pinned desk stays where it is" {
+  expect is_allowed("cy", manager, current => current.desks.put("screen", desk_at(9, [:monitor])))
+  expect not is_allowed("cy", manager, current => current.desks.put("window", desk_at(9, [])))
+  expect not is_allowed("cy", manager, current => current.desks.remove("window"))
+}
+
+test "a desk that's given has what's needed" {
+  desk_id = each("spare screen", "plain", "missing")
+  moved = Booking { ..cys, desk_id }
+  expect is_allowed("bo", current => current.bookings.put((tuesday, "cy"), moved))
+    == (desk_id == "spare screen")
+}
+
+test "a booked desk keeps what's needed" {
+  expect not is_allowed("bo", manager, current => current.desks.put("screen", desk_at(3, [])))
+  expect not is_allowed("bo", manager, current => current.desks.remove("screen"))
+}
+
+test "a day that has passed never changes" {
+  expect not is_allowed("bo", current => current.bookings.remove((monday, "bo")))
+  expect not is_allowed("cy", current => current.bookings.put((monday, "cy"), cys))
 }

@@ -3,7 +3,6 @@ import calls { Edit, Seen }
 import unicode
 import server/backend { Staff, Tx, User }
 import ../share/colors { team_color_count }
-import ./access
 import ./state { State }
 
 pub type TeamName = state.TeamName
@@ -17,8 +16,8 @@ fn Team.new(id: Str, saved: state.Team) -> Team {
 }
 
 export query directory(user: User, db: State) -> Directory {
-  teams = access.teams(db, user).map(((id, team)) => Team(id, team))
-  people = access.colleagues(db, user)
+  teams = db.visible_teams(user).map(((id, team)) => Team(id, team))
+  people = db.colleagues(user)
     .map(((id, employee)) => Colleague { id, name: employee.name, team_id: employee.team_id })
 
   Directory {

@@ -1,0 +1,110 @@
+// The rules in NOTES.md. They run after every change, whichever mutation made it, and nothing is
+// saved if one is broken.
+part of state
+
+pub State is saved_state.Stored {
+  keeps_members = true
+  keeps_jobs = true
+  staff_role = Role.staff.rank()  // The lowest rank for an export that takes `Staff`.
+
+  fn rules(before: State, after: State, edit tx: Tx) {
+    // A new table won't compile until it's listed here. Give it a rule too.
+    State { calendar: _, employees: _, teams: _, desks: _, bookings: _ } = after
+    (caller, is_manager) = (copy tx.user_id, tx.role >= Role.staff.rank())
+    today = before.calendar.today(tx.now)
+
+    tx.guard_rule(
+      "only a manager changes the office",
+      is_manager or keeps_office(before, after, caller),
+    )
+    tx.guard_rule("nobody loses a confirmed day", keeps_days(before, after, caller, is_manager))
+    tx.guard_rule("people make only their own choices", keeps_choices(before, after, caller))
+    tx.guard_rule("nobody is moved from a pinned desk", keeps_pins(before, after, caller))
+    tx.guard_rule("a pinned desk stays where it is", keeps_pinned_desks(before, after, today))
+    tx.guard_rule("a desk that's given has what's needed", gives_suitable_desks(before, after))
+    tx.guard_rule("a booked desk keeps what's needed", keeps_desks_suitable(before, after, today))
+    tx.guard_rule("a day that has passed never changes", keeps_past(before, after, today))
+  }
+
+  fn invariants(before: State, after: State, edit checks: saved_state.Checks) {
+    State { employees, teams, .. } = after
+    team_exists = employees.all_new_values(
+      before.employees,
+      employee => employee.team_id,
+      team_id => if team_id is some(id) { teams.has(id) } else { true },
+    )
+    nobody_left_in_it = teams.all_changes(before.teams, (id, _, team) => {
+      team is not none or employees.all().values().all(employee => employee.team_id != id)
+    })
+
+    checks.guard_rule("everyone's team exists", team_exists and nobody_left_in_it)
+  }
+}
+
+// Someone who is joining may add themselves, but not to a team.
+fn keeps_office(before: State, after: State, caller: Str) -> Bool {
+  after.calendar == before.calendar
+    and after.desks.all_changes(before.desks, (_, _, _) => false)
+    and after.teams.all_changes(before.teams, (_, _, _) => false)
+    and after.employees.all_changes(before.employees, (id, previous, current) => {
+      id == caller and previous is none and current?.team_id is none
+    })
+}
+
+fn keeps_days(before: State, after: State, caller: Str, is_manager: Bool) -> Bool {
+  after.bookings.all_changes(before.bookings, ((_, owner), _, current) => {
+    current is not none
+      or owner == caller
+      or (is_manager and after.employees.get(owner)?.has_left == true)
+  })
+}
+
+// Another person's change can't add a booking, and can alter nothing in one but its desk.
+fn keeps_choices(before: State, after: State, caller: Str) -> Bool {
+  after.bookings.all_changes(before.bookings, ((_, owner), previous, current) => {
+    booking = current else return true
+    owner == caller
+      or (previous is some(chosen)
+        and chosen.needs == booking.needs
+        and chosen.is_pinned == booking.is_pinned)
+  })
+}
+
+fn keeps_pins(before: State, after: State, caller: Str) -> Bool {
+  after.bookings.all_changes(before.bookings, ((_, owner), previous, current) => {
+    (some(chosen), some(booking)) = (previous, current) else return true
+    owner == caller or not chosen.is_pinned or booking.desk_id == chosen.desk_id
+  })
+}
+
+fn keeps_pinned_desks(before: State, after: State, today: Date) -> Bool {
+  after.desks.all_changes(before.desks, (id, previous, current) => {
+    previous?.square == current?.square
+      or after.bookings_at(id, today).all(((_, booking)) => not booking.is_pinned)
+  })
+}
+
+fn gives_suitable_desks(before: State, after: State) -> Bool {
+  after.bookings.all_changes(before.bookings, (_, _, current) => {
+    booking = current else return true
+    after.has_suitable_desk(booking)
+  })
+}
+
+fn keeps_desks_suitable(before: State, after: State, today: Date) -> Bool {
+  after.desks.all_changes(before.desks, (id, _, _) => {
+    after.bookings_at(id, today).all(((_, booking)) => after.has_suitable_desk(booking))
+  })
+}
+
+fn keeps_past(before: State, after: State, today: Date) -> Bool {
+  after.bookings.all_changes(before.bookings, ((date, _), _, _) => date >= today)
+}
+
+fn State.has_suitable_desk(self, booking: Booking) -> Bool {
+  @desks.get(booking.desk_id) is some(desk) and equipment.covers(desk.equipment, booking.needs)
+}
+
+fn State.bookings_at(self, desk_id: Str, first_day: Date) -> List<((Date, Text), Booking)> {
+  @bookings.all_by(it => it.desk).under(desk_id).from((desk_id, first_day)).to_list()
+}
