@@ -13,3 +13,23 @@ pub fn State.visible_teams(self, _user: User) -> List<(Text, Team)> { @teams.all
 pub fn State.colleagues(self, _user: User) -> List<(Text, Employee)> {
   @employees.all().to_list().filter(((_, employee)) => not employee.has_left)
 }
+
+// All that colleagues may know of a booking. It leaves out what its owner needs.
+pub data Attendance { person_id: Text, desk_id: Text, is_pinned: Bool }
+
+pub fn State.attendance(self, _user: User, date: Date) -> List<Attendance> {
+  rows = @bookings.all().under(date).to_list()
+  rows.map((((_, person_id), booking)) => Attendance {
+    person_id,
+    desk_id: booking.desk_id,
+    is_pinned: booking.is_pinned,
+  })
+}
+
+pub fn State.own_booking(self, user: User, date: Date) -> Booking? {
+  @bookings.get((date, user.id))
+}
+
+pub fn State.own_last_needs(self, user: User) -> List<Equipment> {
+  @last_needs.get(user.id) else []
+}

@@ -1,7 +1,11 @@
+import calls { Edit }
 import server/access_test { Customer }
 import server/scenarios { anonymous }
 import server/two_worlds
 import ./account { joined, signed_in }
+import ./bookings { booking, Choice }
+import ./calendar { tuesday }
+import ./desks { add_desk }
 import ./main { play }
 import ./people { invited }
 
@@ -14,7 +18,12 @@ test "each route keeps users apart" with scenarios {
     :shared("/_calls/account/join"),
     :shared("/_calls/reset/*"),
     :shared("/_calls/desks/list"),
+    :shared("/_calls/days/seating"),
     :shared("/_calls/teams/directory"),
+
+    // The desks belong to the whole office, so anyone may pin any of them.
+    :shared_input("POST /_calls/bookings/book", "pinned_desk_id"),
+    :shared_input("POST /_calls/bookings/change", "pinned_desk_id"),
   ])
 }
 
@@ -34,6 +43,23 @@ test "only staff can tell what a member's email address is" with scenarios {
   })
 }
 
+test "a colleague can't tell what you ticked, if you'd get the same desk either way"
+    with scenarios {
+  set_time_limit(5m)
+  two_worlds.run(play, worlds => {
+    (admin, ann, bo) = (signed_in("admin"), joined("ann"), joined("bo"))
+    for column in 1..=2 { _ = add_desk(admin, column, [:monitor, :wheelchair_access]) }
+    _ = worlds.secretly_either(
+      owner: ann,
+      outsiders: [bo, anonymous()],
+      () => ann.post_call(booking(tuesday, [:monitor])),
+      () => ann.post_call(booking(tuesday, [:wheelchair_access])),
+    )
+    bo.send(booking(tuesday))
+    _ = bo.send(Server.bookings.change(tuesday, Edit.of(Choice {}, Choice { needs: [:monitor] })))
+  })
+}
+
 // List what a lower role may use after `except`, so that a route that's added later is refused too.
 const only_for_admins = """
   /_calls/people/* except /_calls/people/list /_calls/people/invite /_calls/people/withdraw
@@ -47,6 +73,9 @@ fn set_up_users(name: Str) -> Customer {
   expect signed_out.post("/_calls/sign_out", "").status() == 204
   ((clerk, _), (leaver, leaver_id)) =
     (invited("clerk-{name}", :staff), invited("left-{name}", :staff))
+  _ = add_desk(admin, admin.send(Server.desks.list()).size + 1, [:monitor])
+  user.send(booking(tuesday))
+  _ = user.send(Server.bookings.change(tuesday, Edit.of(Choice {}, Choice { needs: [:monitor] })))
   Customer {
     people: [user],
     staff: [copy admin, copy clerk],  // They may see every user's data.

@@ -3,6 +3,8 @@ import server/backend
 import server/http
 import ./account
 import ./account_mail
+import ./bookings
+import ./days
 import ./desks
 import ./office
 import ./people
@@ -20,6 +22,8 @@ pub fn config() -> http.Config {
 // A file's add_routes serves its queries and mutations.
 pub fn add(edit router: backend.Router) {
   account.add_routes(edit router)
+  bookings.add_routes(edit router)
+  days.add_routes(edit router)
   desks.add_routes(edit router)
   office.add_routes(edit router)
   people.add_routes(edit router)

@@ -9,7 +9,7 @@ pub State is saved_state.Stored {
 
   fn rules(before: State, after: State, edit tx: Tx) {
     // A new table won't compile until it's listed here. Give it a rule too.
-    State { calendar: _, employees: _, teams: _, desks: _, bookings: _ } = after
+    State { calendar: _, employees: _, teams: _, desks: _, bookings: _, last_needs } = after
     (caller, is_manager) = (copy tx.user_id, tx.role >= Role.staff.rank())
     today = before.calendar.today(tx.now)
 
@@ -24,6 +24,9 @@ pub State is saved_state.Stored {
     tx.guard_rule("a desk that's given has what's needed", gives_suitable_desks(before, after))
     tx.guard_rule("a booked desk keeps what's needed", keeps_desks_suitable(before, after, today))
     tx.guard_rule("a day that has passed never changes", keeps_past(before, after, today))
+
+    only_own_needs = last_needs.all_changes(before.last_needs, (id, _, _) => id == caller)
+    tx.guard_rule("only your own ticks are remembered for you", only_own_needs)
   }
 
   fn invariants(before: State, after: State, edit checks: saved_state.Checks) {

@@ -1,6 +1,7 @@
 // What the server saves. Rows are held in memory, and each change is synced to a log on disk before
 // the reply is sent.
 part access  // who may see what
+part ledger  // how bookings are written
 part rules   // what every change has to keep true
 
 import time { Date }
@@ -63,6 +64,9 @@ pub type State {
   // By day and user id. What someone needs can say something about their health, so this table is
   // private, and other modules can only read it through access.stet.
   bookings: store.Table<(Date, Text), Booking, store.InMemory, BookingIndexes> = store.Table(),
+
+  // What each person last ticked, by user id, to start their next booking from. It's private too.
+  last_needs: store.Table<Text, List<Equipment>> = store.Table(),
 }
 
 pub State is store.Tables

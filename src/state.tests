@@ -110,3 +110,8 @@ test "a day that has passed never changes" {
   expect not is_allowed("bo", current => current.bookings.remove((monday, "bo")))
   expect not is_allowed("cy", current => current.bookings.put((monday, "cy"), cys))
 }
+
+test "only your own ticks are remembered for you" {
+  expect is_allowed("bo", current => current.last_needs.put("bo", [:dock]))
+  expect not is_allowed("cy", manager, current => current.last_needs.put("bo", [:dock]))
+}

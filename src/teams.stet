@@ -15,6 +15,11 @@ fn Team.new(id: Str, saved: state.Team) -> Team {
   Team { id, name: saved.name, color: saved.color }
 }
 
+pub fn team_of(db: State, person_id: Str) -> Team? {
+  id = try db.employees.get(person_id)?.team_id
+  Team(id, try db.teams.get(id))
+}
+
 export query directory(user: User, db: State) -> Directory {
   teams = db.visible_teams(user).map(((id, team)) => Team(id, team))
   people = db.colleagues(user)

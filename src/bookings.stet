@@ -1,0 +1,107 @@
+// Booking, changing and canceling your own days. None of these takes a person's id, so there's no
+// way to ask for a change to someone else's.
+import calls { Edit, Seen }
+import time { Date }
+import server/backend { Tx, User }
+import ../share/equipment { Equipment }
+import ./account
+import ./calendar { weeks_ahead }
+import ./state { Booking, State }
+
+// The part of a booking that its owner decides.
+pub data Choice { needs: List<Equipment> = [], pinned_desk_id: Text? = none }
+
+pub fn Choice.new(booking: Booking) -> Choice {
+  pinned_desk_id = if booking.is_pinned { some(booking.desk_id) } else { none }
+  Choice { needs: booking.needs, pinned_desk_id }
+}
+
+export mutation book(user: User, edit db: State, edit tx: Tx, date: Date, choice: Choice) {
+  check_not_past(date, db.today(tx))
+  if db.own_booking(user, date) is not none {
+    fail calls.invalid("You've already booked that day.")
+  }
+
+  match db.calendar.status(date, db.today(tx)) {
+    :closed => fail calls.invalid("The office is closed that day.")
+    :too_early => fail calls.invalid("You can book up to {weeks_ahead} weeks ahead.")
+    else => save(edit db, tx, user, date, choice)
+  }
+}
+
+// If this is refused, the booking stays as it was.
+export mutation change(
+  user: User,
+  edit db: State,
+  edit tx: Tx,
+  date: Date,
+  choice: Edit<Choice>,
+) -> Choice {
+  check_not_past(date, db.today(tx))
+  save(edit db, tx, user, date, choice.over(saved_choice(db, user, date)))
+  saved_choice(db, user, date)
+}
+
+export mutation cancel(user: User, edit db: State, edit tx: Tx, date: Date, seen: Seen<Choice>) {
+  booking = db.own_booking(user, date) else return
+  check_not_past(date, db.today(tx))
+  seen.check_unchanged(Choice(booking))
+  db.cancel(tx, date)
+}
+
+fn saved_choice(db: State, user: User, date: Date) -> Choice {
+  Choice(db.own_booking(user, date) else fail calls.not_found("You have no booking that day."))
+}
+
+fn check_not_past(date: Date, today: Date) {
+  if date < today { fail calls.invalid("That day has already passed.") }
+}
+
+fn save(edit db: State, tx: Tx, user: User, date: Date, choice: Choice) {
+  needs = equipment.in_order(choice.needs)
+  if choice.pinned_desk_id is some(desk_id) {
+    check_desk_suits(db, desk_id, needs)
+    check_desk_can_be_taken(db, user, desk_id, date, is_today: date == db.today(tx))
+  }
+
+  booking = Booking {
+    desk_id: choice.pinned_desk_id else db.own_booking(user, date)?.desk_id else "",
+    needs,
+    is_pinned: choice.pinned_desk_id is not none,
+  }
+
+  if not db.book(tx, date, booking) { fail calls.invalid(why_no_room(db, user, date, booking)) }
+}
+
+fn check_desk_suits(db: State, desk_id: Str, needs: [Equipment]) {
+  desk = db.desks.get(desk_id) else fail calls.invalid("That desk has been removed.")
+  if needs.first_where(kind => not desk.equipment.has(kind)) is some(missing) {
+    fail calls.invalid("You ticked “{missing.label}”, which desk {desk.name} doesn't offer.")
+  }
+}
+
+fn check_desk_can_be_taken(db: State, user: User, desk_id: Str, date: Date, is_today: Bool) {
+  present = db.attendance(user, date)
+  holder = present.first_where(it => it.desk_id == desk_id and it.person_id != user.id) else return
+  name = account.name_of(db, holder.person_id)
+  if holder.is_pinned { fail calls.invalid("{name} has pinned that desk.") }
+  if is_today {
+    fail calls.invalid("{name} has that desk today, and may already be sitting there.")
+  }
+}
+
+// The day's attendance includes the booking that didn't fit.
+fn why_no_room(db: State, user: User, date: Date, booking: Booking) -> Text {
+  desks = db.desks.all().values()
+  if desks.is_empty() {
+    "The office has no desks yet."
+  } else if not desks.any(desk => equipment.covers(desk.equipment, booking.needs)) {
+    "No desk in the office has everything you ticked."
+  } else if db.attendance(user, date).size > desks.size {
+    "Every desk is taken that day."
+  } else if booking.is_pinned {
+    "That desk is needed by someone who can't be seated anywhere else."
+  } else {
+    "Every desk with what you need is taken that day."
+  }
+}

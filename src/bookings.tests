@@ -1,0 +1,158 @@
+// These call the server directly, as anyone could.
+import calls { ExportCall }
+import tasks
+import server/scenarios { TestClient, anonymous, kill, start, wait }
+import ./account { joined, signed_in }
+import ./calendar { day, monday, saturday, tuesday }
+import ./days
+import ./desks { add_desk }
+import ./main { play }
+
+with scenarios
+
+pub fn booking(date: Date, needs: List<Equipment> = [], pin: Text? = none) -> ExportCall<()> {
+  Server.bookings.book(date, Choice { needs, pinned_desk_id: pin })
+}
+
+// Lists who is at which desk, as in "ann:1 bo:2*", where a star is a pin.
+pub fn who_sits(client: TestClient, date: Date) -> Text {
+  names = Map.of(client.send(Server.desks.list()), desk => (desk.id, desk.details.name))
+  seats = client.send(Server.days.seating(date)).seats.map(seat => {
+    "{seat.name}:{names.get(seat.desk_id) else "gone"}{if seat.is_pinned { "*" } else { "" }}"
+  })
+
+  seats.join(" ")
+}
+
+// Returns what the person is told, or none if the call succeeds.
+pub fn refusal<T: Owned>(client: TestClient, call: ExportCall<T>) -> Text? {
+  _ = client.send(call) catch error { return error.message }
+  none
+}
+
+test "someone who needs a desk gets it, and whoever had it keeps their day" {
+  play(() => {
+    (manager, ann, bo) = (signed_in("admin"), joined("ann"), joined("bo"))
+    _ = (add_desk(manager, 1, [:standing]), add_desk(manager, 2, [:monitor, :dock]))
+    ann.send(booking(tuesday))
+    expect who_sits(ann, tuesday) == "ann:1"
+    bo.send(booking(tuesday, [:standing]))
+    expect who_sits(ann, tuesday) == "ann:2 bo:1"
+    expect refusal(manager, booking(tuesday)) == "Every desk is taken that day."
+  })
+}
+
+test "a pin holds against another pin and against a need, until it's given up" {
+  play(() => {
+    (manager, ann, bo) = (signed_in("admin"), joined("ann"), joined("bo"))
+    (standing, _) = (add_desk(manager, 1, [:standing]), add_desk(manager, 2))
+    ann.send(booking(tuesday, pin: standing))
+    expect refusal(bo, booking(tuesday, pin: standing)) == "ann has pinned that desk."
+    expect refusal(bo, booking(tuesday, [:standing]))
+      == "Every desk with what you need is taken that day."
+    expect who_sits(ann, tuesday) == "ann:1*"
+
+    pinned = Choice { pinned_desk_id: standing }
+    _ = ann.send(Server.bookings.change(tuesday, Edit.of(pinned, Choice {})))
+    bo.send(booking(tuesday, [:standing]))
+    expect refusal(ann, Server.bookings.change(tuesday, Edit.of(Choice {}, pinned)))
+      == "That desk is needed by someone who can't be seated anywhere else."
+    expect who_sits(ann, tuesday) == "ann:2 bo:1"
+  })
+}
+
+test "someone else's unpinned desk can be pinned for a later day, but not for today" {
+  play(() => {
+    (manager, ann, bo) = (signed_in("admin"), joined("ann"), joined("bo"))
+    (first, _) = (add_desk(manager, 1), add_desk(manager, 2))
+    for date in [monday, tuesday] { ann.send(booking(date)) }
+    expect refusal(bo, booking(monday, pin: first))
+      == "ann has that desk today, and may already be sitting there."
+    bo.send(booking(tuesday, pin: first))
+    expect who_sits(ann, tuesday) == "ann:2 bo:1*"
+  })
+}
+
+test "a booking that can't work is explained" {
+  play(() => {
+    (manager, ann) = (signed_in("admin"), joined("ann"))
+    expect refusal(ann, booking(tuesday)) == "The office has no desks yet."
+    desk = add_desk(manager, 1, [:monitor])
+    expect refusal(ann, booking(saturday)) == "The office is closed that day."
+    expect refusal(ann, booking(day("2027-04-27"))) == "You can book up to 8 weeks ahead."
+    expect refusal(ann, booking(tuesday, [:monitor, :dock]))
+      == "No desk in the office has everything you ticked."
+    expect refusal(ann, booking(tuesday, [:dock], pin: desk))
+      == "You ticked “Laptop dock”, which desk 1 doesn't offer."
+    expect refusal(ann, booking(tuesday, pin: "")) == "That desk has been removed."
+    ann.send(booking(tuesday))
+    expect refusal(ann, booking(tuesday)) == "You've already booked that day."
+  })
+}
+
+test "a day that has passed can't be booked, changed or canceled" {
+  play(() => {
+    (manager, ann) = (signed_in("admin"), joined("ann"))
+    _ = (add_desk(manager, 1), add_desk(manager, 2))
+    ann.send(booking(monday))
+    wait(15h)
+    passed = "That day has already passed."
+    expect refusal(manager, booking(monday)) == passed
+    expect refusal(ann, Server.bookings.change(monday, Edit.of(Choice {}, Choice {}))) == passed
+    expect refusal(ann, Server.bookings.cancel(monday, Seen.of(Choice {}))) == passed
+  })
+}
+
+test "nobody can change or cancel another's booking, not even a manager" {
+  play(() => {
+    (manager, ann) = (signed_in("admin"), joined("ann"))
+    _ = add_desk(manager, 1, [:dock])
+    ann.send(booking(tuesday))
+    canceling = Server.bookings.cancel(tuesday, Seen.of(Choice {}))
+    changing = Server.bookings.change(tuesday, Edit.of(Choice {}, Choice { needs: [:dock] }))
+    manager.send(canceling)
+    expect refusal(manager, changing) == "You have no booking that day."
+    expect anonymous().send(canceling) fails e and e.kind is :signed_out
+    expect anonymous().send(Server.days.seating(tuesday)) fails e and e.kind is :signed_out
+    expect who_sits(ann, tuesday) == "ann:1"
+
+    // Nor can its owner, from a screen that's behind.
+    _ = ann.send(changing)
+    expect ann.send(canceling) fails e and e.code == "changed_elsewhere"
+  })
+}
+
+test "four people race for the last standing desk, and exactly one is confirmed" {
+  play(() => {
+    manager = signed_in("admin")
+    standing = add_desk(manager, 1, [:standing])
+    for column in 2..=5 { _ = add_desk(manager, column) }
+    names = ["ann", "bo", "cy", "di"]
+    racers = names.map(name => joined(name))
+    simulate(only: [], () => {
+      statuses = tasks.map_index(racers.size, i => {
+        pin = if i == 0 { some(standing) } else { none }
+        racers[i].post_call(booking(tuesday, [:standing], pin)).status()
+      })
+
+      expect statuses.count(status => status == 200) == 1 and statuses.all(status => status < 500)
+      winner = names[statuses.find(200) else never]
+      expect who_sits(manager, tuesday).replace("*", "") == "{winner}:1"
+    })
+  })
+}
+
+test "a booking and the moves it causes are saved together, through crashes and lost replies" {
+  play(() => {
+    (manager, ann, bo) = (signed_in("admin"), joined("ann"), joined("bo"))
+    (first, _) = (add_desk(manager, 1), add_desk(manager, 2))
+    ann.send(booking(tuesday))
+    same_call = bo.with_header("idempotency-key", "tuesday")
+    _ = simulate(() => same_call.post_call(booking(tuesday, pin: first)))
+    expect who_sits(ann, tuesday) is "ann:1" | "ann:2 bo:1*"
+    same_call.send(booking(tuesday, pin: first))
+    kill()
+    start([])
+    expect who_sits(ann, tuesday) == "ann:2 bo:1*"
+  })
+}
