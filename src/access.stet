@@ -33,3 +33,12 @@ pub fn State.own_booking(self, user: User, date: Date) -> Booking? {
 pub fn State.own_last_needs(self, user: User) -> List<Equipment> {
   @last_needs.get(user.id) else []
 }
+
+// The first day from `today` on which this desk is pinned, and the id of the person who pinned it.
+pub fn State.next_pin(self, _staff: Staff, desk_id: Str, today: Date) -> (Date, Text)? {
+  @bookings_at(desk_id, today).first_where(((_, booking)) => booking.is_pinned)?.0
+}
+
+pub fn State.has_bookings(self, _staff: Staff, from: Date, until: Date) -> Bool {
+  @bookings.all().from(from).before(until).count() > 0
+}

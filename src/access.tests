@@ -73,7 +73,7 @@ fn set_up_users(name: Str) -> Customer {
   expect signed_out.post("/_calls/sign_out", "").status() == 204
   ((clerk, _), (leaver, leaver_id)) =
     (invited("clerk-{name}", :staff), invited("left-{name}", :staff))
-  _ = add_desk(admin, admin.send(Server.desks.list()).size + 1, [:monitor])
+  _ = add_desk(admin, admin.send(Server.desks.list()).size + 1, Equipment.all)
   user.send(booking(tuesday))
   _ = user.send(Server.bookings.change(tuesday, Edit.of(Choice {}, Choice { needs: [:monitor] })))
   Customer {

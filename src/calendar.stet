@@ -25,3 +25,6 @@ pub fn Calendar.status(self, date: Date, today: Date) -> DayStatus {
   if not @is_open_on(date) { return :closed }
   if time.days_between(today, date) > 7 * weeks_ahead { :too_early } else { :open }
 }
+
+// Gives "March 2", for a refusal's message.
+pub fn in_words(date: Date) -> Text { "{time.month_names[date.month - 1]} {date.day}" }

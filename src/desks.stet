@@ -4,6 +4,8 @@ import unicode
 import server/backend { Staff, Tx, User }
 import ../share/equipment { Equipment }
 import ../share/grid { Square }
+import ./account
+import ./calendar
 import ./state { Desk, State }
 
 pub type DeskName = state.DeskName
@@ -31,10 +33,17 @@ export mutation add(
   check_empty(db, square)
   id = tx.new_id()
   db.desks.insert(id, Desk { name: next_name(db), square, equipment: equipment.in_order(kinds) })
+  reseat(edit db, tx)
   id
 }
 
-export mutation update(_: Staff, edit db: State, id: Text, change: Edit<Details>) -> Details {
+export mutation update(
+  _: Staff,
+  edit db: State,
+  edit tx: Tx,
+  id: Text,
+  change: Edit<Details>,
+) -> Details {
   saved = find(db, id)
   typed = change.over(PlacedDesk(id, saved).details)
   if id_by_name(db, typed.name) is some(other) and other != id {
@@ -43,21 +52,40 @@ export mutation update(_: Staff, edit db: State, id: Text, change: Edit<Details>
 
   desk = Desk { ..saved, name: typed.name, equipment: equipment.in_order(typed.equipment) }
   db.desks.put(id, desk)
+  if desk.equipment != saved.equipment { reseat(edit db, tx) }
   PlacedDesk(id, desk).details
 }
 
-export mutation move(_: Staff, edit db: State, id: Text, square: Square) {
+export mutation move(staff: Staff, edit db: State, edit tx: Tx, id: Text, square: Square) {
   saved = find(db, id)
   if saved.square == square { return }
   check_empty(db, square)
+  check_not_pinned(db, tx, staff, id)
   db.desks.put(id, Desk { ..saved, square })
+  reseat(edit db, tx)
 }
 
-export mutation remove(_: Staff, edit db: State, seen: Seen<PlacedDesk>) {
+export mutation remove(staff: Staff, edit db: State, edit tx: Tx, seen: Seen<PlacedDesk>) {
   id = seen.value.id
   saved = db.desks.get(id) else return
   seen.check_unchanged(PlacedDesk(id, saved))
+  check_not_pinned(db, tx, staff, id)
   db.desks.remove(id)
+  reseat(edit db, tx)
+}
+
+fn reseat(edit db: State, tx: Tx) {
+  if db.rearrange_all_days(tx) is some(date) {
+    fail calls.invalid(
+      "That would leave someone without a suitable desk on {calendar.in_words(date)}."
+    )
+  }
+}
+
+fn check_not_pinned(db: State, tx: Tx, staff: Staff, id: Str) {
+  (date, person_id) = db.next_pin(staff, id, db.today(tx)) else return
+  (name, day) = (account.name_of(db, person_id), calendar.in_words(date))
+  fail calls.invalid("{name} has pinned this desk for {day}. Ask them to unpin it first.")
 }
 
 fn find(db: State, id: Str) -> Desk {

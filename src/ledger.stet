@@ -17,6 +17,37 @@ pub fn State.cancel(edit self, tx: Tx, date: Date) {
   _ = @rearrange(date, @today(tx))  // Those who are left already have desks.
 }
 
+// Frees the days of someone whose account has been disabled.
+pub fn State.release_days_of(edit self, tx: Tx, person_id: Str) {
+  today = @today(tx)
+  for date in @days_of(person_id, today) {
+    @bookings.remove((date, person_id))
+    _ = @rearrange(date, today)
+  }
+}
+
+// Seats someone with their new team.
+pub fn State.rearrange_days_of(edit self, tx: Tx, person_id: Str) {
+  today = @today(tx)
+  for date in @days_of(person_id, today) { _ = @rearrange(date, today) }
+}
+
+// Follows a change to the desks. If that leaves someone with nowhere to sit, this returns the day,
+// and the change has to fail.
+pub fn State.rearrange_all_days(edit self, tx: Tx) -> Date? {
+  today = @today(tx)
+  for date in Set.of(@bookings.all().from(today).keys().map(key => key.0)) {
+    if not @rearrange(date, today) { return date }
+  }
+
+  none
+}
+
+fn State.days_of(self, person_id: Str, first_day: Date) -> List<Date> {
+  keys = @bookings.all_by(it => it.person).under(person_id).from((person_id, first_day)).keys()
+  keys.map(key => key.0)
+}
+
 pub fn State.today(self, tx: Tx) -> Date { @calendar.today(tx.now) }
 
 // Returns false, and changes nothing, if not everyone can be seated.

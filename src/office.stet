@@ -1,7 +1,7 @@
 // The office's time zone and open days, which a manager sets.
 import calls { Edit }
 import tzdata
-import server/backend { Staff }
+import server/backend { Staff, Tx }
 import ./calendar { Calendar, Weekday }
 import ./state { State }
 
@@ -14,7 +14,12 @@ fn Settings.new(saved: Calendar) -> Settings {
 export query settings(_: Staff, db: State) -> Settings { Settings(db.calendar) }
 export query time_zones(_: Staff) -> List<Text> { tzdata.names() }
 
-export mutation update(_: Staff, edit db: State, change: Edit<Settings>) -> Settings {
+export mutation update(
+  staff: Staff,
+  edit db: State,
+  edit tx: Tx,
+  change: Edit<Settings>,
+) -> Settings {
   typed = change.over(Settings(db.calendar))
   if tzdata.load(typed.time_zone) is none {
     fail calls.invalid("Choose a time zone from the list.", field: "time_zone")
@@ -26,6 +31,17 @@ export mutation update(_: Staff, edit db: State, change: Edit<Settings>) -> Sett
     if typed.open_days.has(weekday) { open_days.push(weekday) }
   }
 
+  old_today = db.today(tx)
   db.calendar = Calendar { time_zone: typed.time_zone, open_days }
+  new_today = db.today(tx)
+
+  // Someone would lose the rest of their day, or get back one whose desk may have gone since.
+  if db.has_bookings(staff, from: min(old_today, new_today), until: max(old_today, new_today)) {
+    fail calls.invalid(
+      "It's a different date there right now, which would upset a day that has bookings. Try again at another time of day.",
+      field: "time_zone",
+    )
+  }
+
   Settings(db.calendar)
 }

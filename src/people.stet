@@ -82,7 +82,7 @@ export mutation set_role(staff: Staff, edit _db: State, edit tx: Tx, id: Text, r
   members.set_role(edit tx, id, role.rank(), members.as_staff(staff), database)
 }
 
-// For someone who has left. They're signed out and can't sign in, and their rows stay.
+// For someone who has left. They're signed out and can't sign in, and their desks are freed.
 export mutation set_disabled(
   staff: Staff,
   edit db: State,
@@ -96,5 +96,6 @@ export mutation set_disabled(
     members.enable(edit tx, id, members.as_staff(staff), database)
   }
 
-  _ = db.employees.update(id, employee => { employee.has_left = is_disabled })
+  is_found = db.employees.update(id, employee => { employee.has_left = is_disabled })
+  if is_found and is_disabled { db.release_days_of(tx, id) }
 }

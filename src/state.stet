@@ -6,7 +6,7 @@ part rules   // what every change has to keep true
 
 import time { Date }
 import unicode
-import server/backend { User }
+import server/backend { Staff, User }
 import server/members
 import server/saved_state { Tx }
 import server/store

@@ -59,15 +59,17 @@ export mutation remove(_: Staff, edit db: State, seen: Seen<Team>) {
 }
 
 // This takes them out of any other team.
-export mutation add_member(_: Staff, edit db: State, id: Text, person_id: Text) {
+export mutation add_member(_: Staff, edit db: State, edit tx: Tx, id: Text, person_id: Text) {
   _ = find(db, id)
   set_team(edit db, person_id, id)
+  db.rearrange_days_of(tx, person_id)
 }
 
 // This does nothing if they've since been put in another team.
-export mutation remove_member(_: Staff, edit db: State, id: Text, person_id: Text) {
+export mutation remove_member(_: Staff, edit db: State, edit tx: Tx, id: Text, person_id: Text) {
   if db.employees.get(person_id)?.team_id != id { return }
   set_team(edit db, person_id, none)
+  db.rearrange_days_of(tx, person_id)
 }
 
 fn set_team(edit db: State, person_id: Str, team_id: Text?) {
