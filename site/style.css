@@ -69,6 +69,27 @@ fieldset[name=code] { display: contents }
   --team-fill: light-dark(oklch(.91 .06 var(--hue)), oklch(.37 .07 var(--hue)));
   --team-ink: light-dark(oklch(.34 .09 var(--hue)), oklch(.94 .04 var(--hue)));
 }
+.team-none {
+  --team: var(--muted-foreground);
+  --team-fill: color-mix(in oklab, var(--foreground) 16%, var(--card));
+  --team-ink: var(--foreground);
+}
 .team-badge { display: inline-block; padding: .1em .6em; border-radius: 1em; background: var(--team-fill); color: var(--team-ink); font-size: .85em; font-weight: 550 }
 .team-cards { display: grid; grid-template-columns: repeat(auto-fill, minmax(min(22rem, 100%), 1fr)); gap: 1rem }
 .team-card { align-content: start; border-top: 4px solid var(--team) }
+
+/* A day's seating */
+.floor-frame.zoomed { padding: 0 }
+/* Zoomable shrinks to fit what's in it, so the floor takes its width from the chart. */
+.chart { container-type: inline-size }
+.chart .floor { width: calc(100cqw - 2px); padding: 1rem 1rem 3.25rem }
+.desk > small { display: flex; align-items: center; gap: .25em; color: inherit; font-size: .78em; opacity: .8 }
+.desk > small svg { width: 1.1em; height: 1.1em; fill: currentColor }
+.desk.taken { border-color: var(--team); background-color: var(--team-fill); color: var(--team-ink) }
+.desk.mine { background-color: var(--team-ink); color: var(--card) }
+.desk[aria-pressed=true] { outline: 3px solid var(--primary); outline-offset: 1px; z-index: 1 }
+.unsuitable { background-image: repeating-linear-gradient(135deg, transparent 0 5px, color-mix(in oklab, currentColor 13%, transparent) 5px 7px) }
+.swatch { width: 1.1rem; height: 1.1rem; border: 1px solid var(--muted-foreground); border-radius: 3px; color: var(--foreground) }
+.my-seat { display: grid; gap: .3rem; padding: .9rem; border-radius: var(--radius); background: color-mix(in oklab, var(--primary) 11%, var(--card)) }
+.my-seat h2 { color: var(--primary-text); font-size: 1.3rem }
+h1 .badge { vertical-align: middle }

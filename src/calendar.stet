@@ -20,6 +20,16 @@ pub fn Calendar.is_open_on(self, date: Date) -> Bool {
   @open_days.any(day => day == date.weekday())
 }
 
+// Looks forward if `step` is 1, and back if it's -1.
+pub fn Calendar.nearest_open_day(self, date: Date, step: Int) -> Date? {
+  for distance in 1..=7 {
+    other = try date.plus_days(distance * step)
+    if @is_open_on(other) { return other }
+  }
+
+  none
+}
+
 pub fn Calendar.status(self, date: Date, today: Date) -> DayStatus {
   if date < today { return :past }
   if not @is_open_on(date) { return :closed }

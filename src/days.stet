@@ -22,6 +22,8 @@ pub data Day {
   date: Date,
   is_today: Bool,
   status: DayStatus,
+  previous_open_day: Date?,
+  next_open_day: Date?,
   seats: List<Seat>,  // by name
   my_choice: Choice?,
   my_last_needs: List<Equipment>,
@@ -34,6 +36,8 @@ export query seating(user: User, db: State, now: Now, date: Date) -> Day {
     date,
     is_today: date == today,
     status: db.calendar.status(date, today),
+    previous_open_day: db.calendar.nearest_open_day(date, step: -1),
+    next_open_day: db.calendar.nearest_open_day(date, step: 1),
     seats: seats.sorted_by(seat => unicode.name_key(seat.name)),
     my_choice: db.own_booking(user, date).map(booking => Choice(booking)),
     my_last_needs: db.own_last_needs(user),
