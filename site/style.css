@@ -93,3 +93,25 @@ fieldset[name=code] { display: contents }
 .my-seat { display: grid; gap: .3rem; padding: .9rem; border-radius: var(--radius); background: color-mix(in oklab, var(--primary) 11%, var(--card)) }
 .my-seat h2 { color: var(--primary-text); font-size: 1.3rem }
 h1 .badge { vertical-align: middle }
+
+/* The week */
+.advice { color: var(--foreground); font-size: 1.1rem }
+.week { display: grid; grid-template-columns: repeat(auto-fit, minmax(9.5rem, 1fr)); gap: 1rem .75rem }
+.day { position: relative; display: flex; flex-direction: column; gap: .9rem; padding: 1rem }
+.day h2 a { color: inherit; text-decoration-color: var(--border) }
+.day > .team-badge { position: absolute; top: -.7rem; inset-inline-end: .75rem; background: var(--team-ink); color: var(--card) }
+.day.popular { border-color: var(--team); background: color-mix(in oklab, var(--team-fill) 35%, var(--card)) }
+.day.past { border-style: dashed; background: none; box-shadow: none; color: var(--muted-foreground); filter: saturate(.2) }
+.day-action { display: grid; gap: .4rem; margin-top: auto; text-align: center }
+.day-action > * { width: 100% }
+.desk-link { border-color: transparent; background: var(--primary); color: var(--primary-foreground) }
+.turnout { display: grid; gap: .5rem }
+.turnout b { font-size: 1.8rem; line-height: 1 }
+.bar { height: .4rem; overflow: hidden; border-radius: 1rem; background: color-mix(in oklab, var(--foreground) 9%, transparent) }
+.bar > div { height: 100%; background: var(--team); transition: width .3s }
+.faces { display: flex; align-items: center; min-height: 1.75rem }
+.faces .avatar { margin-inline-end: -.2rem; outline: 2px solid var(--card) }
+.faces > small { margin-inline-start: .5rem }
+:is(.faces, td) .avatar { width: 1.75rem; height: 1.75rem; font-size: .68rem }
+.tick { display: inline-grid; place-items: center; width: 1.6rem; height: 1.6rem; border-radius: 50%; background: var(--team-fill); color: var(--team-ink); vertical-align: middle }
+.steps { display: grid; gap: .6rem; margin: 0 }

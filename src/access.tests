@@ -20,6 +20,7 @@ test "each route keeps users apart" with scenarios {
     :shared("/_calls/desks/list"),
     :shared("/_calls/days/seating"),
     :shared("/_calls/teams/directory"),
+    :shared("/_calls/weeks/overview"),
 
     // The desks belong to the whole office, so anyone may pin any of them.
     :shared_input("POST /_calls/bookings/book", "pinned_desk_id"),

@@ -16,6 +16,13 @@ pub fn Choice.new(booking: Booking) -> Choice {
   Choice { needs: booking.needs, pinned_desk_id }
 }
 
+pub data MyBooking { key date: Date, desk_name: Text, choice: Choice }
+
+pub fn MyBooking.new(db: State, date: Date, booking: Booking) -> MyBooking {
+  desk_name = db.desks.get(booking.desk_id)?.name else "removed"
+  MyBooking { date, desk_name, choice: Choice(booking) }
+}
+
 export mutation book(user: User, edit db: State, edit tx: Tx, date: Date, choice: Choice) {
   check_not_past(date, db.today(tx))
   if db.own_booking(user, date) is not none {

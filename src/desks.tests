@@ -18,7 +18,7 @@ pub fn desk_named(client: TestClient, name: Str) -> PlacedDesk {
 test "a manager adds, equips, renames, moves and removes desks" with test_tabs {
   play(() => {
     manager = signed_in("admin")
-    tab = manager.open_tab("/")
+    tab = manager.open_tab("/floor")
     tab.click("Add a desk at row 1, column 2")
     tab.click("Standing desk")
     tab.click("Add a desk at row 3, column 1")
@@ -48,7 +48,7 @@ test "a desk is dragged to another square" with test_tabs {
   play(() => {
     manager = signed_in("admin")
     _ = add_desk(manager, 1)
-    tab = manager.open_tab("/")
+    tab = manager.open_tab("/floor")
     tab.drag("Desk 1", "Add a desk at row 3, column 4")
     expect desk_named(manager, "1").square == Square { column: 4, row: 3 }
     expect not tab.is_visible("Save")

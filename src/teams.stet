@@ -20,14 +20,21 @@ pub fn team_of(db: State, person_id: Str) -> Team? {
   Team(id, try db.teams.get(id))
 }
 
+// Lists the people who work here, by name.
+pub fn everyone(db: State, user: User) -> List<Colleague> {
+  var people = List<Colleague>()
+  for (id, employee) in db.colleagues(user) {
+    people.push(Colleague { id, name: employee.name, team_id: employee.team_id })
+  }
+
+  people.sorted_by(person => unicode.name_key(person.name))
+}
+
 export query directory(user: User, db: State) -> Directory {
   teams = db.visible_teams(user).map(((id, team)) => Team(id, team))
-  people = db.colleagues(user)
-    .map(((id, employee)) => Colleague { id, name: employee.name, team_id: employee.team_id })
-
   Directory {
     teams: teams.sorted_by(team => unicode.name_key(team.name)),
-    people: people.sorted_by(person => unicode.name_key(person.name)),
+    people: everyone(db, user),
   }
 }
 

@@ -11,6 +11,7 @@ import ./reset_screens
 import ./settings_screen
 import ./sign_in { SignInForm }
 import ./teams_screen
+import ./week_screen
 
 // The page's settings, which an ordinary app leaves as they are.
 const config = site.Config {}
@@ -23,6 +24,6 @@ view ErrorPage(error: CallError) at else in Lobby {
     <SignInForm/>
   } else {
     <h1>{error.message}</h1>
-    <a href="/">"Go to the first screen"</a>
+    <a href="/">"Go to this week"</a>
   }
 }

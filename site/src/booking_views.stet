@@ -1,10 +1,12 @@
 // The parts that show or change your own booking.
 import calls
 import editing { Draft }
+import icons { Icon }
 import locale
 import time { Date }
 import widgets/dialog
-import ../../src/bookings { Choice }
+import ../../share/equipment { Equipment }
+import ../../src/bookings { Choice, MyBooking }
 import ../../src/days { Day, Seat }
 import ../../src/desks { PlacedDesk }
 import ./dates { day_name }
@@ -78,4 +80,40 @@ pub view CancelButton(date: Date, choice: Choice) {
   >
     "Cancel day"
   </button>
+}
+
+// A quick way to book, for someone who doesn't mind which desk they get.
+pub view BookingDialog(date: Date, needs: List<Equipment>, on.close) {
+  var draft = Draft.of(Choice { needs })
+
+  <dialog.Dialog aria-label="Book a day" on.close={on.close()}>
+    <form
+      edits={edit @draft}
+      key={date}
+      on.submit={
+        await Server.bookings.book(date, form)
+        on.close()
+      }
+    >
+      <h2>{day_name(date)}</h2>
+      <EquipmentFields legend="What do you need?" kinds={edit @draft.needs}/>
+      <p class="muted">
+        "We'll seat you near your team, or you can " <a href="/days/{date}">"pin a desk"</a> "."
+      </p>
+      <footer>
+        <button type="button" on.click={on.close()}>"Not now"</button>
+        <button class="primary" autofocus>"Book this day"</button>
+      </footer>
+    </form>
+  </dialog.Dialog>
+}
+
+pub view DeskLink(booking: MyBooking) {
+  live is_pinned = booking.choice.pinned_desk_id is not none
+
+  <a class="button desk-link" href="/days/{booking.date}">
+    <Icon name={if @is_pinned { icons.pin } else { icons.check }}/>
+    "Desk {booking.desk_name}"
+    if @is_pinned { <span class="sr-only">", pinned"</span> }
+  </a>
 }

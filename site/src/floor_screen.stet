@@ -8,9 +8,9 @@ import ../../src/desks { PlacedDesk }
 import ./desk_dialog { DeskDialog }
 import ./equipment_views { EquipmentIcons, EquipmentName }
 import ./floor_grid { FloorGrid, Tile }
-import ./layout { Shell }
+import ./layout { ManagerShell }
 
-view FloorScreen() at "/" in Shell {
+view FloorScreen() at "/floor" in ManagerShell {
   live all_desks = await Server.desks.list()
   var new_equipment: List<Equipment> = [:monitor]
   var open_id: Text? = none

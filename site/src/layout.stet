@@ -47,8 +47,11 @@ pub view Shell(children: view()) in Layout {
     <header>
       <a class="brand" href="/"><Icon name={icons.layout_grid}/>{app_name}</a>
       <nav>
-        <a href="/" aria-current={current("")}><Icon name={icons.pencil_ruler}/>"Floor"</a>
+        <a href="/" aria-current={current("")}><Icon name={icons.calendar_range}/>"Week"</a>
         if @is_manager {
+          <a href="/floor" aria-current={current("floor")}>
+            <Icon name={icons.pencil_ruler}/>"Floor"
+          </a>
           <a href="/teams" aria-current={current("teams")}><Icon name={icons.shapes}/>"Teams"</a>
           <a href="/people" aria-current={current("people")}><Icon name={icons.users}/>"People"</a>
           <a href="/settings" aria-current={current("settings")}>

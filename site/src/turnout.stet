@@ -1,0 +1,37 @@
+// Which days are worth coming in for.
+import locale
+import ../../src/weeks { DaySummary, Week }
+
+pub fn has_most_of_team(week: Week, day: DaySummary) -> Bool {
+  day.teammates_in.size * 2 > week.teammates.size
+}
+
+// Whether no day that's left in the week has more teammates in. Several days can tie.
+pub fn is_best_day(week: Week, day: DaySummary) -> Bool {
+  turnout = day.teammates_in.size
+  day.status is not :past
+    and turnout > 0
+    and days_left(week).all(other => other.teammates_in.size <= turnout)
+}
+
+pub fn advice(week: Week) -> Text {
+  team = week.team else return "You aren't in a team yet. An office manager can put you in one."
+  if week.teammates.is_empty() { return "You're the only one in {team.name} so far." }
+  if days_left(week).is_empty() { return "This week is over." }
+
+  popular = days_left(week).filter(day => has_most_of_team(week, day))
+  best = week.days.filter(day => is_best_day(week, day))
+  if not popular.is_empty() {
+    "Most of your team is in on {weekdays(popular)}."
+  } else if not best.is_empty() {
+    "Your team's best turnout so far is on {weekdays(best)}."
+  } else {
+    "None of your teammates has a day coming up this week."
+  }
+}
+
+fn days_left(week: Week) -> List<DaySummary> { week.days.filter(day => day.status is not :past) }
+
+fn weekdays(days: [DaySummary]) -> Text {
+  locale.list(days.map(day => locale.date(day.date, :weekday)))
+}

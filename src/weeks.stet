@@ -1,0 +1,69 @@
+// A week at a glance: which of your teammates are in on each day, and whether you are.
+import time { Date }
+import server/backend { Now, User }
+import ../share/equipment { Equipment }
+import ./bookings { MyBooking }
+import ./calendar { DayStatus }
+import ./state { State }
+import ./teams { Colleague, Team }
+
+pub data DaySummary {
+  key date: Date,
+  status: DayStatus,
+  teammates_in: List<Colleague>,
+  people_in: Int,
+  mine: MyBooking?,
+}
+
+pub data Week {
+  monday: Date,
+  today: Date,
+  team: Team?,
+  teammates: List<Colleague>,  // This leaves out the user.
+  desk_count: Int,
+  days: List<DaySummary>,  // A closed day is only listed if it has bookings.
+  my_last_needs: List<Equipment>,
+}
+
+// Gives the week that includes `date`, or by default the user's next working day.
+export query overview(user: User, db: State, now: Now, date: Date?) -> Week {
+  today = db.calendar.today(now)
+  monday = (date else next_working_day(db, user, today)).monday()
+  teammates = teammates_of(db, user)
+  var days = List<DaySummary>()
+  for offset in 0..7 {
+    day = summarize(db, user, teammates, monday.plus_days(offset) else continue, today)
+    if db.calendar.is_open_on(day.date) or day.people_in > 0 { days.push(day) }
+  }
+
+  Week {
+    monday,
+    today,
+    team: teams.team_of(db, user.id),
+    teammates,
+    desk_count: db.visible_desks(user).size,
+    days,
+    my_last_needs: db.own_last_needs(user),
+  }
+}
+
+fn next_working_day(db: State, user: User, today: Date) -> Date {
+  if db.calendar.is_open_on(today) or db.own_booking(user, today) is not none { return today }
+  db.calendar.nearest_open_day(today, step: 1) else today
+}
+
+fn teammates_of(db: State, user: User) -> List<Colleague> {
+  team = teams.team_of(db, user.id) else return []
+  teams.everyone(db, user).filter(person => person.team_id == team.id and person.id != user.id)
+}
+
+fn summarize(db: State, user: User, teammates: [Colleague], date: Date, today: Date) -> DaySummary {
+  present = Set.of(db.attendance(user, date).map(it => it.person_id))
+  DaySummary {
+    date,
+    status: db.calendar.status(date, today),
+    teammates_in: teammates.filter(teammate => present.has(teammate.id)),
+    people_in: present.size,
+    mine: db.own_booking(user, date).map(booking => MyBooking(db, date, booking)),
+  }
+}

@@ -1,0 +1,92 @@
+// The week's screen. sample.tests says who is in which team.
+import test_tabs { css }
+import server/scenarios { becomes_true, wait }
+import ./account { joined, signed_in }
+import ./bookings { booking, who_sits }
+import ./calendar { monday, thursday, tuesday, wednesday }
+import ./main { play }
+import ./office { setting }
+import ./sample { small_office }
+import ./people
+
+with scenarios, test_tabs
+
+test "the week counts your teammates, and not you or other teams" {
+  play(() => {
+    sample.Office { ann, bo, cy, di, ed, flo, .. } = small_office()
+    for person in [ann, bo, ed, flo] { person.send(booking(monday)) }
+    for person in [bo, di] { person.send(booking(tuesday)) }
+    for person in [bo, cy, di] { person.send(booking(thursday)) }
+
+    tab = ann.open_tab("/")
+    expect tab.is_visible("Most of your team is in on Tuesday and Thursday.")
+    expect tab.texts(css(".turnout p")) == [1, 2, 0, 3, 0].map(n => "{n} of 3 teammates")
+    expect tab.texts(css(".day-action small")) == [2, 4, 6, 3, 6].map(n => "{n} desks free")
+    expect tab.texts(css(".day.popular h2")) == ["Tuesday", "Thursday"]
+    expect tab.count(css(".day .team-badge")) == 1
+      and tab.has_text(css(".day:nth-child(4)"), "Best day")
+    expect tab.attribute(css(".day:nth-child(2) .bar div"), "style")?.contains("66%") == true
+    expect tab.texts(css("td .name")) == ["bo", "cy", "di"]
+    expect tab.texts(css("td:nth-child(3)")) == ["In", "Out", "In"]
+
+    tab.click("Next week")
+    expect tab.is_visible("Week of Mar 8")
+    expect tab.is_visible("None of your teammates has a day coming up this week.")
+  })
+}
+
+test "half isn't most, ties are all best, and a day that has passed isn't recommended" {
+  play(() => {
+    sample.Office { admin, ann, bo, cy, .. } = small_office()
+    di = admin.send(Server.teams.directory()).people.first_where(it => it.name == "di") else never
+    admin.send(Server.people.set_disabled(di.id, true))
+    for date in [monday, tuesday] { bo.send(booking(date)) }
+    for date in [monday, wednesday] { cy.send(booking(date)) }
+    wait(24h)
+
+    tab = ann.open_tab("/")
+    expect tab.is_visible("Your team's best turnout so far is on Tuesday and Wednesday.")
+    expect tab.texts(css(".turnout p")) == [2, 1, 1, 0, 0].map(n => "{n} of 2 teammates")
+    expect tab.is_visible("2 people booked") and not tab.is_visible("Book Monday, Mar 1")
+  })
+}
+
+test "someone books from the week, and their teammate's screen follows" {
+  play(() => {
+    sample.Office { ed, flo, .. } = small_office()
+    (eds, flos) = (ed.open_tab("/"), flo.open_tab("/"))
+    eds.click("Book Wednesday, Mar 3")
+    eds.click(css("input[value=standing]"))
+    eds.click("Book this day")
+    expect who_sits(ed, wednesday) == "ed:6"
+    expect becomes_true(5s, () => flos.is_visible("Most of your team is in on Wednesday."))
+    eds.click("Desk 6")
+    expect eds.address() == "/days/2027-03-03"
+  })
+}
+
+test "a closed day shows if it has bookings, and the weekend shows the week to come" {
+  play(() => {
+    sample.Office { admin, ann, .. } = small_office()
+    ann.send(booking(thursday))
+    _ = admin.send(setting(calendar.Calendar { open_days: [1, 2] }))
+    expect ann.send(Server.weeks.overview(none)).days.map(day => day.date)
+      == [monday, tuesday, thursday]
+    wait(5 * 24h)
+    expect ann.open_tab("/").is_visible("Week of Mar 8")
+  })
+}
+
+test "an empty office tells each person what comes next" {
+  play(() => {
+    expect signed_in("admin").open_tab("/").is_visible("Set up your office")
+    expect joined("ann").open_tab("/").is_visible("The office manager hasn't placed any desks yet.")
+  })
+}
+
+test "the first and last weeks of the calendar can be asked for" {
+  play(() => {
+    date = calendar.day(each("0000-01-01", "9999-12-31"))
+    expect not signed_in("admin").send(Server.weeks.overview(date)).days.is_empty()
+  })
+}
