@@ -16,6 +16,8 @@ fieldset[name=code] { display: contents }
 .short-form { max-width: 32rem }
 
 /* Parts that several screens share */
+.manager-panel { display: grid; grid-template-columns: minmax(0, 1fr); gap: 1.25rem; padding: 0 }
+.manager-panel > header { display: flex; flex-wrap: wrap; align-items: end; justify-content: space-between; gap: 1rem }
 .card h2 { margin: 0; font-size: 1.05rem }
 .with-icon { display: inline-flex; align-items: center; gap: .5em }
 .with-icon > svg { flex: none; color: var(--muted-foreground) }
@@ -115,3 +117,4 @@ h1 .badge { vertical-align: middle }
 :is(.faces, td) .avatar { width: 1.75rem; height: 1.75rem; font-size: .68rem }
 .tick { display: inline-grid; place-items: center; width: 1.6rem; height: 1.6rem; border-radius: 50%; background: var(--team-fill); color: var(--team-ink); vertical-align: middle }
 .steps { display: grid; gap: .6rem; margin: 0 }
+.my-days { max-width: 44rem }

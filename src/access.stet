@@ -30,6 +30,10 @@ pub fn State.own_booking(self, user: User, date: Date) -> Booking? {
   @bookings.get((date, user.id))
 }
 
+pub fn State.own_days(self, user: User, first_day: Date) -> List<Date> {
+  @days_of(user.id, first_day)
+}
+
 pub fn State.own_last_needs(self, user: User) -> List<Equipment> {
   @last_needs.get(user.id) else []
 }

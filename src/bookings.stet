@@ -2,7 +2,7 @@
 // way to ask for a change to someone else's.
 import calls { Edit, Seen }
 import time { Date }
-import server/backend { Tx, User }
+import server/backend { Now, Tx, User }
 import ../share/equipment { Equipment }
 import ./account
 import ./calendar { weeks_ahead }
@@ -21,6 +21,11 @@ pub data MyBooking { key date: Date, desk_name: Text, choice: Choice }
 pub fn MyBooking.new(db: State, date: Date, booking: Booking) -> MyBooking {
   desk_name = db.desks.get(booking.desk_id)?.name else "removed"
   MyBooking { date, desk_name, choice: Choice(booking) }
+}
+
+export query upcoming(user: User, db: State, now: Now) -> List<MyBooking> {
+  dates = db.own_days(user, db.calendar.today(now))
+  dates.filter_map(date => MyBooking(db, date, try db.own_booking(user, date)))
 }
 
 export mutation book(user: User, edit db: State, edit tx: Tx, date: Date, choice: Choice) {

@@ -1,12 +1,14 @@
 // These call the server directly, as anyone could.
 import calls { ExportCall }
 import tasks
+import test_tabs { css }
 import server/scenarios { TestClient, anonymous, kill, start, wait }
 import ./account { joined, signed_in }
 import ./calendar { day, monday, saturday, tuesday }
 import ./days
 import ./desks { add_desk }
 import ./main { play }
+import ./sample
 
 with scenarios
 
@@ -154,5 +156,26 @@ test "a booking and the moves it causes are saved together, through crashes and 
     kill()
     start([])
     expect who_sits(ann, tuesday) == "ann:2 bo:1*"
+  })
+}
+
+test "My days lists your own days from today on, in order, and cancels one" with test_tabs {
+  play(() => {
+    office = sample.small_office()
+    office.ann.send(booking(day("2027-04-01"), [:monitor], pin: office.desk(2)))
+    for date in [monday, tuesday] { office.ann.send(booking(date)) }
+    office.bo.send(booking(day("2027-03-03")))
+    wait(24h)
+
+    tab = office.ann.open_tab("/my-days")
+    expect tab.texts(css("li strong")) == ["Tuesday, Mar 2", "Thursday, Apr 1"]
+    expect tab.texts(css("li small")) == ["No equipment", "Monitor"]
+    expect tab.texts(css(".desk-link")) == ["Desk 3", "Desk 2 (pinned)"]
+    expect not tab.is_visible("Manage")
+    tab.click("Cancel Thursday, Apr 1")
+    tab.click("Cancel the day")
+    expect tab.texts(css("li strong")) == ["Tuesday, Mar 2"]
+    tab.click("Seating")
+    expect tab.address() == "/days/2027-03-02"
   })
 }

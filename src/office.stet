@@ -1,7 +1,8 @@
 // The office's time zone and open days, which a manager sets.
 import calls { Edit }
+import time
 import tzdata
-import server/backend { Staff, Tx }
+import server/backend { Now, Staff, Tx, User }
 import ./calendar { Calendar, Weekday }
 import ./state { State }
 
@@ -11,6 +12,7 @@ fn Settings.new(saved: Calendar) -> Settings {
   Settings { time_zone: saved.time_zone, open_days: saved.open_days }
 }
 
+export query today(_: User, db: State, now: Now) -> time.Date { db.calendar.today(now) }
 export query settings(_: Staff, db: State) -> Settings { Settings(db.calendar) }
 export query time_zones(_: Staff) -> List<Text> { tzdata.names() }
 

@@ -6,6 +6,7 @@ import ./layout { Lobby }
 import ./account_screen
 import ./day_screen
 import ./floor_screen
+import ./my_days_screen
 import ./people_screen
 import ./reset_screens
 import ./settings_screen

@@ -114,6 +114,6 @@ pub view DeskLink(booking: MyBooking) {
   <a class="button desk-link" href="/days/{booking.date}">
     <Icon name={if @is_pinned { icons.pin } else { icons.check }}/>
     "Desk {booking.desk_name}"
-    if @is_pinned { <span class="sr-only">", pinned"</span> }
+    if @is_pinned { <span class="sr-only">"(pinned)"</span> }
   </a>
 }

@@ -3,12 +3,17 @@ import avatar { Avatar }
 import icons { Icon }
 import router
 import widgets/dialog
+import widgets/tabs
 import widgets/toasts
 import widgets/tooltips
 import ../../src/account
+import ../../src/office
 import ./sign_in { SignInAgain }
 
 const app_name = "Desks Near Your Team"
+
+// The first part of the address's path.
+live section: Text = router.segments().first() else ""
 
 // Goes around every screen.
 view Layout(children: view()) {
@@ -40,6 +45,7 @@ pub view Lobby(children: view()) in Layout {
 pub view Shell(children: view()) in Layout {
   live name = await Server.account.my_name()
   live is_manager = await Server.account.is_staff()
+  live today = await Server.office.today()
 
   task live { await Server.follow_changes() }
 
@@ -47,16 +53,26 @@ pub view Shell(children: view()) in Layout {
     <header>
       <a class="brand" href="/"><Icon name={icons.layout_grid}/>{app_name}</a>
       <nav>
-        <a href="/" aria-current={current("")}><Icon name={icons.calendar_range}/>"Week"</a>
+        <NavLink href="/" label="Week" icon={icons.calendar_range} is_current={@section == ""}/>
+        <NavLink
+          href="/days/{@today}"
+          label="Seating"
+          icon={icons.armchair}
+          is_current={@section == "days"}
+        />
+        <NavLink
+          href="/my-days"
+          label="My days"
+          icon={icons.calendar_check}
+          is_current={@section == "my-days"}
+        />
         if @is_manager {
-          <a href="/floor" aria-current={current("floor")}>
-            <Icon name={icons.pencil_ruler}/>"Floor"
-          </a>
-          <a href="/teams" aria-current={current("teams")}><Icon name={icons.shapes}/>"Teams"</a>
-          <a href="/people" aria-current={current("people")}><Icon name={icons.users}/>"People"</a>
-          <a href="/settings" aria-current={current("settings")}>
-            <Icon name={icons.settings}/>"Settings"
-          </a>
+          <NavLink
+            href="/floor"
+            label="Manage"
+            icon={icons.settings}
+            is_current={ManagerTab.from_name(@section) is not none}
+          />
         }
       </nav>
       <div class="row">
@@ -68,16 +84,38 @@ pub view Shell(children: view()) in Layout {
   </div>
 }
 
+view NavLink(label: Str, icon: icons.Drawing, is_current: Bool, ...a) {
+  <a aria-current={if is_current { "page" }} ...>
+    <Icon name={icon}/>{label}
+  </a>
+}
+
+// Each is named after its screen's address.
+table ManagerTab | label: Str {
+  floor          | "Floor plan"
+  teams          | "Teams"
+  people         | "People"
+  settings       | "Settings"
+}
+
 // Goes around the manager's screens. It only saves confusion, since the server checks each call.
 pub view ManagerShell(children: view()) in Shell {
   live is_manager = await Server.account.is_staff()
 
-  if @is_manager { children() } else { <p class="empty">"This screen is for office managers."</p> }
-}
-
-// The `aria-current` of a link to the screens whose paths begin with `section`.
-fn current(section: Str) -> Literal? {
-  if (router.segments().first() else "") == section { "page" } else { none }
+  if @is_manager {
+    <tabs.Tabs
+      id="manage"
+      aria-label="Manage the office"
+      items={ManagerTab.all}
+      selected={ManagerTab.from_name(@section) else ManagerTab.floor}
+      on.select={router.push("/{value.name}")}
+    >
+      view label(tab) { {tab.label} }
+    </tabs.Tabs>
+    <tabs.Panel id="manage" class="manager-panel">children()</tabs.Panel>
+  } else {
+    <p class="empty">"This screen is for office managers."</p>
+  }
 }
 
 // An input and its label. If what's typed is refused, Stet puts the reason after the label, inside

@@ -2,9 +2,9 @@
 import ../../src/account
 import ../../src/people { Person }
 import ../../src/roles { Role }
-import ./layout { Field, Shell }
+import ./layout { Field, ManagerShell }
 
-view PeopleScreen() at "/people" in Shell {
+view PeopleScreen() at "/people" in ManagerShell {
   live everyone = await Server.people.list()
   live is_admin = await Server.account.is_admin()
 
