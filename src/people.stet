@@ -13,6 +13,7 @@ import ./account_mail
 import ./roles
 import ./roles { Role }
 import ./state { database, Employee, State }
+import ./teams { Team }
 
 // If the role went to whoever joined first, a stranger could take over a new server. If no admin
 // can sign in, a new ADMIN_EMAIL adds another, who can then disable the old ones.
@@ -33,6 +34,7 @@ pub data Person {
   name: Text,
   email: Text,
   role: Role,
+  team: Team?,
   is_invited: Bool,
   is_disabled: Bool,
   may_change: Bool,
@@ -44,6 +46,7 @@ export query list(staff: Staff) -> List<Person> {
     name: account.name_of(database.state(), member.id),
     email: member.name,
     role: roles.with_rank(member.role),
+    team: teams.team_of(database.state(), member.id),
     is_invited: member.invited,
     is_disabled: member.disabled,
     may_change: member.role < staff.role

@@ -1,4 +1,4 @@
-import test_tabs { open_tab }
+import test_tabs { css, open_tab }
 import server/scenarios { TestClient, anonymous, checkpoint }
 import ./account { mailed_code, signed_in }
 import ./main { play }
@@ -25,17 +25,22 @@ test "an admin invites someone as staff, demotes them, and disables them"
     (office, since) = (signed_in("admin").open_tab("/account"), checkpoint())
     office.click("Manage")
     office.click("People")
+    office.click("Invite someone")
     office.type("Their name", "ann")
     office.type("Their email", "ann@example.com")
-    office.type("Their role", "staff")
+    office.type("Their role", "Office manager")
     office.click("Invite")
     anonymous().send(Server.reset.set_password(mailed_code("ann", since), "a-password"))
 
     ann = signed_in("ann")
     expect ann.send(Server.people.list()).size == 2
-    office.click("Make ann@example.com member")
+    office.click("Manage ann@example.com")
+    office.click("Make employee")
     expect ann.send(Server.people.list()) fails e and e.kind is :forbidden
-    office.click("Disable ann@example.com")
+    office.click("Manage ann@example.com")
+    office.click("Disable")
+    office.click("Disable it")
+    expect office.texts(css("td:nth-child(5)")) == ["Active", "Disabled"]
     expect ann.send(Server.people.list()) fails e and e.kind is :signed_out
   })
 }
