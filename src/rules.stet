@@ -44,13 +44,16 @@ pub State is saved_state.Stored {
   }
 }
 
-// Someone who is joining may add themselves, but not to a team.
+// People may give or change their own name, and nothing else.
 fn keeps_office(before: State, after: State, caller: Str) -> Bool {
   after.calendar == before.calendar
     and after.desks.all_changes(before.desks, (_, _, _) => false)
     and after.teams.all_changes(before.teams, (_, _, _) => false)
     and after.employees.all_changes(before.employees, (id, previous, current) => {
-      id == caller and previous is none and current?.team_id is none
+      id == caller
+        and current is some(employee)
+        and employee.team_id == previous?.team_id
+        and employee.has_left == (previous?.has_left else false)
     })
 }
 

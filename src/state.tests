@@ -44,6 +44,13 @@ test "only a manager changes who is in a team" {
   expect is_allowed("bo", manager, current => current.employees.put("ann", in_design))
 }
 
+test "someone may change their own name, but can't leave their team" {
+  renamed = Employee { name: "Bob", team_id: "design" }
+  expect is_allowed("bo", current => current.employees.put("bo", renamed))
+  expect not is_allowed("cy", current => current.employees.put("bo", renamed))
+  expect not is_allowed("bo", current => current.employees.put("bo", Employee { name: "Bo" }))
+}
+
 test "everyone's team exists" {
   in_sales = Employee { name: "Ann", team_id: "sales" }
   expect not is_allowed("bo", manager, current => current.employees.put("ann", in_sales))
