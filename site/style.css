@@ -90,6 +90,13 @@ fieldset[name=code] { display: contents }
 .desk.taken { border-color: var(--team); background-color: var(--team-fill); color: var(--team-ink) }
 .desk.mine { background-color: var(--team-ink); color: var(--card) }
 .desk[aria-pressed=true] { outline: 3px solid var(--primary); outline-offset: 1px; z-index: 1 }
+/* On a small square, the name gets the room that the equipment had. */
+.chart .tile { container: tile / inline-size }
+@container tile (width < 2.6rem) {
+  .tile .equipment-icons { display: none }
+  .tile > :is(b, span) { font-size: 1.3em }
+  .desk > small { font-size: 1.15em }
+}
 .unsuitable { background-image: repeating-linear-gradient(135deg, transparent 0 5px, color-mix(in oklab, currentColor 13%, transparent) 5px 7px) }
 .swatch { width: 1.1rem; height: 1.1rem; border: 1px solid var(--muted-foreground); border-radius: 3px; color: var(--foreground) }
 .my-seat { display: grid; gap: .3rem; padding: .9rem; border-radius: var(--radius); background: color-mix(in oklab, var(--primary) 11%, var(--card)) }
@@ -111,10 +118,14 @@ h1 .badge { vertical-align: middle }
 .turnout b { font-size: 1.8rem; line-height: 1 }
 .bar { height: .4rem; overflow: hidden; border-radius: 1rem; background: color-mix(in oklab, var(--foreground) 9%, transparent) }
 .bar > div { height: 100%; background: var(--team); transition: width .3s }
-.faces { display: flex; align-items: center; min-height: 1.75rem }
-.faces .avatar { margin-inline-end: -.2rem; outline: 2px solid var(--card) }
-.faces > small { margin-inline-start: .5rem }
+.faces { display: flex; flex-wrap: wrap; align-items: center; gap: 2px; min-height: 1.75rem }
 :is(.faces, td) .avatar { width: 1.75rem; height: 1.75rem; font-size: .68rem }
 .tick { display: inline-grid; place-items: center; width: 1.6rem; height: 1.6rem; border-radius: 50%; background: var(--team-fill); color: var(--team-ink); vertical-align: middle }
+@media (width < 40rem) {
+  .faces, .ticks .avatar { display: none }
+  .day { gap: .5rem }
+  .ticks :is(th, td) { padding-inline: .25rem; white-space: normal }
+  .ticks th * { white-space: normal }
+}
 .steps { display: grid; gap: .6rem; margin: 0 }
 .my-days { max-width: 44rem }

@@ -53,7 +53,9 @@ test "someone books, sees a teammate pull them over, pins their desk and cancels
 
     wait(1s)
     tab.click("Desk 5: ed of Sales")
+    expect tab.screen().contains("isn't saved yet")
     tab.click("Save changes")
+    expect not tab.screen().contains("isn't saved yet")
     expect who_sits(office.ed, tuesday) == "ed:5* flo:6"
     tab.type("Where?", "Near my team")
     tab.click("Save changes")

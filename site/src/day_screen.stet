@@ -91,6 +91,9 @@ view DayPlanner(day: Day, all_desks: List<PlacedDesk>) {
         >
           <ChoiceFields choice={edit @draft} all_desks={all_desks}/>
           if day.my_choice is some(saved) {
+            if @choice?.pinned_desk_id != saved.pinned_desk_id {
+              <small class="warning" role="status">"This choice of desk isn't saved yet."</small>
+            }
             <div class="row">
               <button class="primary">"Save changes"</button>
               <CancelButton date={day.date} choice={saved}/>

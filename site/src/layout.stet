@@ -16,7 +16,7 @@ const app_name = "Desks Near Your Team"
 live section: Text = router.segments().first() else ""
 
 // Goes around every screen.
-view Layout(children: view()) {
+pub view Layout(children: view()) {
   <title>{app_name}</title>
   if Server.session_ended { <SignInAgain/> }
 
@@ -31,7 +31,9 @@ view Layout(children: view()) {
 }
 
 // Goes around the screens that a visitor can see.
-pub view Lobby(children: view()) in Layout {
+pub view Lobby(children: view()) in Layout { <Welcome>children()</Welcome> }
+
+pub view Welcome(children: view()) {
   <main class="flow narrow lobby">
     <hgroup>
       <p class="brand"><Icon name={icons.layout_grid}/>{app_name}</p>

@@ -19,7 +19,7 @@ fn column_for(day: DaySummary) -> data_table.Column {
 pub view TeamTable(team: Team, week: Week) {
   live rows = week.teammates.map(person => Teammate { id: person.id, name: person.name })
   live columns = [data_table.column("name", "Teammate")] + week.days.map(column_for)
-  live table = data_table.table(@rows, row => row.id, @columns, is_paged: false)
+  live table = data_table.table(@rows, row => row.id, @columns)
 
   <section class="team-{team.color}">
     <h2>"{team.name}'s week"</h2>
@@ -32,6 +32,7 @@ pub view TeamTable(team: Team, week: Week) {
         }
       }
     </data_table.Table>
+    if @table.page_count > 1 { <data_table.Footer table={@table}/> }
   </section>
 }
 

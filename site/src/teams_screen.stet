@@ -116,7 +116,7 @@ view MemberPicker(team: Team, members: List<Colleague>, directory: Directory) {
 
   <combobox.MultiSelect
     aria-label="People in {team.name}"
-    placeholder="Add someone…"
+    placeholder="Add…"
     chosen={members.map(as_option)}
     options={@matches.map(as_option)}
     no_options="Nobody else has that name."
