@@ -11,7 +11,7 @@
 fieldset[name=code] { display: contents }
 
 .lobby { padding-top: 12vh }
-.lobby > hgroup { text-align: center }
+.lobby > hgroup { display: grid; justify-items: center; text-align: center }
 .lobby .brand { display: inline-flex; align-items: center; gap: .5rem; font-size: 1.5rem; font-weight: 650; color: var(--primary-text) }
 .short-form { max-width: 32rem }
 
