@@ -9,38 +9,52 @@ import ./score { Score }
 const tolerances = [6_000, 5_000, 4_000, 3_000, 1_500, 600]
 const tries_per_person = 300
 
-// Everyone in the plan must have a seat already.
-pub fn gather(edit plan: Plan, team_ids: [Text?], is_today: Bool) {
+// Everyone in the plan must have a seat already. `effort` limits the search on a large, busy day.
+pub fn gather(edit plan: Plan, team_ids: [Text?], is_today: Bool, effort: Int) {
   move_cost = if is_today { score.cost_of_moving_today } else { score.cost_of_moving }
   var best = Score(plan, team_ids, move_cost)
-  climb(edit plan, edit best)
+  for person in 0..plan.bookings.size {
+    if best.is_at_new_desk(person) { try_every_desk(edit plan, edit best, person) }
+  }
+
   if is_today { return }
 
+  // Half of the tries are for plain improvements, and the attempts share the other half.
+  tries = effort / best.effort_per_move() / 2
+  climb(edit plan, edit best, tries)
+  share = tries / (2 * tolerances.size)
   var rng = random.new(plan.bookings.size)
   for tolerance in tolerances {
     var trial = copy plan, trial_score = copy best
-    shake(edit trial, edit trial_score, edit rng, tolerance)
-    climb(edit trial, edit trial_score)
+    shake(edit trial, edit trial_score, edit rng, tolerance, share)
+    climb(edit trial, edit trial_score, share)
     if trial_score.total > best.total { (plan, best) = (trial, trial_score) }
   }
 }
 
-// Makes moves that improve the seating, until there are none left.
-fn climb(edit plan: Plan, edit current: Score) {
+// Makes moves that improve the seating, until there are none left or the tries run out.
+fn climb(edit plan: Plan, edit current: Score, max_tries: Int) {
+  var tries = 0
   loop {
     start = current.total
-    for person in 0..plan.bookings.size {
-      for desk in 0..plan.desks.size { try_move(edit plan, edit current, person, desk, 0) }
+    for person in current.lonely_first() {
+      if tries >= max_tries { return }
+      try_every_desk(edit plan, edit current, person)
+      tries += plan.desks.size
     }
 
     if current.total == start { return }
   }
 }
 
+fn try_every_desk(edit plan: Plan, edit current: Score, person: Int) {
+  for desk in 0..plan.desks.size { try_move(edit plan, edit current, person, desk, 0) }
+}
+
 // A team can't cross the room unless its first member makes things worse for a while. So this makes
 // random moves, and accepts less and less of a loss.
-fn shake(edit plan: Plan, edit current: Score, edit rng: Rng, tolerance: Int) {
-  tries = tries_per_person * plan.bookings.size
+fn shake(edit plan: Plan, edit current: Score, edit rng: Rng, tolerance: Int, max_tries: Int) {
+  tries = min(tries_per_person * plan.bookings.size, max_tries)
   for tries_left in reverse 0..tries {
     person = rng.below(plan.bookings.size)
     desk = desk_to_try(current, edit rng, person) else rng.below(plan.desks.size)

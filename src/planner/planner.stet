@@ -5,6 +5,10 @@ import ./clusters
 import ./matching
 import ./plan { Plan }
 
+// How much one change may search, in the units of `Score.effort_per_move`. Other changes wait
+// meanwhile, so this comes to a fraction of a second.
+pub const full_effort = 15_000_000
+
 // Returns each booking's desk, as a position in `desks`, or none if they can't all be seated.
 // `team_ids` has the team of each booking's owner.
 pub fn arrange(
@@ -12,13 +16,14 @@ pub fn arrange(
   bookings: List<Booking>,
   team_ids: [Text?],
   is_today: Bool,
+  effort: Int = full_effort,
 ) -> List<Int>? {
   claim if result is some(seats) { is_sound(desks, bookings, seats) }
 
   var plan = Plan(desks, bookings)
   matching.seat_everyone(edit plan)
   if plan.seats.any(seat => seat is none) { return none }
-  clusters.gather(edit plan, team_ids, is_today)
+  clusters.gather(edit plan, team_ids, is_today, effort)
   plan.seats.map(seat => seat else panic("everyone has been seated"))
 }
 

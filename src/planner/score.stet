@@ -70,6 +70,19 @@ pub fn Score.desk_of(self, person: Int) -> Int {
 pub fn Score.team_of(self, person: Int) -> [Int] { @members[@sitters[person].team] }
 pub fn Score.neighbors_of(self, desk: Int) -> [Int] { @places[desk].neighbors }
 
+pub fn Score.is_at_new_desk(self, person: Int) -> Bool {
+  @sitters[person].desk != @sitters[person].previous_desk
+}
+
+// Lists everyone, starting with those who have no teammate beside them.
+pub fn Score.lonely_first(self) -> List<Int> {
+  people = List.filled_by(@sitters.size, person => person)
+  people.sorted_by(person => @has_company(@desk_of(person), @sitters[person].team))
+}
+
+// Scoring a move looks at each teammate, and at a few dozen desks nearby.
+pub fn Score.effort_per_move(self) -> Int { 40 + (@members.map(team => team.size).max() else 0) }
+
 // `displaced` is whoever is at that desk. They take the one that `person` leaves.
 pub fn Score.move(edit self, person: Int, desk: Int, displaced: Int?) {
   vacated = @desk_of(person)

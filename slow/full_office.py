@@ -1,0 +1,107 @@
+#!/usr/bin/env python3
+"""Fills the largest floor through the built server, with more people than desks booking at once.
+
+It takes over a minute. Run it with: stet build && slow/full_office.py tmp/main
+"""
+import datetime, json, os, re, subprocess, sys, tempfile, time, urllib.error, urllib.request
+from concurrent.futures import ThreadPoolExecutor
+
+COLUMNS, ROWS, TEAMS = 24, 16, 32
+DESKS = COLUMNS * ROWS
+PEOPLE = DESKS + 6
+PORT = os.environ.get("PORT", "8099")
+URL, PASSWORD = f"http://127.0.0.1:{PORT}", "a-long-test-password"
+
+
+class Client:
+    def __init__(self):
+        self.cookie = ""
+
+    def call(self, export, **arguments):
+        headers = {"content-type": "application/json", "origin": URL, "cookie": self.cookie}
+        request = urllib.request.Request(f"{URL}/_calls/{export}", json.dumps(arguments).encode(), headers)
+        with urllib.request.urlopen(request, timeout=60) as reply:
+            if cookies := reply.headers.get_all("set-cookie"):
+                self.cookie = "; ".join(cookie.split(";")[0] for cookie in cookies)
+            return json.loads(reply.read() or "null")
+
+
+def wait_for(answer):
+    for _ in range(3000):
+        if found := answer():
+            return found
+        time.sleep(0.01)
+    raise TimeoutError(answer)
+
+
+def is_serving():
+    try:
+        return urllib.request.urlopen(f"{URL}/healthz", timeout=5).status == 200
+    except OSError:
+        return False
+
+
+def mailed_codes():
+    with open("server.log") as log:
+        return re.findall(r"/reset#([\w.-]+)", log.read())
+
+
+def signed_in(name):
+    client = Client()
+    client.call("account/sign_in", email=f"{name}@example.com", password=PASSWORD)
+    return client
+
+
+def set_up_office(admin):
+    for number in range(DESKS):
+        square = {"column": number % COLUMNS + 1, "row": number // COLUMNS + 1}
+        admin.call("desks/add", square=square, kinds=["monitor"])
+    people = []
+    for number in range(PEOPLE):
+        admin.call("people/invite", name=f"p{number}", email=f"p{number}@example.com", role="member")
+        [code] = wait_for(lambda: mailed_codes()[number:])
+        Client().call("reset/set_password", code=code, password=PASSWORD)
+        people.append(signed_in(f"p{number}"))
+    teams = [admin.call("teams/add", name=f"Team {number}") for number in range(TEAMS)]
+    for number, person in enumerate(admin.call("teams/directory")["people"]):
+        admin.call("teams/add_member", id=teams[number % TEAMS], person_id=person["id"])
+    return people
+
+
+def book(person, date):
+    try:
+        person.call("bookings/book", date=date, choice={"needs": ["monitor"]})
+        return "confirmed"
+    except urllib.error.HTTPError as refusal:
+        return json.load(refusal)["message"]
+
+
+def main():
+    wait_for(is_serving)
+    admin = signed_in("admin")
+    people = set_up_office(admin)
+    today = datetime.date.today()
+    monday = str(today + datetime.timedelta(days=14 - today.weekday()))
+
+    start = time.monotonic()
+    with ThreadPoolExecutor(8) as pool:
+        answers = list(pool.map(lambda person: book(person, monday), people))
+    print(f"A booking took {(time.monotonic() - start) / PEOPLE * 1000:.0f} ms on average.")
+
+    assert answers.count("confirmed") == DESKS, set(answers)
+    assert answers.count("Every desk is taken that day.") == PEOPLE - DESKS, set(answers)
+    seats = admin.call("days/seating", date=monday)["seats"]
+    assert len({seat["desk_id"] for seat in seats}) == len(seats) == DESKS
+
+
+program = os.path.abspath(sys.argv[1])
+settings = {"PORT": PORT, "ADMIN_EMAIL": "admin@example.com", "ADMIN_PASSWORD": PASSWORD, "SMTP": "log"}
+with tempfile.TemporaryDirectory() as folder:
+    os.chdir(folder)
+    with open("server.log", "w") as output:
+        server = subprocess.Popen([program], env=settings, stdout=output, stderr=output)
+    try:
+        main()
+    finally:
+        server.terminate()
+        server.wait()
