@@ -84,7 +84,7 @@ pub view CancelButton(date: Date, choice: Choice) {
 
 // A quick way to book, for someone who doesn't mind which desk they get.
 pub view BookingDialog(date: Date, needs: List<Equipment>, on.close) {
-  var draft = Draft.of(Choice { needs })
+  var draft = Draft<Choice>.blank().preset((edit blank) => blank.needs.set(needs))
 
   <dialog.Dialog aria-label="Book a day" on.close={on.close()}>
     <form

@@ -52,7 +52,7 @@ view DayScreen(date: Date) at "/days/{date}" in Shell {
 // The chart and the form share a draft, so that a tick marks the desks that lack it, and a click on
 // a desk chooses it.
 view DayPlanner(day: Day, all_desks: List<PlacedDesk>) {
-  var draft = Draft.of(day.my_choice else Choice { needs: day.my_last_needs })
+  var draft = Draft.of(copy day.my_choice else Choice { needs: day.my_last_needs })
   live obstacle = why_not_bookable(day)
   live choice = if @obstacle is none { @draft.value() } else { none }
 
@@ -82,6 +82,7 @@ view DayPlanner(day: Day, all_desks: List<PlacedDesk>) {
           key={day.my_choice is none}
           on.submit={
             if day.my_choice is none {
+              // allow(unchecked-edit): `book` only adds, and refuses a day that's already booked.
               await Server.bookings.book(day.date, form)
             } else {
               await Server.bookings.change(day.date, form)
