@@ -42,7 +42,11 @@ pub fn State.rearrange_all_days(edit self, tx: Tx) -> Date? {
 
 // Stops at the first day on which not everyone can be seated, and returns it.
 fn State.rearrange_each(edit self, dates: [Date], today: Date) -> Date? {
+  claim only_reseats(old self, self, today)
+
   for date in dates {
+    invariant only_reseats(old self, self, today)
+
     if not @rearrange(date, today, planner.full_effort / dates.size) { return date }
   }
 
@@ -50,14 +54,22 @@ fn State.rearrange_each(edit self, dates: [Date], today: Date) -> Date? {
 }
 
 fn State.days_of(self, person_id: Str, first_day: Date) -> List<Date> {
-  keys = @bookings.all_by(it => it.person).under(person_id).from((person_id, first_day)).keys()
-  keys.map(key => key.0)
+  keys = @bookings.all_with_key(it => it.person, person_id).keys()
+  keys.map(key => key.0).filter(date => date >= first_day)
 }
 
 pub fn State.today(self, tx: Tx) -> Date { @calendar.today(tx.now) }
 
 // Returns false, and changes nothing, if not everyone can be seated.
 fn State.rearrange(edit self, date: Date, today: Date, effort: Int) -> Bool {
+  claim only_reseats(old self, self, today)
+  claim if result {
+    every id: Text {
+      if @bookings.row((date, id)) is some(booking) { @has_suitable_desk(booking) }
+    }
+  }
+
+  if date < today { panic("a day that has passed isn't rearranged") }
   desks = @desks.all().to_list()
   rows = @bookings.all().under(date).to_list()
   bookings = rows.map(((_, booking)) => booking)
@@ -65,9 +77,28 @@ fn State.rearrange(edit self, date: Date, today: Date, effort: Int) -> Bool {
   seats = planner.arrange(desks, bookings, team_ids, is_today: date == today, effort: effort)
     else return false
   for person, (key, booking) in rows {
+    invariant only_reseats(old self, self, today)
+    invariant every done in 0..person {
+      @bookings.row(rows[done].0) is some(saved) and @has_suitable_desk(saved)
+    }
+
     (desk_id, _) = desks[seats[person]]
-    if desk_id != booking.desk_id { @bookings.put(key, Booking { ..booking, desk_id }) }
+    if @bookings.get(key)?.desk_id != desk_id { @bookings.put(key, Booking { ..booking, desk_id }) }
   }
 
   true
+}
+
+// All that has changed is that some unpinned bookings, from today on, are at other suitable desks.
+spec fn only_reseats(before: State, after: State, today: Date) -> Bool {
+  every key: (Date, Text) {
+    match (before.bookings.row(key), after.bookings.row(key)) {
+      (none, none) => true
+      (some(previous), some(current)) => current.needs == previous.needs
+        and current.is_pinned == previous.is_pinned
+        and (current.desk_id == previous.desk_id
+          or (not current.is_pinned and key.0 >= today and after.has_suitable_desk(current)))
+      else => false
+    }
+  }
 }

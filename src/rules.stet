@@ -13,20 +13,37 @@ pub State is saved_state.Stored {
     (caller, is_manager) = (copy tx.user_id, tx.role >= Role.staff.rank())
     today = before.calendar.today(tx.now)
 
-    tx.guard_rule(
-      "only a manager changes the office",
-      is_manager or keeps_office(before, after, caller),
-    )
-    tx.guard_rule("nobody loses a confirmed day", keeps_days(before, after, caller, is_manager))
-    tx.guard_rule("people make only their own choices", keeps_choices(before, after, caller))
-    tx.guard_rule("nobody is moved from a pinned desk", keeps_pins(before, after, caller))
-    tx.guard_rule("a pinned desk stays where it is", keeps_pinned_desks(before, after, today))
-    tx.guard_rule("a desk that's given has what's needed", gives_suitable_desks(before, after))
-    tx.guard_rule("a booked desk keeps what's needed", keeps_desks_suitable(before, after, today))
-    tx.guard_rule("a day that has passed never changes", keeps_past(before, after, today))
+    is_permitted = is_manager or keeps_office(before, after, caller)
+    kept_office = tx.keeps_rule("only a manager changes the office", is_permitted)
+    proved require kept_office
 
-    only_own_needs = last_needs.all_changes(before.last_needs, (id, _, _) => id == caller)
-    tx.guard_rule("only your own ticks are remembered for you", only_own_needs)
+    kept_days =
+      tx.keeps_rule("nobody loses a confirmed day", keeps_days(before, after, caller, is_manager))
+    proved require kept_days
+
+    kept_choices =
+      tx.keeps_rule("people make only their own choices", keeps_choices(before, after, caller))
+    proved require kept_choices
+
+    kept_pins =
+      tx.keeps_rule("nobody is moved from a pinned desk", keeps_pins(before, after, caller))
+    proved require kept_pins
+
+    kept_needs =
+      tx.keeps_rule("a desk that's given has what's needed", gives_suitable_desks(before, after))
+    proved require kept_needs
+
+    kept_past =
+      tx.keeps_rule("a day that has passed never changes", keeps_past(before, after, today))
+    proved require kept_past
+
+    only_own_ticks = last_needs.all_changes(before.last_needs, (id, _, _) => id == caller)
+    kept_ticks = tx.keeps_rule("only your own ticks are remembered for you", only_own_ticks)
+    proved require kept_ticks
+
+    // These two are checked on every change, but aren't proved.
+    tx.guard_rule("a pinned desk stays where it is", keeps_pinned_desks(before, after, today))
+    tx.guard_rule("a booked desk keeps what's needed", keeps_desks_suitable(before, after, today))
   }
 
   fn invariants(before: State, after: State, edit checks: saved_state.Checks) {

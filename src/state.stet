@@ -45,13 +45,13 @@ pub DeskIndexes is store.Indexes<Text, Desk> {
 // One person's day. Unless it's pinned, its desk may change whenever the day is rearranged.
 pub data Booking { desk_id: Text, needs: List<Equipment>, is_pinned: Bool }
 
-pub data BookingIndexes { desk: store.Index<(Text, Date)>, person: store.Index<(Text, Date)> }
+pub data BookingIndexes { desk: store.Index<(Text, Date)>, person: store.Index<Text> }
 
 pub BookingIndexes is store.Indexes<(Date, Text), Booking> {
   fn add_keys(edit self, key: (Date, Text), booking: Booking) {
     (date, person_id) = key
     @desk.add_unique((booking.desk_id, date))
-    @person.add((person_id, date))
+    @person.add(person_id)
   }
 }
 
