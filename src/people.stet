@@ -69,8 +69,8 @@ Invitation is backend.Change {
     if @role is not :member { roles.check_at_least(staff.role, :admin) }
     member = password_reset.invite(edit tx, @email, members.as_staff(staff), database)
     members.set_role(edit tx, member.id, @role.rank(), members.as_staff(staff), database)
-    team_id = db.employees.get(member.id)?.team_id
-    db.employees.put(member.id, Employee { name: @name, team_id })
+    known = db.employees.get(member.id) else Employee { name: @name }
+    db.employees.put(member.id, Employee { ..known, name: @name })
   }
 }
 

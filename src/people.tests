@@ -64,3 +64,14 @@ test "an admin can disable another, even the first, but not themselves" with sce
     expect ann.send(Server.people.set_disabled(ann_id, true)) fails e and e.kind is :forbidden
   })
 }
+
+test "someone who is invited again stays in their team" with scenarios {
+  play(() => {
+    admin = signed_in("admin")
+    admin.send(Server.people.invite("an", "ann@example.com", :member))
+    admin.send(Server.teams.add_member(admin.send(Server.teams.add("Design")), id_of(admin, "ann")))
+    admin.send(Server.people.invite("Ann", "ann@example.com", :member))
+    expect admin.send(Server.people.list())
+      .any(it => it.name == "Ann" and it.team?.name == "Design")
+  })
+}
