@@ -75,6 +75,18 @@ test "someone else's unpinned desk can be pinned for a later day, but not for to
   })
 }
 
+test "a teammate's booking pulls you over on a later day, but not today" {
+  play(() => {
+    sample.Office { ed, flo, .. } = sample.small_office()
+    for date in [monday, tuesday] {
+      ed.send(booking(date))
+      flo.send(booking(date, [:standing]))
+    }
+
+    expect who_sits(ed, monday) == "ed:3 flo:6" and who_sits(ed, tuesday) == "ed:5 flo:6"
+  })
+}
+
 test "a booking that can't work is explained" {
   play(() => {
     (manager, ann) = (signed_in("admin"), joined("ann"))

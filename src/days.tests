@@ -1,10 +1,13 @@
 // The day's screen. sample.tests has a picture of the office.
 import test_tabs { css }
 import server/scenarios { becomes_true, wait }
+import ../share/grid { Square }
+import ./account { signed_in }
 import ./bookings { booking, who_sits }
 import ./calendar { monday, tuesday }
 import ./main { play }
 import ./sample { small_office }
+import ./desks
 
 with scenarios, test_tabs
 
@@ -29,6 +32,26 @@ test "the chart, its figures and the table show who sits where" {
     expect tab.texts(css("td .name")) == ["Admin", "ann", "bo", "cy", "ed"]
     expect tab.texts(css("td:nth-child(3)")) == ["3, pinned", "2", "1, pinned", "6", "4, pinned"]
     expect tab.texts(css("td:nth-child(4)")) == ["", "bo", "ann", "", ""]
+  })
+}
+
+test "a teammate at your corner is next to you, and one across the aisle isn't" {
+  play(() => {
+    office = small_office()
+    office.ann.send(booking(tuesday, pin: office.desk(2)))
+    office.bo.send(booking(tuesday, pin: office.desk(3)))
+    office.cy.send(booking(tuesday, pin: office.desk(5)))
+    expect office.ann.open_tab(tuesdays_screen).is_visible("Next to bo")
+  })
+}
+
+test "the chart leaves out the empty squares around the desks" {
+  play(() => {
+    admin = signed_in("admin")
+    _ = admin.send(Server.desks.add(Square { column: 9, row: 4 }, []))
+    tab = admin.open_tab(tuesdays_screen)
+    (desk, all) = (tab.bounding_box("Desk 1: free"), tab.bounding_box(css(".squares")))
+    expect (desk.x - all.x).abs() < 10.0 and (desk.y - all.y).abs() < 10.0
   })
 }
 

@@ -26,6 +26,7 @@ test "the week counts your teammates, and not you or other teams" {
     expect tab.count(css(".day .team-badge")) == 1
       and tab.has_text(css(".day:nth-child(4)"), "Best day")
     expect tab.attribute(css(".day:nth-child(2) .bar div"), "style")?.contains("66%") == true
+    expect tab.texts(css(".day:nth-child(2) .avatar")) == ["b", "d"]
     expect tab.texts(css("td .name")) == ["bo", "cy", "di"]
     expect tab.texts(css("td:nth-child(3)")) == ["In", "Out", "In"]
 
@@ -62,6 +63,17 @@ test "someone books from the week, and their teammate's screen follows" {
     expect becomes_true(5s, () => flos.is_visible("Most of your team is in on Wednesday."))
     eds.click("Desk 6")
     expect eds.address() == "/days/2027-03-03"
+  })
+}
+
+test "a day is offered until its last desk is taken" {
+  play(() => {
+    sample.Office { admin, ann, bo, cy, di, ed, flo, .. } = small_office()
+    for person in [bo, cy, di, ed, flo] { person.send(booking(tuesday)) }
+    tab = ann.open_tab("/")
+    expect tab.is_visible("1 desk free") and tab.is_enabled("Book Tuesday, Mar 2")
+    admin.send(booking(tuesday))
+    expect becomes_true(5s, () => tab.is_disabled("Book Tuesday, Mar 2"))
   })
 }
 
