@@ -2,7 +2,7 @@
 
 ## Open questions
 - **May someone be moved on the day itself?** They may already be sitting down. So today's seating is never shuffled just to improve the clusters, and nobody can pin a desk that someone else has today. An unpinned person is still moved if that's the only way to give someone the equipment they need. Their screen shows it, but no mail is sent.
-- **May a manager overrule a pin?** Not now. While a desk is pinned for today or later, it can't be removed, moved on the grid or stripped of what that person needs. The manager is told whom to ask.
+- **May a manager overrule a pin?** Not now. While a desk is pinned for today or later, it can't be removed, moved on the grid or stripped of what that person needs. The manager has to ask them to unpin it.
 - **What happens to a leaver's days?** Disabling an account frees its bookings from today on, or they would block desks for weeks. That's the only way to lose a day without canceling it yourself.
 - **What is "most of a team"?** More than half of your teammates, not counting you. The days with the highest turnout are marked too, even if that's half or less.
 
@@ -19,7 +19,9 @@
 ## Other rules
 - A visitor sees only the sign-in form. People join by a manager's invitation.
 - An employee sees the floor, everyone's name and team, who sits where on each day, and whether they've pinned it.
-- What you tick is shown only to you, though others can see what your desk has. Only managers see email addresses.
+- What you tick is shown only to you, though others can see what your desk has, and may guess from a refusal that you need it. Only managers see email addresses.
+- What you last ticked is ticked for your next booking. The six kinds of equipment are fixed.
+- You can change the name that's shown for you.
 - A manager books like anyone else. An admin is a manager who also gives out roles.
 - A person is in at most one team. Deleting a team leaves its people in none, with their bookings.
 - You can book an open day from today to 8 weeks ahead, by the office's time zone. A new office is open Monday to Friday, on UTC.
@@ -28,5 +30,7 @@
 - A booking is refused for lack of a desk only if no way of moving the unpinned people would fit everyone.
 - You can pin a desk that someone has been given for a later day, if they haven't pinned it and can sit elsewhere.
 - A change to a desk is refused if it would leave anyone who is booked without a suitable one.
+- A later day is rearranged after each booking, cancellation, change of desks and move between teams. Nobody is moved unless it makes room or improves the clusters.
+- A past day is drawn with the desks and teams as they are now.
 - Two desks are next to each other if their squares touch, at a side or a corner.
 - The grid has up to 24 columns and 16 rows.
