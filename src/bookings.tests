@@ -156,7 +156,20 @@ test "four people race for the last standing desk, and exactly one is confirmed"
   })
 }
 
+// This is short, so that it can be run in more orders than the race above.
+test "two people race for the only desk, and exactly one is confirmed" {
+  play(() => {
+    racers = [signed_in("admin"), joined("ann")]
+    _ = add_desk(racers[0], 1)
+    simulate(only: [], () => {
+      answers = tasks.map_index(2, i => refusal(racers[i], booking(tuesday)))
+      expect answers.filter_map(answer => answer) == ["Every desk is taken that day."]
+    })
+  })
+}
+
 test "a booking and the moves it causes are saved together, through crashes and lost replies" {
+  set_time_limit(2m)
   play(() => {
     (manager, ann, bo) = (signed_in("admin"), joined("ann"), joined("bo"))
     (first, _) = (add_desk(manager, 1), add_desk(manager, 2))

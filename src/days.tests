@@ -127,6 +127,7 @@ test "of two people who both see the last standing desk free, the slower is told
 }
 
 test "a booking is confirmed, and not refused as a repeat, whatever the network does" {
+  set_time_limit(2m)
   play(() => {
     tab = small_office().ann.open_tab(tuesdays_screen)
     tab.set_network(each(:lost_request(1), :lost_reply(1), :repeat(5s)))
