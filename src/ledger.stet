@@ -19,6 +19,10 @@ pub fn State.cancel(edit self, tx: Tx, date: Date) {
 
 // Frees the days of someone whose account has been disabled.
 pub fn State.release_days_of(edit self, tx: Tx, person_id: Str) {
+  claim every key: (Date, Text) {
+    if key.1 != person_id { is_same_choice((old @bookings).row(key), @bookings.row(key)) }
+  }
+
   dates = @days_of(person_id, @today(tx))
   for date in dates { @bookings.remove((date, person_id)) }
   _ = @rearrange_each(dates, @today(tx))
@@ -63,6 +67,7 @@ pub fn State.today(self, tx: Tx) -> Date { @calendar.today(tx.now) }
 // Returns false, and changes nothing, if not everyone can be seated.
 fn State.rearrange(edit self, date: Date, today: Date, effort: Int) -> Bool {
   claim only_reseats(old self, self, today)
+  claim keeps_other_days(old self, self, date)
   claim if result {
     every id: Text {
       if @bookings.row((date, id)) is some(booking) { @has_suitable_desk(booking) }
@@ -78,6 +83,7 @@ fn State.rearrange(edit self, date: Date, today: Date, effort: Int) -> Bool {
     else return false
   for person, (key, booking) in rows {
     invariant only_reseats(old self, self, today)
+    invariant keeps_other_days(old self, self, date)
     invariant every done in 0..person {
       @bookings.row(rows[done].0) is some(saved) and @has_suitable_desk(saved)
     }
@@ -100,5 +106,11 @@ spec fn only_reseats(before: State, after: State, today: Date) -> Bool {
           or (not current.is_pinned and key.0 >= today and after.has_suitable_desk(current)))
       else => false
     }
+  }
+}
+
+spec fn keeps_other_days(before: State, after: State, date: Date) -> Bool {
+  every key: (Date, Text) {
+    if key.0 != date { identical(after.bookings.row(key), before.bookings.row(key)) }
   }
 }

@@ -4,6 +4,7 @@
 //
 // Nothing here sets a password or an address, since whoever can do that can sign in as anyone, and
 // read what's private to them. People choose their own passwords, by a link that's mailed to them.
+import calls
 import server/backend { After, Staff, Tx }
 import server/members
 import server/password_reset
@@ -93,6 +94,11 @@ export mutation set_disabled(
   id: Text,
   is_disabled: Bool,
 ) {
+  // The library refuses this too, but the proof that a manager keeps their own days can't see that.
+  if id == tx.user_id {
+    fail calls.forbidden("You can't disable or enable your own account.")
+  }
+
   if is_disabled {
     members.disable(edit tx, id, members.as_staff(staff), database)
   } else {

@@ -29,6 +29,10 @@ pub State is saved_state.Stored {
       tx.keeps_rule("nobody is moved from a pinned desk", keeps_pins(before, after, caller))
     proved require kept_pins
 
+    is_alone = changes_one_own_day(before, after, caller)
+    kept_own_days = tx.keeps_rule("a change to your own day changes nothing else", is_alone)
+    proved require kept_own_days
+
     kept_needs =
       tx.keeps_rule("a desk that's given has what's needed", gives_suitable_desks(before, after))
     proved require kept_needs
@@ -98,6 +102,39 @@ fn keeps_pins(before: State, after: State, caller: Str) -> Bool {
     (some(chosen), some(booking)) = (previous, current) else return true
     owner == caller or not chosen.is_pinned or booking.desk_id == chosen.desk_id
   })
+}
+
+// The three rules above let off the caller, since a rule can't see what they asked for. This one
+// narrows that to a single day, in a change that does nothing else. So booking one day can't upset
+// another, and a manager's change to the office can't upset their own.
+fn changes_one_own_day(before: State, after: State, caller: Str) -> Bool {
+  after.bookings.all_changes(before.bookings, ((date, owner), previous, current) => {
+    owner != caller
+      or is_same_choice(previous, current)
+      or (is_same_office(before, after) and changes_only_day(before, after, date))
+  })
+}
+
+// Whether nothing differs that the booking's owner decides.
+fn is_same_choice(previous: Booking?, current: Booking?) -> Bool {
+  match (previous, current) {
+    (none, none) => true
+    (some(chosen), some(booking)) => booking.needs == chosen.needs
+      and booking.is_pinned == chosen.is_pinned
+      and (not chosen.is_pinned or booking.desk_id == chosen.desk_id)
+    else => false
+  }
+}
+
+fn is_same_office(before: State, after: State) -> Bool {
+  after.calendar == before.calendar
+    and after.desks.all_changes(before.desks, (_, _, _) => false)
+    and after.teams.all_changes(before.teams, (_, _, _) => false)
+    and after.employees.all_changes(before.employees, (_, _, _) => false)
+}
+
+fn changes_only_day(before: State, after: State, date: Date) -> Bool {
+  after.bookings.all_changes(before.bookings, ((changed, _), _, _) => changed == date)
 }
 
 fn keeps_pinned_desks(before: State, after: State, today: Date) -> Bool {

@@ -95,6 +95,53 @@ test "nobody is moved from a pinned desk" {
   expect not is_allowed("cy", manager, current => current.bookings.put((tuesday, "bo"), moved))
 }
 
+// What a slip might do to Bo's pinned Tuesday.
+fn upset_bos_day(edit current: State) {
+  upset: Booking? =
+    each(none, Booking { ..bos, desk_id: "plain" }, Booking { ..bos, is_pinned: false })
+
+  match upset {
+    some(booking) => current.bookings.put((tuesday, "bo"), booking)
+    none => current.bookings.remove((tuesday, "bo"))
+  }
+}
+
+test "booking one day can't upset another of your own" {
+  expect not is_allowed("bo", current => {
+    current.bookings.put((wednesday, "bo"), bos)
+    upset_bos_day(edit current)
+  })
+
+  expect not is_allowed("cy", current => {
+    current.bookings.put((wednesday, "cy"), cys)
+    current.bookings.put((tuesday, "cy"), Booking { ..cys, needs: [] })
+  })
+}
+
+type OfficePart = desks | teams | employees | calendar
+
+fn change_office(edit current: State, changed: OfficePart) {
+  match changed {
+    :desks => current.desks.put("new", desk_at(9, []))
+    :teams => current.teams.put("sales", Team { name: "Sales", color: 1 })
+    :employees => current.employees.put("bo", Employee { name: "Bo" })
+    :calendar => current.calendar.open_days = [1]
+  }
+}
+
+test "a manager's change to the office may reseat them, but can't upset their own day" {
+  changed = each(OfficePart.all)
+  expect is_allowed("cy", manager, current => {
+    change_office(edit current, changed)
+    current.bookings.put((tuesday, "cy"), Booking { ..cys, desk_id: "spare screen" })
+  })
+
+  expect not is_allowed("bo", manager, current => {
+    change_office(edit current, changed)
+    upset_bos_day(edit current)
+  })
+}
+
 test "a pinned desk stays where it is" {
   expect is_allowed("cy", manager, current => current.desks.put("screen", desk_at(9, [:monitor])))
   expect not is_allowed("cy", manager, current => current.desks.put("window", desk_at(9, [])))
