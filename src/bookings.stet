@@ -6,7 +6,7 @@ import server/backend { Now, Tx, User }
 import ../share/equipment { Equipment }
 import ./account
 import ./calendar { weeks_ahead }
-import ./state { Booking, State }
+import ./state { Booking, keeps_choices_except, State }
 
 // The part of a booking that its owner decides.
 pub data Choice { needs: List<Equipment> = [], pinned_desk_id: Text? = none }
@@ -29,6 +29,9 @@ export query upcoming(user: User, db: State, now: Now) -> List<MyBooking> {
 }
 
 export mutation book(user: User, edit db: State, edit tx: Tx, date: Date, choice: Choice) {
+  claim if succeeds { is_granted(db, date, tx.user_id, choice) }
+  claim keeps_choices_except(old db, db, date, tx.user_id)
+
   check_not_past(date, db.today(tx))
   if db.own_booking(user, date) is not none {
     fail calls.invalid("You've already booked that day.")
@@ -49,16 +52,42 @@ export mutation change(
   date: Date,
   choice: Edit<Choice>,
 ) -> Choice {
+  claim if succeeds {
+    last Edit<Choice>.over(choice, _, _) returned typed and is_granted(db, date, tx.user_id, typed)
+  }
+
+  claim keeps_choices_except(old db, db, date, tx.user_id)
+
   check_not_past(date, db.today(tx))
   save(edit db, tx, user, date, choice.over(saved_choice(db, user, date)))
   saved_choice(db, user, date)
 }
 
 export mutation cancel(user: User, edit db: State, edit tx: Tx, date: Date, seen: Seen<Choice>) {
+  // The two ids are always the same, but a proof doesn't know that.
+  claim if succeeds and user.id == tx.user_id { db.saved_booking(date, user.id) is none }
+  claim keeps_choices_except(old db, db, date, tx.user_id)
+
   booking = db.own_booking(user, date) else return
   check_not_past(date, db.today(tx))
   seen.check_unchanged(Choice(booking))
   db.cancel(tx, date)
+}
+
+// The saved booking has just the needs and the pin that were asked for, and its desk has all that
+// was ticked. This doesn't call the helpers that `save` does, so it can't share a slip with them.
+spec fn is_granted(db: State, date: Date, person_id: Text, asked: Choice) -> Bool {
+  booking = db.saved_booking(date, person_id) else return false
+  desk = db.desks.row(booking.desk_id) else return false
+  has_pin = match asked.pinned_desk_id {
+    some(id) => booking.is_pinned and booking.desk_id == id
+    none => not booking.is_pinned
+  }
+
+  has_pin and every kind: Equipment {
+    booking.needs.has(kind) == asked.needs.has(kind)
+      and (desk.equipment.has(kind) or not asked.needs.has(kind))
+  }
 }
 
 fn saved_choice(db: State, user: User, date: Date) -> Choice {

@@ -7,12 +7,18 @@ import ./planner/planner
 // where they were before, and is "" if they're new. If this returns false there's no room, and the
 // change has to fail.
 pub fn State.book(edit self, tx: Tx, date: Date, take booking: Booking) -> Bool {
+  claim keeps_choices_except(old self, self, date, tx.user_id)
+  claim is_same_choice(booking, @saved_booking(date, tx.user_id))
+
   @last_needs.put(tx.user_id, booking.needs)
   @bookings.put((date, tx.user_id), booking)
   @rearrange(date, @today(tx), planner.full_effort)
 }
 
 pub fn State.cancel(edit self, tx: Tx, date: Date) {
+  claim keeps_choices_except(old self, self, date, tx.user_id)
+  claim @saved_booking(date, tx.user_id) is none
+
   @bookings.remove((date, tx.user_id))
   _ = @rearrange(date, @today(tx), planner.full_effort)  // Those who are left already have desks.
 }
@@ -113,4 +119,16 @@ spec fn keeps_other_days(before: State, after: State, date: Date) -> Bool {
   every key: (Date, Text) {
     if key.0 != date { identical(after.bookings.row(key), before.bookings.row(key)) }
   }
+}
+
+// Apart from this one booking, nobody has gained or lost a day, a need or a pinned desk.
+pub spec fn keeps_choices_except(before: State, after: State, date: Date, person_id: Text) -> Bool {
+  every key: (Date, Text) {
+    key == (date, person_id) or is_same_choice(before.bookings.row(key), after.bookings.row(key))
+  }
+}
+
+// Only a claim can call this, so it shows other modules' code nothing.
+pub spec fn State.saved_booking(self, date: Date, person_id: Text) -> Booking? {
+  @bookings.row((date, person_id))
 }
