@@ -25,23 +25,33 @@ pub fn State.cancel(edit self, tx: Tx, date: Date) {
 
 // Frees the days of someone whose account has been disabled.
 pub fn State.release_days_of(edit self, tx: Tx, person_id: Str) {
-  claim every key: (Date, Text) {
-    if key.1 != person_id { is_same_choice((old @bookings).row(key), @bookings.row(key)) }
-  }
+  claim frees_only_days_of(old self, self, person_id, @today(tx))
 
   dates = @days_of(person_id, @today(tx))
-  for date in dates { @bookings.remove((date, person_id)) }
+  for done, date in dates {
+    invariant every key: (Date, Text) {
+      is_freed = key.1 == person_id and dates[..done].has(key.0)
+      identical(@bookings.row(key), if is_freed { none } else { (old @bookings).row(key) })
+    }
+
+    @bookings.remove((date, person_id))
+  }
+
   _ = @rearrange_each(dates, @today(tx))
 }
 
 // Seats someone with their new team.
 pub fn State.rearrange_days_of(edit self, tx: Tx, person_id: Str) {
+  claim only_reseats(old self, self, @today(tx))
+
   _ = @rearrange_each(@days_of(person_id, @today(tx)), @today(tx))
 }
 
 // Follows a change to the desks. If that leaves someone with nowhere to sit, this returns the day,
 // and the change has to fail.
 pub fn State.rearrange_all_days(edit self, tx: Tx) -> Date? {
+  claim only_reseats(old self, self, @today(tx))
+
   var dates = List<Date>()
   for (date, _) in @bookings.all().from(@today(tx)).keys() {
     if dates.last() != date { dates.push(date) }
@@ -64,7 +74,12 @@ fn State.rearrange_each(edit self, dates: [Date], today: Date) -> Date? {
 }
 
 fn State.days_of(self, person_id: Str, first_day: Date) -> List<Date> {
+  claim every date: Date {
+    result.has(date) == (date >= first_day and @bookings.row((date, person_id)) is not none)
+  }
+
   keys = @bookings.all_with_key(it => it.person, person_id).keys()
+  prove every key in keys { key.1 == person_id and @bookings.row(key) is not none }
   keys.map(key => key.0).filter(date => date >= first_day)
 }
 
@@ -121,10 +136,28 @@ spec fn keeps_other_days(before: State, after: State, date: Date) -> Bool {
   }
 }
 
-// Apart from this one booking, nobody has gained or lost a day, a need or a pinned desk.
+// Nobody has gained or lost a day, a need or a pinned desk.
+pub spec fn keeps_all_choices(before: State, after: State) -> Bool {
+  every key: (Date, Text) {
+    is_same_choice(before.bookings.row(key), after.bookings.row(key))
+  }
+}
+
+// The same, apart from this one booking.
 pub spec fn keeps_choices_except(before: State, after: State, date: Date, person_id: Text) -> Bool {
   every key: (Date, Text) {
     key == (date, person_id) or is_same_choice(before.bookings.row(key), after.bookings.row(key))
+  }
+}
+
+// This person has no booking from today on, and every other choice is as it was.
+pub spec fn frees_only_days_of(before: State, after: State, person_id: Str, today: Date) -> Bool {
+  every key: (Date, Text) {
+    if key.1 == person_id and key.0 >= today {
+      after.bookings.row(key) is none
+    } else {
+      is_same_choice(before.bookings.row(key), after.bookings.row(key))
+    }
   }
 }
 

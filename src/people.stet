@@ -94,6 +94,14 @@ export mutation set_disabled(
   id: Text,
   is_disabled: Bool,
 ) {
+  // Days are freed only along with disabling their owner's account, and then all of them are.
+  claim before State.release_days_of(_, _, person_id) { members.disable(id: person_id) returned _ }
+  claim if succeeds and is_disabled and db.employees.row(id) is not none {
+    state.frees_only_days_of(old db, db, id, db.today(tx))
+  }
+
+  claim if not is_disabled { state.keeps_all_choices(old db, db) }
+
   // The library refuses this too, but the proof that a manager keeps their own days can't see that.
   if id == tx.user_id {
     fail calls.forbidden("You can't disable or enable your own account.")
