@@ -51,21 +51,38 @@ pub fn State.rearrange_days_of(edit self, tx: Tx, person_id: Str) {
 // and the change has to fail.
 pub fn State.rearrange_all_days(edit self, tx: Tx) -> Date? {
   claim only_reseats(old self, self, @today(tx))
+  claim if result is none { @suits_everyone_from(@today(tx)) }
 
+  @rearrange_each(@booked_days(@today(tx)), @today(tx))
+}
+
+fn State.booked_days(self, first_day: Date) -> List<Date> {
+  claim every key: (Date, Text) {
+    if key.0 >= first_day and @bookings.row(key) is not none { result.has(key.0) }
+  }
+
+  proof key_order.of_days(first_day)
   var dates = List<Date>()
-  for (date, _) in @bookings.all().from(@today(tx)).keys() {
+  keys = @bookings.all().from(first_day).keys()
+  for done, (date, _) in keys {
+    invariant every earlier in 0..done { dates.has(keys[earlier].0) }
+
     if dates.last() != date { dates.push(date) }
   }
 
-  @rearrange_each(dates, @today(tx))
+  dates
 }
 
 // Stops at the first day on which not everyone can be seated, and returns it.
 fn State.rearrange_each(edit self, dates: [Date], today: Date) -> Date? {
   claim only_reseats(old self, self, today)
+  claim if result is none {
+    every date in dates { @suits_everyone(date) }
+  }
 
-  for date in dates {
+  for done, date in dates {
     invariant only_reseats(old self, self, today)
+    invariant every earlier in 0..done { @suits_everyone(dates[earlier]) }
 
     if not @rearrange(date, today, planner.full_effort / dates.size) { return date }
   }
@@ -89,11 +106,7 @@ pub fn State.today(self, tx: Tx) -> Date { @calendar.today(tx.now) }
 fn State.rearrange(edit self, date: Date, today: Date, effort: Int) -> Bool {
   claim only_reseats(old self, self, today)
   claim keeps_other_days(old self, self, date)
-  claim if result {
-    every id: Text {
-      if @bookings.row((date, id)) is some(booking) { @has_suitable_desk(booking) }
-    }
-  }
+  claim if result { @suits_everyone(date) }
 
   if date < today { panic("a day that has passed isn't rearranged") }
   desks = @desks.all().to_list()
@@ -114,6 +127,12 @@ fn State.rearrange(edit self, date: Date, today: Date, effort: Int) -> Bool {
   }
 
   true
+}
+
+spec fn State.suits_everyone(self, date: Date) -> Bool {
+  every id: Text {
+    if @bookings.row((date, id)) is some(booking) { @has_suitable_desk(booking) }
+  }
 }
 
 // All that has changed is that some unpinned bookings, from today on, are at other suitable desks.

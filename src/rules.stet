@@ -11,7 +11,7 @@ pub State is saved_state.Stored {
     // A new table won't compile until it's listed here. Give it a rule too.
     State { calendar: _, employees: _, teams: _, desks: _, bookings: _, last_needs } = after
     (caller, is_manager) = (copy tx.user_id, tx.role >= Role.staff.rank())
-    today = before.calendar.today(tx.now)
+    (today, new_today) = (before.calendar.today(tx.now), after.calendar.today(tx.now))
 
     is_permitted = is_manager or keeps_office(before, after, caller)
     kept_office = tx.keeps_rule("only a manager changes the office", is_permitted)
@@ -45,9 +45,20 @@ pub State is saved_state.Stored {
     kept_ticks = tx.keeps_rule("only your own ticks are remembered for you", only_own_ticks)
     proved require kept_ticks
 
-    // These two are checked on every change, but aren't proved.
-    tx.guard_rule("a pinned desk stays where it is", keeps_pinned_desks(before, after, today))
-    tx.guard_rule("a booked desk keeps what's needed", keeps_desks_suitable(before, after, today))
+    kept_squares = keeps_pinned_desks(before, after, today)
+    tx.guard_rule("a pinned desk stays where it is", kept_squares)
+
+    kept_equipment = keeps_desks_suitable(before, after, today)
+    tx.guard_rule("a booked desk keeps what's needed", kept_equipment)
+
+    // Those two are proved of any office in which everyone has a suitable desk, and the last line
+    // proves that it stays such an office. Only the tests that break a rule on purpose skip this.
+    if not tx.skips_proof {
+      spec was_suited = before.suits_everyone_from(today)
+      proved require if was_suited { kept_squares }
+      proved require if was_suited { kept_equipment }
+      proved require if was_suited { after.suits_everyone_from(new_today) }
+    }
   }
 
   fn invariants(before: State, after: State, edit checks: saved_state.Checks) {
@@ -161,10 +172,39 @@ fn keeps_past(before: State, after: State, today: Date) -> Bool {
   after.bookings.all_changes(before.bookings, ((date, _), _, _) => date >= today)
 }
 
+spec fn State.suits_everyone_from(self, first_day: Date) -> Bool {
+  every key: (Date, Text) {
+    if key.0 >= first_day and @bookings.row(key) is some(booking) {
+      @desks.row(booking.desk_id) is some(desk)
+        and every kind: Equipment { desk.equipment.has(kind) or not booking.needs.has(kind) }
+    }
+  }
+}
+
+pub proof fn new_office_is_sound(today: Date) { claim State {}.suits_everyone_from(today) }
+
 fn State.has_suitable_desk(self, booking: Booking) -> Bool {
   @desks.get(booking.desk_id) is some(desk) and equipment.covers(desk.equipment, booking.needs)
 }
 
 fn State.bookings_at(self, desk_id: Str, first_day: Date) -> List<((Date, Text), Booking)> {
-  @bookings.all_by(it => it.desk).under(desk_id).from((desk_id, first_day)).to_list()
+  // The rules and the mutations both call this, so only these claims would notice a slip in it.
+  claim every (key, booking) in result {
+    identical(@bookings.row(key), some(booking))
+      and booking.desk_id == desk_id
+      and key.0 >= first_day
+  }
+
+  claim every key: (Date, Text) {
+    if @bookings.row(key)?.desk_id == desk_id and key.0 >= first_day {
+      result.any(row => row.0 == key)
+    }
+  }
+
+  proof key_order.of_desk_days(desk_id, first_day)
+  rows = @bookings.all_by(it => it.desk).under(desk_id).from((desk_id, first_day)).to_list()
+  prove every (key, booking) in rows { identical(@bookings.row(key), some(booking)) }
+  prove every key in rows.map(row => row.0) { @bookings.row(key)?.desk_id == desk_id }
+  prove every key in rows.map(row => row.0) { key.0 >= first_day }
+  rows
 }

@@ -13,6 +13,7 @@ import server/store
 import ../share/equipment { Equipment }
 import ../share/grid { Square }
 import ./calendar { Calendar }
+import ./key_order
 import ./roles { Role }
 
 // A form shows the message that follows each `where`.
