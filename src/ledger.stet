@@ -26,6 +26,7 @@ pub fn State.cancel(edit self, tx: Tx, date: Date) {
 // Frees the days of someone whose account has been disabled.
 pub fn State.release_days_of(edit self, tx: Tx, person_id: Str) {
   claim frees_only_days_of(old self, self, person_id, @today(tx))
+  claim if (old self).shares_no_desk() { @shares_no_desk() }
 
   dates = @days_of(person_id, @today(tx))
   for done, date in dates {
@@ -43,6 +44,7 @@ pub fn State.release_days_of(edit self, tx: Tx, person_id: Str) {
 // Seats someone with their new team.
 pub fn State.rearrange_days_of(edit self, tx: Tx, person_id: Str) {
   claim only_reseats(old self, self, @today(tx))
+  claim if (old self).shares_no_desk() { @shares_no_desk() }
 
   _ = @rearrange_each(@days_of(person_id, @today(tx)), @today(tx))
 }
@@ -51,6 +53,7 @@ pub fn State.rearrange_days_of(edit self, tx: Tx, person_id: Str) {
 // and the change has to fail.
 pub fn State.rearrange_all_days(edit self, tx: Tx) -> Date? {
   claim only_reseats(old self, self, @today(tx))
+  claim if (old self).shares_no_desk() { @shares_no_desk() }
   claim if result is none { @suits_everyone_from(@today(tx)) }
 
   @rearrange_each(@booked_days(@today(tx)), @today(tx))
@@ -76,12 +79,14 @@ fn State.booked_days(self, first_day: Date) -> List<Date> {
 // Stops at the first day on which not everyone can be seated, and returns it.
 fn State.rearrange_each(edit self, dates: [Date], today: Date) -> Date? {
   claim only_reseats(old self, self, today)
+  claim if (old self).shares_no_desk() { @shares_no_desk() }
   claim if result is none {
     every date in dates { @suits_everyone(date) }
   }
 
   for done, date in dates {
     invariant only_reseats(old self, self, today)
+    invariant if (old self).shares_no_desk() { @shares_no_desk() }
     invariant every earlier in 0..done { @suits_everyone(dates[earlier]) }
 
     if not @rearrange(date, today, planner.full_effort / dates.size) { return date }
@@ -107,6 +112,7 @@ fn State.rearrange(edit self, date: Date, today: Date, effort: Int) -> Bool {
   claim only_reseats(old self, self, today)
   claim keeps_other_days(old self, self, date)
   claim if result { @suits_everyone(date) }
+  claim if result { @shares_no_desk_on(date) } else { identical(@bookings, old @bookings) }
 
   if date < today { panic("a day that has passed isn't rearranged") }
   desks = @desks.all().to_list()
@@ -119,11 +125,28 @@ fn State.rearrange(edit self, date: Date, today: Date, effort: Int) -> Bool {
     invariant only_reseats(old self, self, today)
     invariant keeps_other_days(old self, self, date)
     invariant every done in 0..person {
-      @bookings.row(rows[done].0) is some(saved) and @has_suitable_desk(saved)
+      @bookings.row(rows[done].0) is some(saved)
+        and @has_suitable_desk(saved)
+        and saved.desk_id == desks[seats[done]].0
     }
 
     (desk_id, _) = desks[seats[person]]
     if @bookings.get(key)?.desk_id != desk_id { @bookings.put(key, Booking { ..booking, desk_id }) }
+  }
+
+  // The planner kept positions apart. Each desk has its own id, and `rows` left nobody out.
+  prove every one in 0..desks.size {
+    every other in 0..desks.size { one == other or desks[one].0 != desks[other].0 }
+  }
+
+  prove every one in 0..rows.size {
+    every other in 0..rows.size { one == other or desks[seats[one]].0 != desks[seats[other]].0 }
+  }
+
+  prove every id: Text {
+    if @bookings.row((date, id)) is not none {
+      any at in 0..rows.size { rows[at].0 == (date, id) }
+    }
   }
 
   true

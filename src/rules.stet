@@ -58,6 +58,9 @@ pub State is saved_state.Stored {
       proved require if was_suited { kept_squares }
       proved require if was_suited { kept_equipment }
       proved require if was_suited { after.suits_everyone_from(new_today) }
+
+      // The bookings' index by desk checks this one as well.
+      proved require if before.shares_no_desk() { after.shares_no_desk() }
     }
   }
 
@@ -181,7 +184,24 @@ spec fn State.suits_everyone_from(self, first_day: Date) -> Bool {
   }
 }
 
-pub proof fn new_office_is_sound(today: Date) { claim State {}.suits_everyone_from(today) }
+spec fn State.shares_no_desk(self) -> Bool {
+  every date: Date { @shares_no_desk_on(date) }
+}
+
+spec fn State.shares_no_desk_on(self, date: Date) -> Bool {
+  every one: Text {
+    every other: Text {
+      if @bookings.row((date, one)) is some(first)
+          and @bookings.row((date, other)) is some(second) {
+        one == other or first.desk_id != second.desk_id
+      }
+    }
+  }
+}
+
+pub proof fn new_office_is_sound(today: Date) {
+  claim State {}.suits_everyone_from(today) and State {}.shares_no_desk()
+}
 
 fn State.has_suitable_desk(self, booking: Booking) -> Bool {
   @desks.get(booking.desk_id) is some(desk) and equipment.covers(desk.equipment, booking.needs)
