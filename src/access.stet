@@ -44,11 +44,5 @@ pub fn State.next_pin(self, _staff: Staff, desk_id: Str, today: Date) -> (Date, 
 }
 
 pub fn State.has_bookings(self, _staff: Staff, from: Date, until: Date) -> Bool {
-  claim every key: (Date, Text) {
-    if from <= key.0 < until and @bookings.row(key) is not none { result }
-  }
-
-  proof key_order.of_days(from)
-  proof key_order.of_days(until)
-  @bookings.all().from(from).before(until).count() > 0
+  @is_booked_between(from, until)
 }

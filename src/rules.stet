@@ -41,6 +41,10 @@ pub State is saved_state.Stored {
       tx.keeps_rule("a day that has passed never changes", keeps_past(before, after, today))
     proved require kept_past
 
+    is_harmless = keeps_booked_dates(after, today, new_today)
+    kept_dates = tx.keeps_rule("a new time zone doesn't end or reopen a booked day", is_harmless)
+    proved require kept_dates
+
     only_own_ticks = last_needs.all_changes(before.last_needs, (id, _, _) => id == caller)
     kept_ticks = tx.keeps_rule("only your own ticks are remembered for you", only_own_ticks)
     proved require kept_ticks
@@ -175,6 +179,11 @@ fn keeps_past(before: State, after: State, today: Date) -> Bool {
   after.bookings.all_changes(before.bookings, ((date, _), _, _) => date >= today)
 }
 
+// A day that's ended early is lost, though its row is still there.
+fn keeps_booked_dates(after: State, today: Date, new_today: Date) -> Bool {
+  today == new_today or not after.is_booked_between(min(today, new_today), max(today, new_today))
+}
+
 spec fn State.suits_everyone_from(self, first_day: Date) -> Bool {
   every key: (Date, Text) {
     if key.0 >= first_day and @bookings.row(key) is some(booking) {
@@ -227,4 +236,14 @@ fn State.bookings_at(self, desk_id: Str, first_day: Date) -> List<((Date, Text),
   prove every key in rows.map(row => row.0) { @bookings.row(key)?.desk_id == desk_id }
   prove every key in rows.map(row => row.0) { key.0 >= first_day }
   rows
+}
+
+fn State.is_booked_between(self, from: Date, until: Date) -> Bool {
+  claim every key: (Date, Text) {
+    if from <= key.0 < until and @bookings.row(key) is not none { result }
+  }
+
+  proof key_order.of_days(from)
+  proof key_order.of_days(until)
+  @bookings.all().from(from).before(until).count() > 0
 }

@@ -27,10 +27,10 @@ fn desk_at(column: grid.Column, kinds: List<Equipment>) -> Desk {
   Desk { name: "{column}", square: Square { column, row: 1 }, equipment: kinds }
 }
 
-// Returns whether the rules let `user_id` make this edit to the sample.
-fn is_allowed(user_id: Str, role: Int = 0, make_edit: fn(edit State)) -> Bool {
+// Returns whether the rules let `user_id` make this edit to the sample, at that time of day in UTC.
+fn is_allowed(user_id: Str, role: Int = 0, at: Duration = 0h, make_edit: fn(edit State)) -> Bool {
   before = sample_state()
-  var after = copy before, tx = saved_state.fake_tx(user_id, tuesday.start_of_day(), role)
+  var after = copy before, tx = saved_state.fake_tx(user_id, tuesday.start_of_day() + at, role)
   make_edit(edit after)
   saved_state.run_rules(before, after, edit tx)
   tx.broken_rule is none
@@ -163,6 +163,14 @@ test "a booked desk keeps what's needed" {
 test "a day that has passed never changes" {
   expect not is_allowed("bo", current => current.bookings.remove((monday, "bo")))
   expect not is_allowed("cy", current => current.bookings.put((monday, "cy"), cys))
+}
+
+test "a new time zone doesn't end or reopen a booked day" {
+  expect is_allowed("bo", manager, current => { current.calendar.time_zone = "Europe/Paris" })
+  expect not is_allowed("bo", manager, current => { current.calendar.time_zone = "America/Lima" })
+  expect not is_allowed("bo", manager, at: 23h, current => {
+    current.calendar.time_zone = "Europe/Paris"
+  })
 }
 
 test "only your own ticks are remembered for you" {
