@@ -1,56 +1,217 @@
-// Six people and a manager act at random, and a plain record of what each was promised is compared
-// with what the server shows after every step.
+// Six people and a manager act at random from Monday to Friday. Each answer has to be the one that
+// plain_office.tests gives, and after every step the server has to show just what was promised.
 import calls { Edit, Seen }
 import random { Rng }
 import time { Date }
-import server/scenarios { TestClient }
+import server/scenarios { move_clock, Reply, TestClient }
 import ../share/equipment { Equipment }
 import ../share/grid
+import ./account { signed_in }
 import ./bookings { Choice }
-import ./calendar { monday, tuesday }
+import ./calendar { monday, saturday }
 import ./days
-import ./desks { Details }
+import ./desks { Details, PlacedDesk }
 import ./main { play }
-import ./sample { Office, small_office }
+import ./people
+import ./plain_office { Answer, PlainDesk, PlainOffice, PlainPerson, Request, Seats }
+import ./sample { small_office }
+import ./teams
 
-test "whatever anyone does, every promise is kept" with scenarios {
-  set_time_limit(2m)
+const steps_per_day = 40
+
+test "whatever anyone does all week, each answer is right and every promise is kept"
+    with scenarios {
+  set_time_limit(5m)
   play(() => {
-    Office { admin, ann, bo, cy, di, ed, flo, .. } = small_office()
-    people = [ann, bo, cy, di, ed, flo]
-    var rng = random.new(each(0..4)), promised = Map<(Int, Date), Choice>()
-    for _ in 0..120 {
-      key = (rng.below(people.size), [monday, tuesday][rng.below(2)])
-      if rng.chance(0.3) {
-        change_a_desk(admin, edit rng)
-      } else if change_a_day(people[key.0], key.1, promised.get(key), edit rng) is some(choice) {
-        promised[key] = choice
-      } else {
-        _ = promised.swap_remove(key)
+    var week = Week(small_office().admin), rng = random.new(each(0..6)), answers = List<Answer>()
+    for _ in 0..5 {
+      for _ in 0..steps_per_day {
+        (caller, request) = week.random_request(edit rng)
+        answers.push(week.step(caller, request))
       }
 
-      for (person, date), choice in promised { expect_kept(people[person], date, choice) }
+      week.pass_midnight()
     }
 
-    expect promised.size >= 4
+    // The week was varied enough to mean something.
+    expect Answer.all.all(answer => answers.has(answer))
+    expect answers.count(answer => answer is :accepted) >= 60 and week.plain.choices.size >= 10
   })
 }
 
-fn expect_kept(person: TestClient, date: Date, choice: Choice) {
-  seats = person.send(Server.days.seating(date)).seats
-  mine = seats.first_where(seat => seat.is_mine) else panic("they've lost their day")
-  all_desks = person.send(Server.desks.list())
-  desk = all_desks.first_where(it => it.id == mine.desk_id) else panic("their desk has gone")
-  expect choice.needs.all(kind => desk.details.equipment.has(kind))
-  expect choice.pinned_desk_id is none or choice.pinned_desk_id == desk.id
-  expect seats.count(seat => seat.desk_id == desk.id) == 1
+// `seats` is the seating as it was last seen.
+data Week {
+  manager_id: Text,
+  clients: Map<Text, TestClient>,
+  team_ids: List<Text>,
+  plain: PlainOffice,
+  seats: Seats = Map(),
 }
 
-// A call that's stopped only by the store's rules gets a 500, with no explanation for the person.
-fn is_accepted<T: Owned>(client: TestClient, call: calls.ExportCall<T>) -> Bool {
-  status = client.post_call(call).status()
-  expect status is 200 | 400
-  status == 200
+fn Week.new(manager: TestClient) -> Week {
+  everyone = manager.send(Server.people.list())
+  Week {
+    manager_id: everyone.first_where(person => person.role is :admin)?.id else never,
+    clients: Map.of(everyone, person => (person.id, signed_in(person.email.cut('@').0))),
+    team_ids: manager.send(Server.teams.directory()).teams.map(team => team.id),
+    plain: PlainOffice {
+      today: monday,
+      desks: shown_desks(manager),
+      people: shown_people(manager),
+    },
+  }
+}
+
+fn Week.client(self, person_id: Str) -> TestClient { @clients.get(person_id) else never }
+fn Week.manager(self) -> TestClient { @client(@manager_id) }
+
+fn Week.step(edit self, caller: Text, request: Request) -> Answer {
+  status = @send(caller, request).status()
+  desk_ids = shown_desks(@manager()).keys()
+  new_desk_id: Text = desk_ids.first_where(id => not @plain.desks.has(id)) else ""
+  answer = @plain.answer(caller, request, @seats, new_desk_id)
+  expect (request, status) == (request, answer.status)  // A failure then shows the request.
+  if answer is :accepted and request is :set_disabled(id, false) { @sign_in_again(id) }
+
+  seats = @expect_promises_kept()
+  if answer is not :accepted { expect seats == @seats }
+  @expect_no_needless_move_today(seats)
+  @seats = seats
+  answer
+}
+
+fn Week.pass_midnight(edit self) {
+  move_clock(24h)
+  @plain.today = @plain.today.plus_days(1) else never
+  expect @expect_promises_kept() == @seats
+}
+
+fn Week.sign_in_again(edit self, person_id: Text) {
+  for person in @manager().send(Server.people.list()) {
+    if person.id == person_id { @clients[person_id] = signed_in(person.name) }
+  }
+}
+
+// ## What has to be true after each step
+
+// Returns the seating.
+fn Week.expect_promises_kept(self) -> Seats {
+  expect shown_desks(@manager()) == @plain.desks
+  expect shown_people(@manager()) == @plain.people
+  expect @shown_choices() == @plain.choices.filter(((date, _), _) => date >= @plain.today)
+
+  seats = @shown_seats()
+  expect seats.size == @plain.choices.size
+  for key, choice in @plain.choices {
+    desk_id = seats.get(key) else panic("they've lost their day")
+    expect seats.count((other, other_desk) => other.0 == key.0 and other_desk == desk_id) == 1
+    if key.0 >= @plain.today {
+      expect @plain.suits(desk_id, choice)
+    } else {
+      expect @seats.get(key) == desk_id
+    }
+  }
+
+  seats
+}
+
+// If everyone whose desk still suits them could have stayed at it today, they have.
+fn Week.expect_no_needless_move_today(self, seats: Seats) {
+  stayers = @seats.filter((key, desk_id) => {
+    key.0 == @plain.today
+      and @plain.choices.get(key) is some(choice)
+      and @plain.suits(desk_id, choice)
+  })
+
+  var all_staying = copy @plain
+  for key, desk_id in stayers {
+    all_staying.choices[key] = Choice { pinned_desk_id: desk_id }
+  }
+
+  if all_staying.has_room(@plain.today) {
+    expect stayers.all((key, desk_id) => seats.get(key) == desk_id)
+  }
+}
+
+fn shown_desks(client: TestClient) -> Map<Text, PlainDesk> {
+  Map.of(client.send(Server.desks.list()), desk => {
+    (desk.id, PlainDesk { square: desk.square, kinds: desk.details.equipment })
+  })
+}
+
+fn shown_people(manager: TestClient) -> Map<Text, PlainPerson> {
+  Map.of(manager.send(Server.people.list()), person => {
+    (is_manager, team_id) = (person.role is not :member, person.team?.id)
+    (person.id, PlainPerson { is_manager, team_id, is_disabled: person.is_disabled })
+  })
+}
+
+fn Week.shown_choices(self) -> Map<(Date, Text), Choice> {
+  var choices = Map<(Date, Text), Choice>()
+  for id, person in @plain.people {
+    if person.is_disabled { continue }
+    for mine in @client(id).send(Server.bookings.upcoming()) {
+      choices[(mine.date, id)] = mine.choice
+    }
+  }
+
+  choices
+}
+
+fn Week.shown_seats(self) -> Seats {
+  var seats: Seats = Map()
+  for date in monday.through(saturday) {
+    for seat in @manager().send(Server.days.seating(date)).seats {
+      key = (date, seat.person_id)
+      expect seat.is_pinned == (@plain.choices.get(key)?.pinned_desk_id is not none)
+      seats[key] = seat.desk_id
+    }
+  }
+
+  seats
+}
+
+// ## Making requests
+
+// Returns who asks, too. Now and then an employee tries what only a manager may do.
+fn Week.random_request(self, edit rng: Rng) -> (Text, Request) {
+  anyone = rng.choice(@plain.people.keys()) else never
+  if rng.chance(0.6) { return (anyone, @about_a_day(anyone, edit rng)) }
+  request = if rng.chance(0.65) { @about_a_desk(edit rng) } else { @about_a_person(edit rng) }
+  (if rng.chance(0.1) { anyone } else { @manager_id }, request)
+}
+
+// Most are for today or tomorrow, so that those days fill up.
+fn Week.about_a_day(self, caller: Text, edit rng: Rng) -> Request {
+  date = @plain.today.plus_days([-1, 0, 0, 0, 1, 1, 1, 2][rng.below(8)]) else never
+  pin: Text? = if rng.chance(0.25) { rng.choice(@plain.desks.keys()) } else { none }
+  choice = Choice { needs: some_equipment(edit rng, 0.25), pinned_desk_id: pin }
+  is_mistaken = rng.chance(0.1)
+  if @plain.choices.has((date, caller)) == is_mistaken { return :book(date, choice) }
+  if rng.chance(0.2) { :cancel(date) } else { :change(date, choice) }
+}
+
+fn Week.about_a_desk(self, edit rng: Rng) -> Request {
+  square = grid.square_at(rng.between(1, 5), rng.between(1, 3)) else never
+  kinds = some_equipment(edit rng, 0.4)
+  id = rng.choice(@plain.desks.keys()) else return :add_desk(square, kinds)
+  match rng.below(4) {
+    0 => :add_desk(square, kinds)
+    1 => :move_desk(id, square)
+    2 => :equip_desk(id, kinds)
+    else => :remove_desk(id)
+  }
+}
+
+fn Week.about_a_person(self, edit rng: Rng) -> Request {
+  id = rng.choice(@plain.people.keys()) else never
+  team_id = rng.choice(@team_ids) else never
+  disabled = @plain.people.filter((_, person) => person.is_disabled).keys()
+  match rng.below(5) {
+    0 | 1 => :join_team(id, team_id)
+    2 => :leave_team(id, team_id)
+    else => :set_disabled(rng.choice(disabled) else id, disabled.is_empty())
+  }
 }
 
 fn some_equipment(edit rng: Rng, chance: F64) -> List<Equipment> {
@@ -62,34 +223,33 @@ fn some_equipment(edit rng: Rng, chance: F64) -> List<Equipment> {
   kinds
 }
 
-// Books, changes or cancels a day, and returns what the person has been promised after that.
-fn change_a_day(person: TestClient, date: Date, held: Choice?, edit rng: Rng) -> Choice? {
-  pin = if rng.chance(0.25) { rng.choice(person.send(Server.desks.list()))?.id } else { none }
-  wanted = Choice { needs: some_equipment(edit rng, 0.25), pinned_desk_id: pin }
-  is_granted = match held {
-    none => is_accepted(person, Server.bookings.book(date, wanted))
-    some(choice) => {
-      if rng.chance(0.2) {
-        person.send(Server.bookings.cancel(date, Seen.of(choice)))
-        return none
-      }
-
-      is_accepted(person, Server.bookings.change(date, Edit.of(choice, wanted)))
+// Sends the request as a screen that's up to date would.
+fn Week.send(self, caller: Text, request: Request) -> Reply {
+  client = @client(caller)
+  match request {
+    :book(date, choice) => client.post_call(Server.bookings.book(date, choice))
+    :change(date, choice) => {
+      client.post_call(Server.bookings.change(date, Edit.of(@held(date, caller), choice)))
     }
+    :cancel(date) => client.post_call(Server.bookings.cancel(date, Seen.of(@held(date, caller))))
+    :add_desk(square, kinds) => client.post_call(Server.desks.add(square, kinds))
+    :move_desk(id, square) => client.post_call(Server.desks.move(id, square))
+    :equip_desk(id, kinds) => {
+      seen = @desk(id).details
+      client.post_call(Server.desks.update(id, Edit.of(seen, Details { ..seen, equipment: kinds })))
+    }
+    :remove_desk(id) => client.post_call(Server.desks.remove(Seen.of(@desk(id))))
+    :join_team(id, team_id) => client.post_call(Server.teams.add_member(team_id, id))
+    :leave_team(id, team_id) => client.post_call(Server.teams.remove_member(team_id, id))
+    :set_disabled(id, is_disabled) => client.post_call(Server.people.set_disabled(id, is_disabled))
   }
-
-  if is_granted { wanted } else { held }
 }
 
-fn change_a_desk(admin: TestClient, edit rng: Rng) {
-  desk = rng.choice(admin.send(Server.desks.list())) else return
-  square = grid.square_at(rng.between(1, 5), rng.between(1, 3)) else never
-  kinds = some_equipment(edit rng, 0.4)
-  equipping = Edit.of(desk.details, Details { ..desk.details, equipment: kinds })
-  _ = match rng.below(4) {
-    0 => is_accepted(admin, Server.desks.add(square, kinds))
-    1 => is_accepted(admin, Server.desks.move(desk.id, square))
-    2 => is_accepted(admin, Server.desks.update(desk.id, equipping))
-    else => is_accepted(admin, Server.desks.remove(Seen.of(desk)))
-  }
+fn Week.held(self, date: Date, person_id: Text) -> Choice {
+  @plain.choices.get((date, person_id)) else Choice {}
+}
+
+fn Week.desk(self, id: Str) -> PlacedDesk {
+  all_desks = @manager().send(Server.desks.list())
+  all_desks.first_where(desk => desk.id == id) else never
 }

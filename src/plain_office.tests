@@ -1,0 +1,142 @@
+// The rules in NOTES.md, written the slow and obvious way, for busy_week.tests to compare the
+// server with. It says exactly which requests are accepted, and shares no logic with the server.
+import time { Date }
+import ../share/equipment { Equipment }
+import ../share/grid { Square }
+import ./bookings { Choice }
+
+pub type Request =
+  | book(Date, Choice)
+  | change(Date, Choice)
+  | cancel(Date)
+  | add_desk(Square, List<Equipment>)
+  | move_desk(desk_id: Text, square: Square)
+  | equip_desk(desk_id: Text, kinds: List<Equipment>)
+  | remove_desk(desk_id: Text)
+  | join_team(person_id: Text, team_id: Text)
+  | leave_team(person_id: Text, team_id: Text)
+  | set_disabled(person_id: Text, is_disabled: Bool)
+
+pub table Answer | status: Int {
+  accepted   | 200
+  refused    | 400
+  signed_out | 401
+  forbidden  | 403
+  not_found  | 404
+}
+
+pub data PlainDesk { square: Square, kinds: List<Equipment> }
+pub data PlainPerson { is_manager: Bool, team_id: Text?, is_disabled: Bool }
+
+// Desks and people are by id, and choices are by day and person.
+pub data PlainOffice {
+  today: Date,
+  desks: Map<Text, PlainDesk>,
+  people: Map<Text, PlainPerson>,
+  choices: Map<(Date, Text), Choice> = Map(),
+}
+
+// The desk that the server gave each person on each day. The rules leave that open.
+pub type Seats = Map<(Date, Text), Text>
+
+// Changes nothing unless the request is accepted. The server also picks a new desk's id.
+pub fn PlainOffice.answer(
+  edit self,
+  caller: Text,
+  request: Request,
+  seats: Seats,
+  new_desk_id: Text,
+) -> Answer {
+  person = @people.get(caller) else never
+  if person.is_disabled { return :signed_out }
+  is_for_anyone = request is :book(_, _) | :change(_, _) | :cancel(_)
+  if not is_for_anyone and not person.is_manager { return :forbidden }
+  if request is :set_disabled(id, _) and id == caller { return :forbidden }
+  if request is :change(date, _) and date >= @today and not @choices.has((date, caller)) {
+    return :not_found
+  }
+
+  if not @allows(caller, request, seats) { return :refused }
+  var changed = copy self
+  changed.apply(caller, request, new_desk_id)
+  if not changed.choices.all(((date, _), _) => date < @today or changed.has_room(date)) {
+    return :refused
+  }
+
+  self = changed
+  :accepted
+}
+
+// Every reason to refuse, apart from a lack of room.
+fn PlainOffice.allows(self, caller: Text, request: Request, seats: Seats) -> Bool {
+  match request {
+    :book(date, choice) => date >= @today
+      and date.weekday() <= 5
+      and not @choices.has((date, caller))
+      and not @unseats_today(caller, date, choice, seats)
+    :change(date, choice) => date >= @today and not @unseats_today(caller, date, choice, seats)
+    :cancel(date) => date >= @today or not @choices.has((date, caller))
+    :add_desk(square, _) => @is_empty(square)
+    :move_desk(id, square) => @desks.get(id)?.square == square
+      or (@is_empty(square) and not @is_pinned(id))
+    :remove_desk(id) => not @is_pinned(id)
+    else => true
+  }
+}
+
+fn PlainOffice.apply(edit self, caller: Text, request: Request, new_desk_id: Text) {
+  match request {
+    :book(date, choice) | :change(date, choice) => @choices[(date, caller)] = choice
+    :cancel(date) => _ = @choices.swap_remove((date, caller))
+    :add_desk(square, kinds) => @desks[new_desk_id] = PlainDesk { square, kinds }
+    :move_desk(id, square) => if edit @desks.get(id) is some(desk) { desk.square = square }
+    :equip_desk(id, kinds) => if edit @desks.get(id) is some(desk) { desk.kinds = kinds }
+    :remove_desk(id) => _ = @desks.swap_remove(id)
+    :join_team(id, team_id) => if edit @people.get(id) is some(person) { person.team_id = team_id }
+    :leave_team(id, team_id) => if edit @people.get(id) is some(person) {
+      if person.team_id == team_id { person.team_id = none }
+    }
+    :set_disabled(id, is_disabled) => {
+      if edit @people.get(id) is some(person) { person.is_disabled = is_disabled }
+      today = @today
+      if is_disabled { @choices.retain(((date, owner), _) => owner != id or date < today) }
+    }
+  }
+}
+
+fn PlainOffice.is_empty(self, square: Square) -> Bool {
+  @desks.all((_, desk) => desk.square != square)
+}
+
+fn PlainOffice.is_pinned(self, desk_id: Str) -> Bool {
+  @choices.any(((date, _), choice) => date >= @today and choice.pinned_desk_id == desk_id)
+}
+
+fn PlainOffice.unseats_today(self, caller: Str, date: Date, choice: Choice, seats: Seats) -> Bool {
+  date == @today and seats.any(((day, sitter), desk_id) => {
+    day == date and sitter != caller and choice.pinned_desk_id == desk_id
+  })
+}
+
+pub fn PlainOffice.suits(self, desk_id: Str, choice: Choice) -> Bool {
+  desk = @desks.get(desk_id) else return false
+  choice.needs.all(kind => desk.kinds.has(kind))
+    and (choice.pinned_desk_id is none or choice.pinned_desk_id == desk_id)
+}
+
+pub fn PlainOffice.has_room(self, date: Date) -> Bool {
+  var waiting = List<Choice>()
+  for (day, _), choice in @choices {
+    if day == date { waiting.push(choice) }
+  }
+
+  @can_seat(waiting, taken: [])
+}
+
+// Tries every seating.
+fn PlainOffice.can_seat(self, waiting: [Choice], taken: List<Text>) -> Bool {
+  choice = waiting.first() else return true
+  @desks.keys().any(id => {
+    not taken.has(id) and @suits(id, choice) and @can_seat(waiting[1..], taken + [id])
+  })
+}
