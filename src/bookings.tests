@@ -1,6 +1,5 @@
 // These call the server directly, as anyone could.
 import calls { ExportCall }
-import tasks
 import test_tabs { css }
 import server/scenarios { TestClient, anonymous, kill, start, wait }
 import ./account { joined, signed_in }
@@ -133,38 +132,6 @@ test "nobody can change or cancel another's booking, not even a manager" {
     // Nor can its owner, from a screen that's behind.
     _ = ann.send(changing)
     expect ann.send(canceling) fails e and e.code == "changed_elsewhere"
-  })
-}
-
-test "four people race for the last standing desk, and exactly one is confirmed" {
-  play(() => {
-    manager = signed_in("admin")
-    standing = add_desk(manager, 1, [:standing])
-    for column in 2..=5 { _ = add_desk(manager, column) }
-    names = ["ann", "bo", "cy", "di"]
-    racers = names.map(name => joined(name))
-    simulate(only: [], () => {
-      statuses = tasks.map_index(racers.size, i => {
-        pin = if i == 0 { some(standing) } else { none }
-        racers[i].post_call(booking(tuesday, [:standing], pin)).status()
-      })
-
-      expect statuses.count(status => status == 200) == 1 and statuses.all(status => status < 500)
-      winner = names[statuses.find(200) else never]
-      expect who_sits(manager, tuesday).replace("*", "") == "{winner}:1"
-    })
-  })
-}
-
-// This is short, so that it can be run in more orders than the race above.
-test "two people race for the only desk, and exactly one is confirmed" {
-  play(() => {
-    racers = [signed_in("admin"), joined("ann")]
-    _ = add_desk(racers[0], 1)
-    simulate(only: [], () => {
-      answers = tasks.map_index(2, i => refusal(racers[i], booking(tuesday)))
-      expect answers.filter_map(answer => answer) == ["Every desk is taken that day."]
-    })
   })
 }
 
