@@ -4,6 +4,7 @@
 - **May someone be moved on the day itself?** They may already be sitting down. So today's seating is never shuffled just to improve the clusters, and nobody can pin a desk that someone else has today. An unpinned person is still moved if that's the only way to give someone the equipment they need. Their screen shows it, but no mail is sent.
 - **May a manager overrule a pin?** Not now. While a desk is pinned for today or later, it can't be removed, moved on the grid or stripped of what that person needs. The manager has to ask them to unpin it.
 - **What happens to a leaver's days?** Disabling an account frees its bookings from today on, or they would block desks for weeks. That's the only way to lose a day without canceling it yourself.
+- **May a manager find out what someone needs?** It's never shown to them. But they can take one kind of equipment at a time from that person's desk, and see whether that's refused or moves them. There's no hiding that while rule 3 holds and managers see the seating.
 - **What is "most of a team"?** More than half of your teammates, not counting you. The days with the highest turnout are marked too, even if that's half or less.
 
 ## Rules that always hold

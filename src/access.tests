@@ -1,11 +1,11 @@
-import calls { Edit }
+import calls { Edit, Seen }
 import server/access_test { Customer }
 import server/scenarios { anonymous }
 import server/two_worlds
 import ./account { joined, signed_in }
-import ./bookings { booking, Choice }
+import ./bookings { booking, Choice, refusal }
 import ./calendar { tuesday }
-import ./desks { add_desk }
+import ./desks { add_desk, desk_named, Details }
 import ./main { play }
 import ./people { invited }
 
@@ -58,6 +58,36 @@ test "a colleague can't tell what you ticked, if you'd get the same desk either 
     )
     bo.send(booking(tuesday))
     _ = bo.send(Server.bookings.change(tuesday, Edit.of(Choice {}, Choice { needs: [:monitor] })))
+  })
+}
+
+// Ann needs the only desk that has either kind, so the others meet every refusal that she can
+// cause.
+test "no refusal tells a colleague or a manager what you ticked" with scenarios {
+  set_time_limit(5m)
+  is_pinned = each(false, true)
+
+  // A manager who takes one kind from her desk has to be refused if she needs it, and so finds out.
+  // The scene takes both, which still compares that refusal's words.
+  two_worlds.run(play, except: ["POST /_calls/desks/update"], worlds => {
+    (admin, ann, bo) = (signed_in("admin"), joined("ann"), joined("bo"))
+    (hers, _) = (add_desk(admin, 1, [:monitor, :wheelchair_access]), add_desk(admin, 2))
+    pin = if is_pinned { some(hers) } else { none }
+    _ = worlds.secretly_either(
+      owner: ann,
+      outsiders: [bo, admin],
+      () => ann.post_call(booking(tuesday, [:monitor], pin)),
+      () => ann.post_call(booking(tuesday, [:monitor, :wheelchair_access], pin)),
+    )
+
+    seen = desk_named(admin, "1")
+    stripping = Edit.of(seen.details, Details { name: "1", equipment: [] })
+    expect refusal(bo, booking(tuesday, pin: hers)) is not none
+    expect refusal(bo, booking(tuesday, [:monitor])) is not none
+    expect refusal(admin, Server.desks.update(hers, stripping)) is not none
+    expect refusal(admin, Server.desks.remove(Seen.of(seen))) is not none
+    bo.send(booking(tuesday))
+    expect refusal(admin, booking(tuesday)) is not none
   })
 }
 
