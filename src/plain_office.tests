@@ -18,11 +18,11 @@ pub type Request =
   | set_disabled(person_id: Text, is_disabled: Bool)
 
 pub table Answer | status: Int {
-  accepted   | 200
-  refused    | 400
-  signed_out | 401
-  forbidden  | 403
-  not_found  | 404
+  accepted       | 200
+  refused        | 400
+  signed_out     | 401
+  forbidden      | 403
+  not_found      | 404
 }
 
 pub data PlainDesk { square: Square, kinds: List<Equipment> }
@@ -77,8 +77,8 @@ fn PlainOffice.allows(self, caller: Text, request: Request, seats: Seats) -> Boo
     :change(date, choice) => date >= @today and not @unseats_today(caller, date, choice, seats)
     :cancel(date) => date >= @today or not @choices.has((date, caller))
     :add_desk(square, _) => @is_empty(square)
-    :move_desk(id, square) => @desks.get(id)?.square == square
-      or (@is_empty(square) and not @is_pinned(id))
+    :move_desk(id, square) =>
+      @desks.get(id)?.square == square or (@is_empty(square) and not @is_pinned(id))
     :remove_desk(id) => not @is_pinned(id)
     else => true
   }
@@ -99,7 +99,9 @@ fn PlainOffice.apply(edit self, caller: Text, request: Request, new_desk_id: Tex
     :set_disabled(id, is_disabled) => {
       if edit @people.get(id) is some(person) { person.is_disabled = is_disabled }
       today = @today
-      if is_disabled { @choices.retain(((date, owner), _) => owner != id or date < today) }
+      if is_disabled {
+        @choices.retain(((date, owner), _) => owner != id or date < today)
+      }
     }
   }
 }

@@ -79,7 +79,8 @@ pub State is saved_state.Stored {
       team is not none or employees.all().values().all(employee => employee.team_id != id)
     })
 
-    checks.guard_rule("everyone's team exists", team_exists and nobody_left_in_it)
+    kept_teams = checks.keeps_rule("everyone's team exists", team_exists and nobody_left_in_it)
+    proved require kept_teams
   }
 }
 

@@ -58,7 +58,15 @@ export mutation remove(_: Staff, edit db: State, seen: Seen<Team>) {
   id = seen.value.id
   saved = db.teams.get(id) else return
   seen.check_unchanged(Team(id, saved))
-  for (person_id, employee) in db.employees.all().to_list() {
+  rows = db.employees.all().to_list()
+  for done, (person_id, employee) in rows {
+    // Whoever is still in the team is yet to come.
+    invariant every other: Text {
+      if db.employees.row(other)?.team_id == id {
+        any later in done..rows.size { rows[later].0 == other and rows[later].1.team_id == id }
+      }
+    }
+
     if employee.team_id == id { set_team(edit db, person_id, none) }
   }
 
