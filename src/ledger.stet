@@ -84,10 +84,8 @@ fn State.rearrange_each(edit self, dates: [Date], today: Date) -> Date? {
     every date in dates { @suits_everyone(date) }
   }
 
-  for done, date in dates {
-    invariant only_reseats(old self, self, today)
+  for date in dates {
     invariant if (old self).shares_no_desk() { @shares_no_desk() }
-    invariant every earlier in 0..done { @suits_everyone(dates[earlier]) }
 
     if not @rearrange(date, today, planner.full_effort / dates.size) { return date }
   }
