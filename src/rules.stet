@@ -55,8 +55,8 @@ pub State is saved_state.Stored {
     kept_equipment = keeps_desks_suitable(before, after, today)
     tx.guard_rule("a booked desk keeps what's needed", kept_equipment)
 
-    // Those two are proved of any office in which everyone has a suitable desk, and the last line
-    // proves that it stays such an office. Only the tests that break a rule on purpose skip this.
+    // Those two are proved of any office in which everyone has a suitable desk, and it's proved to
+    // stay such an office. Only the tests that break a rule on purpose skip this.
     if not tx.skips_proof {
       spec was_suited = before.suits_everyone_from(today)
       proved require if was_suited { kept_squares }
@@ -183,34 +183,6 @@ fn keeps_past(before: State, after: State, today: Date) -> Bool {
 // A day that's ended early is lost, though its row is still there.
 fn keeps_booked_dates(after: State, today: Date, new_today: Date) -> Bool {
   today == new_today or not after.is_booked_between(min(today, new_today), max(today, new_today))
-}
-
-spec fn State.suits_everyone_from(self, first_day: Date) -> Bool {
-  every key: (Date, Text) {
-    if key.0 >= first_day and @bookings.row(key) is some(booking) {
-      @desks.row(booking.desk_id) is some(desk)
-        and every kind: Equipment { desk.equipment.has(kind) or not booking.needs.has(kind) }
-    }
-  }
-}
-
-spec fn State.shares_no_desk(self) -> Bool {
-  every date: Date { @shares_no_desk_on(date) }
-}
-
-spec fn State.shares_no_desk_on(self, date: Date) -> Bool {
-  every one: Text {
-    every other: Text {
-      if @bookings.row((date, one)) is some(first)
-          and @bookings.row((date, other)) is some(second) {
-        one == other or first.desk_id != second.desk_id
-      }
-    }
-  }
-}
-
-pub proof fn new_office_is_sound(today: Date) {
-  claim State {}.suits_everyone_from(today) and State {}.shares_no_desk()
 }
 
 fn State.has_suitable_desk(self, booking: Booking) -> Bool {

@@ -3,6 +3,7 @@
 part access  // who may see what
 part ledger  // how bookings are written
 part rules   // what every change has to keep true
+part terms   // what the claims are written in
 
 import time { Date }
 import unicode
