@@ -9,13 +9,14 @@
 
 ## Rules that always hold
 1. Nobody loses a confirmed day, unless they cancel it or a manager disables their account.
-2. Nobody is moved from a desk that they've pinned, and that desk stays where it is.
+2. Nobody is moved from a desk that they've pinned, and that desk stays where it is. That holds for a manager's own pin too.
 3. From today on, everyone who is booked has a desk with all the equipment they ticked.
 4. No desk is given to two people on one day, and nobody has two desks. If two people try for the last suitable desk, only one is confirmed.
 5. Only you can book a day in your name, or change what you need or what you've pinned. Managers are no exception.
 6. A day that has passed never changes.
 7. Only a manager changes the desks, the teams, who is in them and the office's calendar.
 8. Two desks never share a square or a name.
+9. A booking is saved with just the needs and the pin that were asked for. Booking, changing or canceling one day leaves your other days alone.
 
 ## Other rules
 - A visitor sees only the sign-in form. People join by a manager's invitation.

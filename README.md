@@ -8,26 +8,36 @@ Open http://127.0.0.1:8081, sign in as that admin, and follow the four steps sho
 
 ## What's proved, and what's only tested
 **Proved for every mutation** (src/rules.stet), and checked again as each one runs:
-- Nobody loses a confirmed day, unless they cancel it or a manager marks them as having left. That this mark goes with disabling their account is only tested.
-- Nobody else's change moves you from a desk that you've pinned.
-- Whenever you're given a desk, it has all the equipment that your booking asks for.
+- Nobody else's change costs you a confirmed day, unless a manager marks you as having left.
+- Nobody else's change moves you from a desk that you've pinned, and that desk stays on its square until the day has passed.
 - Nobody else can book in your name, or change what you need or whether you've pinned.
-- No booking on a past day changes. Working out the office's date is only tested.
-- Only a manager changes the desks, the teams, who is in them and the calendar.
+- A change to what you've chosen for one day touches no other day, and no desk, team, person or calendar. So a manager's change to the office can't upset their own day or pin.
+- From today on, everyone who is booked has a desk with all that their booking asks for, even after desks are removed or stripped.
+- No desk is given to two people on one day.
+- No booking on a past day changes, and a new time zone doesn't end or reopen a booked day.
+- Only a manager changes the desks, the teams, who is in them and the calendar. Everyone's team exists.
 
-The planner is also proved never to put two people at one desk.
+**Proved of the mutations that ask for it** (src/bookings.stet and src/people.stet):
+- When a booking or a change is confirmed, it's saved with exactly the needs and the pin that you asked for, at a desk that has them.
+- Canceling removes that day. Booking, changing or canceling leaves every other day, need and pin as it was, including your own.
+- Someone's days are freed only along with disabling their account. That frees all of theirs from today on, and nobody else's.
+- No other mutation can reach the code that books, cancels or frees a day (src/main.stet). The rest of src/ledger.stet only moves unpinned people to other suitable desks.
 
-**Checked on every change, and tested, but not proved:**
-- The store never saves one desk for two people on a day, or two desks with one square or name.
-- A booked desk isn't removed or stripped of needed equipment without its people being reseated.
-- A pinned desk stays on its square, and everyone's team exists.
+**Where the proofs stop:**
+- They say nothing about which requests are accepted, so a server that refused everything would pass them.
+- Those about a pinned desk's square, lasting equipment and shared desks go from a new office, a change at a time. They don't cover rows that another release saved, or a past day that reopens because the machine's clock is set back.
+- A rule can't see a request. So a new function in the state module could alter one of the caller's own days unasked, unless it gets claims like the others in src/ledger.stet.
+- They take Stet's libraries on trust, for the store, for who is calling, for what a form's edit holds, and for running changes one at a time.
+
+**Checked on every change, and tested, but not proved:** two desks never share a square or a name.
 
 **Only tested:**
-- That a booking is accepted whenever everyone can fit. It's compared with trying every seating, on small floors.
-- That what's saved is what you ticked and pinned.
+- That a request is accepted whenever it should be. In a random week of bookings, desk and team changes, disabled accounts and midnights, every answer is compared with a plain model (src/busy_week.tests). The planner is compared with trying every seating, on small floors.
+- Working out the office's date, and that nobody is moved needlessly on the day itself.
 - How good the clusters are. The search is limited, and can miss the best seating.
-- That colleagues aren't sent what you ticked.
-- Races, lost replies, crashes, and everything that the page shows.
+- That no reply or refusal names what you ticked, to a colleague or a manager, and that only managers see email addresses. Whether a request is refused can still give a need away (NOTES.md).
+- Races between bookings, and against a manager who removes, strips or moves the desk, or disables the account (src/races.tests). Each is simulated over a hundred times, which is a sample of its orders.
+- Lost replies, crashes, and everything that the page sends and shows.
 
 To run it all:
 
@@ -35,7 +45,7 @@ To run it all:
     stet build && slow/full_office.py tmp/main    # 390 people book 384 desks
 
 ## Reading the code
-- src/state.stet has the saved data. Its parts are rules.stet, ledger.stet, which writes bookings, and access.stet, which says who may see them. Run `stet accept` after changing a saved type.
+- src/state.stet has the saved data. Its parts are rules.stet, ledger.stet, which writes bookings, access.stet, which says who may see them, and terms.stet, which has the words that the claims use. Run `stet accept` after changing a saved type.
 - src/planner/ works out one day. matching.stet fits everyone in, and clusters.stet improves the score in score.stet. Both can only move people through plan.stet, which refuses a bad move.
 - The other files in src/ export what the screens in site/src/ call, and share/ is for both.
 
