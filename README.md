@@ -36,7 +36,7 @@ Open http://127.0.0.1:8081, sign in as that admin, and follow the four steps sho
 - Working out the office's date, and that nobody is moved needlessly on the day itself.
 - How good the clusters are. The search is limited, and can miss the best seating.
 - That no reply or refusal names what you ticked, to a colleague or a manager, and that only managers see email addresses. Whether a request is refused can still give a need away (NOTES.md).
-- Races between bookings, and against a manager who removes, strips or moves the desk, or disables the account (src/races.tests). Each is simulated over a hundred times, which is a sample of its orders.
+- Races between bookings, and against a manager who removes, strips or moves the desk, or disables the account (src/races.tests). The seven races get about 1,100 runs in all, which is a sample of their orders.
 - Lost replies, crashes, and everything that the page sends and shows.
 
 To run it all:
