@@ -197,3 +197,21 @@ test "on the largest floor, filled at once, everyone has a teammate beside them"
   seats = arrange(desks, bookings, teams(letters), is_today: false) else never
   expect in_company(desks, letters, seats) == grid.max_rows * grid.max_columns
 }
+
+// ## When the search is cut short
+
+// What each day gets from a manager's change, if eight weeks of weekdays have bookings.
+const shared_effort = full_effort / 40
+
+test "someone isn't moved along just for a teammate to take their desk" {
+  // aa.bbb.cc-dd
+  // aaa-bbcac.dd   The last `a` has just left team c.
+  shown = "aa.bbb.cc-ddaaa-bbcac.dd"
+  taken = List.filled_by(shown.size, desk => desk).filter(desk => shown[desk] != '.')
+  (desks, letters) = (floor(["............", "............"]), shown.replace(".", ""))
+  bookings = taken.map(desk => seated(desk))
+  seats =
+    arrange(desks, bookings, teams(letters), is_today: false, effort: shared_effort) else never
+  last_c = letters.find_last('c') else never
+  expect seats[last_c] == taken[last_c]
+}
