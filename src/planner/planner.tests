@@ -215,3 +215,61 @@ test "someone isn't moved along just for a teammate to take their desk" {
   last_c = letters.find_last('c') else never
   expect seats[last_c] == taken[last_c]
 }
+
+data BusyDay { desks: List<(Text, Desk)>, bookings: List<Booking>, team_ids: List<Text?> }
+
+// A floor that's three quarters full and has been arranged, after which a few people change teams.
+// Some people have no team, some need a monitor, and some have pinned their desks.
+fn busy_day(rows: Int, seed: Int) -> BusyDay {
+  desks = floor(List.filled(rows, "m..".repeat(8)))
+  var rng = random.new(seed), bookings = List<Booking>(), team_ids = List<Text?>()
+  for _ in 0..18 * rows {
+    bookings.push(newcomer(if rng.chance(0.1) { [:monitor] } else { [] }))
+    team_ids.push(if rng.chance(0.15) { none } else { some("{rng.below(3 * rows)}") })
+  }
+
+  for person, seat in arrange(desks, bookings, team_ids, is_today: false) else never {
+    bookings[person] = Booking {
+      ..seated(seat, bookings[person].needs),
+      is_pinned: rng.chance(0.1),
+    }
+  }
+
+  for _ in 0..3 {
+    team_ids[rng.below(team_ids.size)] = some("{rng.below(3 * rows)}")
+  }
+
+  BusyDay { desks, bookings, team_ids }
+}
+
+fn BusyDay.rearranged(self, effort: Int) -> List<Int> {
+  arrange(@desks, @bookings, @team_ids, is_today: false, effort: effort) else never
+}
+
+// This is none unless a teammate of theirs is in.
+fn BusyDay.cluster_of(self, person: Int) -> Text? {
+  if @team_ids.count(id => id == @team_ids[person]) > 1 { @team_ids[person] } else { none }
+}
+
+fn BusyDay.could_move(self, person: Int, seat: Int) -> Bool {
+  booking = @bookings[person]
+  not booking.is_pinned and booking.needs.all(kind => @desks[seat].1.equipment.has(kind))
+}
+
+test "however short the search, nobody is moved if the clusters would be the same without that" {
+  set_time_limit(3m)
+  day = busy_day(rows: each(2, 5, grid.max_rows), seed: each(0..4))
+  for effort in [0, shared_effort, full_effort] {
+    seats = day.rearranged(effort)
+    for person, seat in seats {
+      previous = day.bookings[person].desk_id.to_int() else never
+      if seat == previous { continue }
+      match seats.find(previous) {
+        some(successor) => if day.could_move(successor, seat) {
+          expect day.cluster_of(successor) != day.cluster_of(person)
+        }
+        none => expect day.cluster_of(person) is not none
+      }
+    }
+  }
+}
