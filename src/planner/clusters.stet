@@ -30,6 +30,22 @@ pub fn gather(edit plan: Plan, team_ids: [Text?], is_today: Bool, effort: Int) {
     climb(edit trial, edit trial_score, share)
     if trial_score.total > best.total { (plan, best) = (trial, trial_score) }
   }
+
+  tidy(edit plan, edit best)
+}
+
+// The tries can run out anywhere, and leave someone moved for nothing. This sends them back.
+fn tidy(edit plan: Plan, edit current: Score) {
+  loop {
+    start = current.total
+    for person in 0..plan.bookings.size {
+      if current.is_at_new_desk(person) and plan.previous_desk(person) is some(desk) {
+        try_move(edit plan, edit current, person, desk, 0)
+      }
+    }
+
+    if current.total == start { return }
+  }
 }
 
 // Makes moves that improve the seating, until there are none left or the tries run out.
