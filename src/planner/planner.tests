@@ -216,6 +216,15 @@ test "someone isn't moved along just for a teammate to take their desk" {
   expect seats[last_c] == taken[last_c]
 }
 
+test "two teammates are brought together, however many people with no team come before them" {
+  desks = floor(List.filled(grid.max_rows, "........................"))
+  letters = "-".repeat(200) + "aa"
+  bookings = List.filled_by(200, desk => seated(desk)) + [seated(240), pinned(383)]
+  seats =
+    arrange(desks, bookings, teams(letters), is_today: false, effort: shared_effort) else never
+  expect in_company(desks, "aa", seats[200..]) == 2
+}
+
 data BusyDay { desks: List<(Text, Desk)>, bookings: List<Booking>, team_ids: List<Text?> }
 
 // A floor that's three quarters full and has been arranged, after which a few people change teams.
