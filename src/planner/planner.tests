@@ -150,12 +150,15 @@ test "today someone still makes way for a person who needs their desk" {
   expect picture(["s."], [seated(0), newcomer([:standing])], "ab", is_today: true) == "ba"
 }
 
+fn are_neighbors(here: grid.Square, there: grid.Square) -> Bool {
+  max((here.row - there.row).abs(), (here.column - there.column).abs()) == 1
+}
+
 // Counts the people who have a teammate on one of the eight squares around them.
 fn in_company(desks: [(Text, Desk)], letters: Str, seats: [Int]) -> Int {
   sitters = List.filled_by(seats.size, person => (letters[person], desks[seats[person]].1.square))
   sitters.count(((team, here)) => sitters.any(((other_team, there)) => {
-    other_team == team
-      and max((here.row - there.row).abs(), (here.column - there.column).abs()) == 1
+    other_team == team and are_neighbors(here, there)
   }))
 }
 
@@ -278,6 +281,36 @@ test "however short the search, nobody is moved if the clusters would be the sam
           expect day.cluster_of(successor) != day.cluster_of(person)
         }
         none => expect day.cluster_of(person) is not none
+      }
+    }
+  }
+}
+
+fn BusyDay.is_beside_team(self, seats: [Int], person: Int, seat: Int) -> Bool {
+  for other, theirs in seats {
+    if other == person or @team_ids[other] != @team_ids[person] { continue }
+    if are_neighbors(@desks[seat].1.square, @desks[theirs].1.square) { return true }
+  }
+
+  false
+}
+
+test "however short the search, nobody sits alone while their team has a desk to spare beside it" {
+  set_time_limit(3m)
+  day = busy_day(rows: each(2, 5, grid.max_rows), seed: each(0..4))
+  for effort in [full_effort, shared_effort, 0] {
+    seats = day.rearranged(effort)
+    for person, seat in seats {
+      if day.cluster_of(person) is none or day.is_beside_team(seats, person, seat) { continue }
+      for desk in 0..day.desks.size {
+        is_spare = match seats.find(desk) {
+          some(sitter) => day.cluster_of(sitter) is none and day.could_move(sitter, seat)
+          none => true
+        }
+
+        if is_spare and day.could_move(person, desk) {
+          expect not day.is_beside_team(seats, person, desk)
+        }
       }
     }
   }
