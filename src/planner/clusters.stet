@@ -34,11 +34,17 @@ pub fn gather(edit plan: Plan, team_ids: [Text?], is_today: Bool, effort: Int) {
   tidy(edit plan, edit best)
 }
 
-// The tries can run out anywhere, and leave someone moved for nothing. This sends them back.
+// The tries can run out anywhere, and leave someone apart from their team or moved for nothing. This
+// mends both. It has so few moves to try that it needs no limit.
 fn tidy(edit plan: Plan, edit current: Score) {
   loop {
     start = current.total
     for person in 0..plan.bookings.size {
+      if plan.bookings[person].is_pinned { continue }
+      for desk in current.ways_to_join_team(person) {
+        try_move(edit plan, edit current, person, desk, 0)
+      }
+
       if current.is_at_new_desk(person) and plan.previous_desk(person) is some(desk) {
         try_move(edit plan, edit current, person, desk, 0)
       }

@@ -80,6 +80,20 @@ pub fn Score.lonely_first(self) -> List<Int> {
   people.sorted_by(person => @has_company(@desk_of(person), @sitters[person].team))
 }
 
+// For someone who sits apart from their team, lists the desks beside it that they could take
+// without splitting another. It's empty for anyone else.
+pub fn Score.ways_to_join_team(self, person: Int) -> List<Int> {
+  team = @sitters[person].team
+  if @members[team].size == 1 or @has_company(@desk_of(person), team) { return [] }
+  var desks = List<Int>()
+  for desk, place in @places {
+    if place.team is some(theirs) and @has_company(desk, theirs) { continue }
+    if @has_company(desk, team) { desks.push(desk) }
+  }
+
+  desks
+}
+
 // Scoring a move looks at each teammate, and at a few dozen desks nearby.
 pub fn Score.effort_per_move(self) -> Int { 40 + (@members.map(team => team.size).max() else 0) }
 
