@@ -1,11 +1,12 @@
 // A team that had to sit apart is brought together as soon as a change makes that possible.
-import calls { Seen }
+import calls { Edit, Seen }
 import server/scenarios { TestClient }
+import ../share/grid { Square }
 import ./account { signed_in }
-import ./bookings { booking, who_sits }
+import ./bookings { booking, Choice, who_sits }
 import ./calendar { tuesday }
 import ./days
-import ./desks { add_desk }
+import ./desks { add_desk, desk_named }
 import ./main { play }
 import ./people { invited }
 import ./teams { Team }
@@ -42,6 +43,49 @@ test "a deleted team gives up its table to one that was split" {
   play(() => {
     split = Split()
     split.admin.send(Server.teams.remove(Seen.of(split.design)))
+    expect split.is_sales_together()
+  })
+}
+
+type Opening =
+  | ann_cancels
+  | ann_pins_elsewhere
+  | ann_needs_another_desk
+  | ann_leaves_her_team
+  | ann_joins_another_team
+  | ann_is_disabled
+  | her_team_is_deleted
+  | a_desk_is_added
+  | a_desk_is_moved
+
+fn Split.make(self, opening: Opening) {
+  spare = desk_named(@admin, "5").id
+  match opening {
+    :ann_cancels => @ann.send(Server.bookings.cancel(tuesday, Seen.of(Choice {})))
+    :ann_pins_elsewhere => @change_anns_day(Choice { pinned_desk_id: spare })
+    :ann_needs_another_desk => {
+      _ = add_desk(@admin, 24, [:dock])
+      @change_anns_day(Choice { needs: [:dock] })
+    }
+    :ann_leaves_her_team => @admin.send(Server.teams.remove_member(@design.id, @ann_id))
+    :ann_joins_another_team => {
+      @admin.send(Server.teams.add_member(@admin.send(Server.teams.add("Legal")), @ann_id))
+    }
+    :ann_is_disabled => @admin.send(Server.people.set_disabled(@ann_id, true))
+    :her_team_is_deleted => @admin.send(Server.teams.remove(Seen.of(@design)))
+    :a_desk_is_added => _ = add_desk(@admin, 9)
+    :a_desk_is_moved => @admin.send(Server.desks.move(spare, Square { column: 9, row: 1 }))
+  }
+}
+
+fn Split.change_anns_day(self, choice: Choice) {
+  _ = @ann.send(Server.bookings.change(tuesday, Edit.of(Choice {}, choice)))
+}
+
+test "whatever frees two desks that touch, a team that was split gets them" {
+  play(() => {
+    split = Split()
+    split.make(each(Opening.all))
     expect split.is_sales_together()
   })
 }
