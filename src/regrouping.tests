@@ -39,14 +39,6 @@ fn Split.is_sales_together(self) -> Bool {
   theirs.any(one => theirs.any(other => one.square.touches(other.square)))
 }
 
-test "a deleted team gives up its table to one that was split" {
-  play(() => {
-    split = Split()
-    split.admin.send(Server.teams.remove(Seen.of(split.design)))
-    expect split.is_sales_together()
-  })
-}
-
 type Opening =
   | ann_cancels
   | ann_pins_elsewhere

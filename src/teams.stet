@@ -54,7 +54,7 @@ export mutation rename(_: Staff, edit db: State, id: Text, change: Edit<TeamName
   name
 }
 
-export mutation remove(_: Staff, edit db: State, seen: Seen<Team>) {
+export mutation remove(_: Staff, edit db: State, edit tx: Tx, seen: Seen<Team>) {
   id = seen.value.id
   saved = db.teams.get(id) else return
   seen.check_unchanged(Team(id, saved))
@@ -71,6 +71,7 @@ export mutation remove(_: Staff, edit db: State, seen: Seen<Team>) {
   }
 
   db.teams.remove(id)
+  _ = db.rearrange_all_days(tx)  // The desks haven't changed, so everyone still has one.
 }
 
 // This takes them out of any other team.
