@@ -4,7 +4,7 @@ import server/scenarios { becomes_true, wait }
 import ../share/grid { Square }
 import ./account { signed_in }
 import ./bookings { booking, who_sits }
-import ./calendar { monday, tuesday }
+import ./calendar { monday, tuesday, wednesday }
 import ./main { play }
 import ./sample { small_office }
 import ./desks
@@ -104,6 +104,19 @@ test "a tick marks the desks that lack it, and is remembered for the next day" {
 
     tab.click("Next day")
     expect tab.address() == "/days/2027-03-08" and tab.is_checked(css("input[value=monitor]"))
+  })
+}
+
+test "once you've chosen a desk, a booking in another tab doesn't untick what you need" {
+  play(() => {
+    ann = small_office().ann
+    ann.send(booking(monday, [:standing]))
+    tab = ann.open_tab(tuesdays_screen)
+    tab.click("Desk 6: free")
+    ann.send(booking(wednesday))
+    wait(3s)
+    tab.click("Book this day")
+    expect ann.send(Server.days.seating(tuesday)).my_choice?.needs == some([:standing])
   })
 }
 

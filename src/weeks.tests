@@ -66,6 +66,22 @@ test "someone books from the week, and their teammate's screen follows" {
   })
 }
 
+test "what's ticked in the week's dialog is still ticked after going to pin a desk" {
+  play(() => {
+    tab = small_office().ann.open_tab("/")
+    tab.click("Book Tuesday, Mar 2")
+    tab.click(css("input[value=standing]"))
+    tab.click("pin a desk")
+    expect tab.address() == "/days/2027-03-02" and tab.is_checked(css("input[value=standing]"))
+
+    // Those ticks were for that visit only.
+    tab.click("Next day")
+    expect not tab.is_checked(css("input[value=standing]"))
+    tab.click("Previous day")
+    expect not tab.is_checked(css("input[value=standing]"))
+  })
+}
+
 test "a day is offered until its last desk is taken" {
   play(() => {
     sample.Office { admin, ann, bo, cy, di, ed, flo, .. } = small_office()
