@@ -39,3 +39,21 @@ test "however you get to the button, you book just what you left ticked" with sc
     expect person.send(Server.days.seating(tuesday)).my_choice == Choice { needs, pinned_desk_id }
   })
 }
+
+test "the dialog's ticks don't come back after you've changed them" with scenarios, test_tabs {
+  play(() => {
+    person = signed_in("admin")
+    _ = add_desk(person, 1, Equipment.all)
+    tab = person.open_tab("/")
+    tab.click("Book Tuesday, Mar 2")
+    tab.click(css("input[value=monitor]"))
+    tab.click("pin a desk")
+    tab.click("Book this day")
+    for kind in ["monitor", "dock"] { tab.click(css("input[value={kind}]")) }
+    tab.click("Save changes")
+    tab.click("Cancel Tuesday, Mar 2")
+    tab.click("Cancel the day")
+    tab.click("Book this day")
+    expect person.send(Server.days.seating(tuesday)).my_choice == Choice { needs: [:dock] }
+  })
+}

@@ -82,9 +82,20 @@ pub view CancelButton(date: Date, choice: Choice) {
   </button>
 }
 
+// What was ticked in the dialog, on its way to that day's screen. In the address it would end up in
+// the browser's history and in a proxy's log.
+var ticks_on_the_way = Map<Date, List<Equipment>>()
+
+pub fn dialog_ticks(date: Date) -> List<Equipment>? { @ticks_on_the_way.get(date) }
+pub fn forget_dialog_ticks() { @ticks_on_the_way.clear() }
+
 // A quick way to book, for someone who doesn't mind which desk they get.
 pub view BookingDialog(date: Date, needs: List<Equipment>, on.close) {
   var draft = Draft<Choice>.blank().preset((edit blank) => blank.needs.set(needs))
+
+  fn pass_ticks_on() {
+    @ticks_on_the_way[date] = @draft.needs.value() else panic("any set of ticks is valid")
+  }
 
   <dialog.Dialog aria-label="Book a day" on.close={on.close()}>
     <form
@@ -98,7 +109,8 @@ pub view BookingDialog(date: Date, needs: List<Equipment>, on.close) {
       <h2>{day_name(date)}</h2>
       <EquipmentFields legend="What do you need?" kinds={edit @draft.needs}/>
       <p class="muted">
-        "We'll seat you near your team, or you can " <a href="/days/{date}">"pin a desk"</a> "."
+        "We'll seat you near your team, or you can "
+        <a href="/days/{date}" on.click={pass_ticks_on()}>"pin a desk"</a> "."
       </p>
       <footer>
         <button type="button" on.click={on.close()}>"Not now"</button>

@@ -52,9 +52,17 @@ view DayScreen(date: Date) at "/days/{date}" in Shell {
 // The chart and the form share a draft, so that a tick marks the desks that lack it, and a click on
 // a desk chooses it.
 view DayPlanner(day: Day, all_desks: List<PlacedDesk>) {
-  var draft = Draft.of(copy day.my_choice else Choice { needs: day.my_last_needs })
+  var dialog_ticks = booking_views.dialog_ticks(day.date)
+
+  // A new booking's ticks are a preset, or the form would follow them as it does a saved value.
+  var draft = Draft.of(copy day.my_choice else Choice {}).preset((edit new) => {
+    if day.my_choice is none { new.needs.set(@dialog_ticks else day.my_last_needs) }
+  })
+
   live obstacle = why_not_bookable(day)
   live choice = if @obstacle is none { @draft.value() } else { none }
+
+  task arrive { booking_views.forget_dialog_ticks() }
 
   fn toggle_pin(desk_id: Text) {
     chosen = @choice else return
@@ -84,6 +92,7 @@ view DayPlanner(day: Day, all_desks: List<PlacedDesk>) {
             if day.my_choice is none {
               // allow(unchecked-edit): `book` only adds, and refuses a day that's already booked.
               await Server.bookings.book(day.date, form)
+              @dialog_ticks = none
             } else {
               await Server.bookings.change(day.date, form)
               toasts.show("Your booking is saved.", kind: :success)
