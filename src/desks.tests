@@ -55,6 +55,15 @@ test "a desk is dragged to another square" with test_tabs {
   })
 }
 
+test "a desk that's dropped on the sidebar of a wide floor stays where it was" with test_tabs {
+  play(() => {
+    manager = signed_in("admin")
+    _ = (add_desk(manager, 1), add_desk(manager, grid.max_columns))
+    manager.open_tab("/floor").drag("Desk 1", css("aside legend"))
+    expect desk_named(manager, "1").square == Square { column: 1, row: 1 }
+  })
+}
+
 test "two desks can't share a square or a name" {
   play(() => {
     manager = signed_in("admin")
