@@ -1,5 +1,5 @@
 import test_tabs { css }
-import server/scenarios { TestClient }
+import server/scenarios { TestClient, wait }
 import ./account { joined, signed_in }
 import ./main { play }
 
@@ -61,6 +61,34 @@ test "a desk that's dropped on the sidebar of a wide floor stays where it was" w
     _ = (add_desk(manager, 1), add_desk(manager, grid.max_columns))
     manager.open_tab("/floor").drag("Desk 1", css("aside legend"))
     expect desk_named(manager, "1").square == Square { column: 1, row: 1 }
+  })
+}
+
+test "a dragged desk lands on the square that shows under the pointer, or else stays put"
+    with test_tabs {
+  set_time_limit(2m)
+  play(() => {
+    manager = signed_in("admin")
+    home = Square { column: 12, row: 1 }
+    (id, _) = (add_desk(manager, home.column), add_desk(manager, grid.max_columns))
+    tab = manager.open_tab("/floor")
+    tab.scroll_by(css(".floor-frame"), each(0.0, 400.0), 0.0)
+    frame = tab.bounding_box(css(".floor-frame"))
+    for column in 1..=grid.max_columns by 3 {
+      box = tab.bounding_box("Add a desk at row 2, column {column}")
+      (x, y) = (box.x + box.width / 2.0, box.y + box.height / 2.0)
+      if not (0.0 < x < 1280.0) { continue }  // That's outside the window.
+      tab.hover("Desk 1")
+      tab.pointer_down()
+      tab.point_at("Desk 1", 2.0, 2.0)  // The first move only lifts it.
+      tab.point_at(css(".floor-frame"), x - frame.x, y - frame.y)
+      tab.pointer_up()
+      is_showing = frame.x < x < frame.x + frame.width
+      expect desk_named(manager, "1").square
+        == if is_showing { Square { column, row: 2 } } else { home }
+      manager.send(Server.desks.move(id, home))
+      wait(2s)
+    }
   })
 }
 
