@@ -95,7 +95,7 @@ view FloorEditor(
     @target = none
   }
 
-  <div class="floor-frame scrolling">
+  <div id="editor-frame" class="floor-frame scrolling">
     <FloorGrid
       area={@area}
       id="editor"
@@ -134,6 +134,10 @@ view FloorEditor(
 }
 
 fn square_under(pointer: dragging.Point, area: Area) -> Square? {
+  // A wide floor carries on, unseen, past the sides of its frame.
+  frame = try page.rect("#editor-frame")
+  if not (frame.x <= pointer.x <= frame.x + frame.width) { return none }
+
   box = try page.rect("#editor")
   column = try ((pointer.x - box.x) / box.width * F64(area.columns())).ceil().to_int()
   row = try ((pointer.y - box.y) / box.height * F64(area.rows())).ceil().to_int()
