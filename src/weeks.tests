@@ -1,4 +1,5 @@
 // The week's screen. sample.tests says who is in which team.
+import calls { Edit }
 import test_tabs { css }
 import server/scenarios { becomes_true, wait }
 import ./account { joined, signed_in }
@@ -79,6 +80,15 @@ test "what's ticked in the week's dialog is still ticked after going to pin a de
     expect not tab.is_checked(css("input[value=standing]"))
     tab.click("Previous day")
     expect not tab.is_checked(css("input[value=standing]"))
+  })
+}
+
+test "a teammate's long name doesn't push the days out of the table" {
+  play(() => {
+    sample.Office { ann, bo, .. } = small_office()
+    _ = bo.send(Server.account.rename(Edit.of("bo", "W".repeat(100))))
+    friday = ann.open_tab("/").bounding_box(css("th:last-child"))
+    expect friday.x + friday.width <= 1280.0
   })
 }
 
