@@ -24,10 +24,16 @@ fn Attendee.new(seat: Seat, seats: [Seat], all_desks: [PlacedDesk]) -> Attendee 
 pub view AttendanceTable(seats: List<Seat>, all_desks: List<PlacedDesk>) {
   live rows = seats.map(seat => Attendee(seat, seats, all_desks))
   live columns = [
-    data_table.column("name", "Name"),
-    data_table.column("team", "Team"),
+    data_table.column("name", "Name", cell_class: "wrap"),
+    data_table.column("team", "Team", cell_class: "wrap"),
     data_table.column("desk", "Desk"),
-    data_table.column("beside", "Teammates next to them", sortable: false, searchable: false),
+    data_table.column(
+      "beside",
+      "Teammates next to them",
+      sortable: false,
+      cell_class: "wrap",
+      searchable: false,
+    ),
   ]
   live table = data_table.table(@rows, row => row.id, @columns)
 

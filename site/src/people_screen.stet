@@ -39,9 +39,9 @@ view PeopleScreen() at "/people" in ManagerShell {
   var is_inviting = false
   live rows = @everyone.map(person => Account(person))
   live columns = [
-    data_table.column("name", "Name"),
+    data_table.column("name", "Name", cell_class: "wrap"),
     data_table.column("email", "Email"),
-    data_table.column("team", "Team", filter: true),
+    data_table.column("team", "Team", filter: true, cell_class: "wrap"),
     data_table.column("role", "Role"),
     data_table.column("status", "Status"),
     data_table.actions_column("Actions"),

@@ -18,7 +18,8 @@ fn column_for(day: DaySummary) -> data_table.Column {
 
 pub view TeamTable(team: Team, week: Week) {
   live rows = week.teammates.map(person => Teammate { id: person.id, name: person.name })
-  live columns = [data_table.column("name", "Teammate")] + week.days.map(column_for)
+  live columns =
+    [data_table.column("name", "Teammate", cell_class: "wrap")] + week.days.map(column_for)
   live table = data_table.table(@rows, row => row.id, @columns)
 
   <section class="team-{team.color}">
