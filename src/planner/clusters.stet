@@ -34,8 +34,8 @@ pub fn gather(edit plan: Plan, team_ids: [Text?], is_today: Bool, effort: Int) {
   tidy(edit plan, edit best)
 }
 
-// The tries can run out anywhere, and leave someone apart from their team or moved for nothing. This
-// mends both. It has so few moves to try that it needs no limit.
+// The tries can run out anywhere, and leave someone apart from their team or moved for nothing.
+// This mends both. It has so few moves to try that it needs no limit.
 fn tidy(edit plan: Plan, edit current: Score) {
   loop {
     start = current.total
