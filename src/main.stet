@@ -22,6 +22,12 @@ claim never uses State.book except [bookings.book, bookings.change]
 claim never uses State.cancel except [bookings.cancel]
 claim never uses State.release_days_of except [people.set_disabled]
 
+// A mutation is also a function, which another file's could call.
+claim never uses bookings.book except [bookings.add_routes]
+claim never uses bookings.change except [bookings.add_routes]
+claim never uses bookings.cancel except [bookings.add_routes]
+claim never uses people.set_disabled except [people.add_routes]
+
 fn main() {
   system.private_file_modes()  // so that this machine's other users can't read what it saves
   host = settings.host("HOST") else "127.0.0.1"
