@@ -16,7 +16,7 @@ export query my_name(user: User, db: State) -> UserName {
 
 // The first admin starts out as "Admin", which is no name for a seating plan.
 export mutation rename(edit db: State, edit tx: Tx, change: Edit<UserName>) -> UserName {
-  employee = db.employees.get(tx.user_id) else fail calls.not_found()
+  employee = db.employees.get(tx.user_id) else panic("every account is saved with a name")
   name = change.over(employee.name)
   db.employees.put(tx.user_id, state.Employee { ..employee, name })
   name

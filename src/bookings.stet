@@ -25,7 +25,9 @@ pub fn MyBooking.new(db: State, date: Date, booking: Booking) -> MyBooking {
 
 export query upcoming(user: User, db: State, now: Now) -> List<MyBooking> {
   dates = db.own_days(user, db.calendar.today(now))
-  dates.filter_map(date => MyBooking(db, date, try db.own_booking(user, date)))
+  dates.map(
+    date => MyBooking(db, date, db.own_booking(user, date) else panic("that day is booked"))
+  )
 }
 
 export mutation book(user: User, edit db: State, edit tx: Tx, date: Date, choice: Choice) {

@@ -96,9 +96,7 @@ export mutation set_disabled(
 ) {
   // Days are freed only along with disabling their owner's account, and then all of them are.
   claim before State.release_days_of(_, _, person_id) { members.disable(id: person_id) returned _ }
-  claim if succeeds and is_disabled and db.employees.row(id) is not none {
-    state.frees_only_days_of(old db, db, id, db.today(tx))
-  }
+  claim if succeeds and is_disabled { state.frees_only_days_of(old db, db, id, db.today(tx)) }
 
   claim if not is_disabled { state.keeps_all_choices(old db, db) }
 
@@ -114,5 +112,6 @@ export mutation set_disabled(
   }
 
   is_found = db.employees.update(id, employee => { employee.has_left = is_disabled })
-  if is_found and is_disabled { db.release_days_of(tx, id) }
+  if not is_found { panic("every account is saved with a name") }
+  if is_disabled { db.release_days_of(tx, id) }
 }

@@ -17,7 +17,7 @@ fn Team.new(id: Str, saved: state.Team) -> Team {
 
 pub fn team_of(db: State, person_id: Str) -> Team? {
   id = try db.employees.get(person_id)?.team_id
-  Team(id, try db.teams.get(id))
+  Team(id, db.teams.get(id) else panic("everyone's team exists"))
 }
 
 // Lists the people who work here, by name.
@@ -110,5 +110,5 @@ fn check_name_is_free(db: State, name: Str, own_id: Str) {
 fn least_used_color(db: State) -> Int {
   teams = db.teams.all().values()
   colors = List.filled_by(team_color_count, color => color)
-  colors.min_by(color => teams.count(team => team.color == color)) else 0
+  colors.min_by(color => teams.count(team => team.color == color)) else panic("there are colors")
 }
