@@ -21,12 +21,13 @@ Open http://127.0.0.1:8081, sign in as that admin, and follow the four steps sho
 - When a booking or a change is confirmed, it's saved with exactly the needs and the pin that you asked for, at a desk that has them.
 - Canceling removes that day. Booking, changing or canceling leaves every other day, need and pin as it was, including your own.
 - Someone's days are freed only along with disabling their account. That frees all of theirs from today on, and nobody else's.
-- No other mutation can reach the code that books, cancels or frees a day (src/main.stet). The rest of src/ledger.stet only moves unpinned people to other suitable desks.
+- The code that books, cancels or frees a day can only be reached through those mutations, and no other file's mutation can call them (src/main.stet). The rest of src/ledger.stet only moves unpinned people to other suitable desks.
 
 **Where the proofs stop:**
 - They say nothing about which requests are accepted, so a server that refused everything would pass them.
 - Those about a pinned desk's square, lasting equipment and shared desks go from a new office, a change at a time. They don't cover rows that another release saved, or a past day that reopens because the machine's clock is set back.
-- A rule can't see a request. So a new function in the state module could alter one of the caller's own days unasked, unless it gets claims like the others in src/ledger.stet.
+- A rule can't see a request. So a new function in the state module could alter one of the caller's own days unasked, unless it gets claims like the others in src/ledger.stet. So could a new mutation in src/bookings.stet that calls one of the others there.
+- They let a manager rename a pinned desk, or free someone's days by disabling and then enabling their account (NOTES.md).
 - They take Stet's libraries on trust, for the store, for who is calling, for what a form's edit holds, and for running changes one at a time.
 
 **Checked on every change, and tested, but not proved:** two desks never share a square or a name.
@@ -34,10 +35,10 @@ Open http://127.0.0.1:8081, sign in as that admin, and follow the four steps sho
 **Only tested:**
 - That a request is accepted whenever it should be. In a random week of bookings, desk and team changes, disabled accounts and midnights, every answer is compared with a plain model (src/busy_week.tests). The planner is compared with trying every seating, on small floors.
 - Working out the office's date, and that nobody is moved needlessly on the day itself.
-- How good the clusters are. The search is limited, and can miss the best seating.
+- How good the clusters are, and that each kind of change rearranges the day (src/regrouping.tests). The search is limited, and can miss the best seating. On drawn floors, even with no search at all, nobody is moved for nothing, or sits alone while there's a spare desk beside their team.
 - That no reply or refusal names what you ticked, to a colleague or a manager, and that only managers see email addresses. Whether a request is refused can still give a need away (NOTES.md).
 - Races between bookings, and against a manager who removes, strips or moves the desk, or disables the account (src/races.tests). The seven races get about 1,100 runs in all, which is a sample of their orders.
-- Lost replies, crashes, and everything that the page sends and shows.
+- Lost replies, crashes, and everything that the page sends and shows, including that it asks for what you ticked (src/ticks.tests).
 
 To run it all:
 
