@@ -6,6 +6,7 @@ import server/backend { Now, Tx, User }
 import ../share/equipment { Equipment }
 import ./account
 import ./calendar { weeks_ahead }
+import ./planner/no_room { NoRoom }
 import ./state { Booking, keeps_choices_except, State }
 
 // The part of a booking that its owner decides.
@@ -113,7 +114,10 @@ fn save(edit db: State, tx: Tx, user: User, date: Date, choice: Choice) {
     is_pinned: choice.pinned_desk_id is not none,
   }
 
-  if not db.book(tx, date, booking) { fail calls.invalid(why_no_room(db, user, date, booking)) }
+  if not db.book(tx, date, booking) {
+    reason = NoRoom(db.desks.all().to_list(), booking, headcount: db.attendance(user, date).size)
+    fail calls.invalid(reason.message)
+  }
 }
 
 fn check_desk_suits(db: State, desk_id: Str, needs: [Equipment]) {
@@ -130,21 +134,5 @@ fn check_desk_can_be_taken(db: State, user: User, desk_id: Str, date: Date, is_t
   if holder.is_pinned { fail calls.invalid("{name} has pinned that desk.") }
   if is_today {
     fail calls.invalid("{name} has that desk today, and may already be sitting there.")
-  }
-}
-
-// The day's attendance includes the booking that didn't fit.
-fn why_no_room(db: State, user: User, date: Date, booking: Booking) -> Text {
-  desks = db.desks.all().values()
-  if desks.is_empty() {
-    "The office has no desks yet."
-  } else if not desks.any(desk => equipment.covers(desk.equipment, booking.needs)) {
-    "No desk in the office has everything you ticked."
-  } else if db.attendance(user, date).size > desks.size {
-    "Every desk is taken that day."
-  } else if booking.is_pinned {
-    "That desk is needed by someone who can't be seated anywhere else."
-  } else {
-    "Every desk with what you need is taken that day."
   }
 }

@@ -2,7 +2,7 @@
 import ./plan { Plan }
 
 // Seats everyone if that can be done at all. People keep their previous desks, apart from those who
-// have to make room.
+// have to make room. Those who had none are taken in order, and left standing if they don't fit.
 pub fn seat_everyone(edit plan: Plan) {
   // Pins go first, since a new one may be on a desk that someone else had been given.
   return_to_desks(edit plan, is_pinned: true)

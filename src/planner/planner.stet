@@ -3,6 +3,7 @@ import ../../share/equipment
 import ../state { Booking, Desk }
 import ./clusters
 import ./matching
+import ./no_room { NoRoom }
 import ./plan { Plan }
 
 // How much one change may search, in the units of `Score.effort_per_move`. Other changes wait
@@ -25,6 +26,31 @@ pub fn arrange(
   if plan.seats.any(seat => seat is none) { return none }
   clusters.gather(edit plan, team_ids, is_today, effort)
   plan.seats.map(seat => seat else panic("everyone has been seated"))
+}
+
+// Gives each newcomer the answer that they'd get by booking one after another, which is none if
+// there's room for them. They must be unpinned, and have no desk yet.
+pub fn admit(
+  desks: List<(Text, Desk)>,
+  booked: List<Booking>,
+  newcomers: List<Booking>,
+) -> List<NoRoom?> {
+  var plan = Plan(desks, booked + newcomers)
+  matching.seat_everyone(edit plan)
+
+  // This is only false if the clock has been set back, to a day whose desk has since gone.
+  do_others_fit = plan.seats[..booked.size].all(seat => seat is not none)
+  var answers = List<NoRoom?>(), headcount: Int = booked.size
+  for place, newcomer in newcomers {
+    if do_others_fit and plan.seats[booked.size + place] is not none {
+      answers.push(none)
+      headcount += 1
+    } else {
+      answers.push(NoRoom(desks, newcomer, headcount + 1))
+    }
+  }
+
+  answers
 }
 
 // Everyone has a desk of their own, with what they need, and it's the one they pinned if they did.

@@ -111,6 +111,34 @@ test "a day is refused only if there's no way to seat everyone" {
   expect 100 < refusals < 400  // Both answers were well tried.
 }
 
+test "a refused newcomer doesn't stop the next, and is given the reason at their own turn" {
+  newcomers = [
+    newcomer([:standing]),
+    newcomer([:standing]),
+    newcomer([:dock]),
+    newcomer(),
+    newcomer([:standing]),
+  ]
+  expect admit(floor(["s.."]), [seated(0)], newcomers)
+    == [none, some(:all_suitable_taken), some(:no_such_desk), none, some(:all_taken)]
+  expect admit([], [], [newcomer()]) == [some(:no_desks)]
+}
+
+test "each newcomer is admitted just if they can be seated with all who came before" {
+  var refusals = 0
+  for seed in 0..500 {
+    (desks, bookings) = random_day(seed)
+    newcomers = random_day(seed + 500).1.map(booking => newcomer(booking.needs))
+    var booked = copy bookings
+    for place, answer in admit(desks, bookings, newcomers) {
+      expect (answer is not none) == all_seatings(desks, booked + [newcomers[place]]).is_empty()
+      if answer is none { booked.push(newcomers[place]) } else { refusals += 1 }
+    }
+  }
+
+  expect 400 < refusals < 1_300  // That's of about 1,750, so both answers were well tried.
+}
+
 // ## Clusters
 
 // Shows the team at each desk, in reading order.
