@@ -38,6 +38,8 @@ pub fn State.own_last_needs(self, user: User) -> List<Equipment> {
   @last_needs.get(user.id) else []
 }
 
+pub fn State.own_usual_days(self, user: User) -> UsualDays? { @usual_days.get(user.id) }
+
 // The first day from `today` on which this desk is pinned, and the id of the person who pinned it.
 pub fn State.next_pin(self, _staff: Staff, desk_id: Str, today: Date) -> (Date, Text)? {
   @bookings_at(desk_id, today).first_where(((_, booking)) => booking.is_pinned)?.0

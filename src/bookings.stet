@@ -17,11 +17,11 @@ pub fn Choice.new(booking: Booking) -> Choice {
   Choice { needs: booking.needs, pinned_desk_id }
 }
 
-pub data MyBooking { key date: Date, desk_name: Text, choice: Choice }
+pub data MyBooking { key date: Date, desk_name: Text, choice: Choice, is_usual: Bool }
 
 pub fn MyBooking.new(db: State, date: Date, booking: Booking) -> MyBooking {
   desk_name = db.desks.get(booking.desk_id)?.name else "removed"
-  MyBooking { date, desk_name, choice: Choice(booking) }
+  MyBooking { date, desk_name, choice: Choice(booking), is_usual: booking.is_usual }
 }
 
 export query upcoming(user: User, db: State, now: Now) -> List<MyBooking> {
@@ -108,10 +108,12 @@ fn save(edit db: State, tx: Tx, user: User, date: Date, choice: Choice) {
     check_desk_can_be_taken(db, user, desk_id, date, is_today: date == db.today(tx))
   }
 
+  (previous, is_pinned) = (db.own_booking(user, date), choice.pinned_desk_id is not none)
   booking = Booking {
-    desk_id: choice.pinned_desk_id else db.own_booking(user, date)?.desk_id else "",
+    desk_id: choice.pinned_desk_id else previous?.desk_id else "",
     needs,
-    is_pinned: choice.pinned_desk_id is not none,
+    is_pinned,
+    is_usual: previous is some(held) and held.is_usual and held.needs == needs and not is_pinned,
   }
 
   if not db.book(tx, date, booking) {

@@ -36,5 +36,15 @@ pub fn Calendar.status(self, date: Date, today: Date) -> DayStatus {
   if time.days_between(today, date) > 7 * weeks_ahead { :too_early } else { :open }
 }
 
+// From today to the last day that can be booked, whether or not they're open.
+pub fn within_reach(today: Date) -> List<Date> {
+  today.through(today.plus_days(7 * weeks_ahead) else panic("it isn't yet the year 9999"))
+}
+
+// The dates that usual days may book.
+pub fn Calendar.open_dates_after(self, today: Date) -> List<Date> {
+  within_reach(today).filter(date => date > today and @is_open_on(date))
+}
+
 // Gives "March 2", for a refusal's message.
 pub fn in_words(date: Date) -> Text { "{time.month_names[date.month - 1]} {date.day}" }

@@ -1,4 +1,4 @@
-// The only code that writes bookings. The mutations check first, and word the refusals.
+// Only this and usual_ledger.stet write bookings. The mutations check first, and word the refusals.
 part of state
 
 import ./planner/planner

@@ -9,7 +9,18 @@ pub State is saved_state.Stored {
 
   fn rules(before: State, after: State, edit tx: Tx) {
     // A new table won't compile until it's listed here. Give it a rule too.
-    State { calendar: _, employees: _, teams: _, desks: _, bookings: _, last_needs } = after
+    State {
+      calendar: _,
+      employees: _,
+      teams: _,
+      desks: _,
+      bookings: _,
+      last_needs,
+      usual_days: _,
+      refusals: _,
+      usual_saves: _,
+    } = after
+
     (caller, is_manager) = (copy tx.user_id, tx.role >= Role.staff.rank())
     (today, new_today) = (before.calendar.today(tx.now), after.calendar.today(tx.now))
 
@@ -32,6 +43,14 @@ pub State is saved_state.Stored {
     is_alone = changes_one_own_day(before, after, caller)
     kept_own_days = tx.keeps_rule("a change to your own day changes nothing else", is_alone)
     proved require kept_own_days
+
+    is_own = keeps_usual_days(before, after, caller)
+    kept_usual_days = tx.keeps_rule("only you choose your usual days", is_own)
+    proved require kept_usual_days
+
+    is_as_saved = books_as_saved(before, after, today)
+    kept_to_saved = tx.keeps_rule("usual days book only what was saved", is_as_saved)
+    proved require kept_to_saved
 
     kept_needs =
       tx.keeps_rule("a desk that's given has what's needed", gives_suitable_desks(before, after))
@@ -105,14 +124,39 @@ fn keeps_days(before: State, after: State, caller: Str, is_manager: Bool) -> Boo
   })
 }
 
-// Another person's change can't add a booking, and can alter nothing in one but its desk.
+// Another person's change can alter nothing in a booking but its desk. It can only add a usual one,
+// which `books_as_saved` holds to what its owner asked for.
 fn keeps_choices(before: State, after: State, caller: Str) -> Bool {
   after.bookings.all_changes(before.bookings, ((_, owner), previous, current) => {
     booking = current else return true
-    owner == caller
-      or (previous is some(chosen)
-        and chosen.needs == booking.needs
-        and chosen.is_pinned == booking.is_pinned)
+    if owner == caller { return true }
+    chosen = previous else return booking.is_usual
+    chosen.needs == booking.needs
+      and chosen.is_pinned == booking.is_pinned
+      and chosen.is_usual == booking.is_usual
+  })
+}
+
+fn keeps_usual_days(before: State, after: State, caller: Str) -> Bool {
+  after.usual_days.all_changes(before.usual_days, (owner, _, _) => owner == caller)
+}
+
+// This doesn't let off the caller. A usual booking never takes the place of one that was by hand.
+fn books_as_saved(before: State, after: State, today: Date) -> Bool {
+  after.bookings.all_changes(before.bookings, ((date, owner), previous, current) => {
+    booking = current else return true
+    if not booking.is_usual or is_same_choice(previous, current) { return true }
+    usual = after.usual_days.get(owner) else return false
+    may_take_date = match previous {
+      some(held) => held.is_usual
+      none => after.calendar.is_open_on(date)
+    }
+
+    may_take_date
+      and date > today
+      and usual.since.has(date.weekday())
+      and booking.needs == usual.needs
+      and not booking.is_pinned
   })
 }
 
@@ -123,14 +167,15 @@ fn keeps_pins(before: State, after: State, caller: Str) -> Bool {
   })
 }
 
-// The three rules above let off the caller, since a rule can't see what they asked for. This one
-// narrows that to a single day, in a change that does nothing else. So booking one day can't upset
-// another, and a manager's change to the office can't upset their own.
+// The rules about days, choices and pins let off the caller, since a rule can't see what they asked
+// for. This one narrows that to a single day, or to what their usual days ask for, in a change that
+// leaves the office alone. So booking one day can't upset another, and a manager's change to the
+// office can't upset their own.
 fn changes_one_own_day(before: State, after: State, caller: Str) -> Bool {
   after.bookings.all_changes(before.bookings, ((date, owner), previous, current) => {
-    owner != caller
-      or is_same_choice(previous, current)
-      or (is_same_office(before, after) and changes_only_day(before, after, date))
+    if owner != caller or is_same_choice(previous, current) { return true }
+    is_by_usual_days = current?.is_usual == true
+    is_same_office(before, after) and (is_by_usual_days or changes_only_day(before, after, date))
   })
 }
 
@@ -140,6 +185,7 @@ fn is_same_choice(previous: Booking?, current: Booking?) -> Bool {
     (none, none) => true
     (some(chosen), some(booking)) => booking.needs == chosen.needs
       and booking.is_pinned == chosen.is_pinned
+      and booking.is_usual == chosen.is_usual
       and (not chosen.is_pinned or booking.desk_id == chosen.desk_id)
     else => false
   }

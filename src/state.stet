@@ -1,9 +1,10 @@
 // What the server saves. Rows are held in memory, and each change is synced to a log on disk before
 // the reply is sent.
-part access  // who may see what
-part ledger  // how bookings are written
-part rules   // what every change has to keep true
-part terms   // what the claims are written in
+part access        // who may see what
+part ledger        // how bookings are written
+part rules         // what every change has to keep true
+part terms         // what the claims are written in
+part usual_ledger  // how usual days become bookings
 
 import time { Date }
 import unicode
@@ -13,8 +14,9 @@ import server/saved_state { Tx }
 import server/store
 import ../share/equipment { Equipment }
 import ../share/grid { Square }
-import ./calendar { Calendar }
+import ./calendar { Calendar, Weekday }
 import ./key_order
+import ./planner/no_room { NoRoom }
 import ./roles { Role }
 
 // A form shows the message that follows each `where`.
@@ -45,7 +47,8 @@ pub DeskIndexes is store.Indexes<Text, Desk> {
 }
 
 // One person's day. Unless it's pinned, its desk may change whenever the day is rearranged.
-pub data Booking { desk_id: Text, needs: List<Equipment>, is_pinned: Bool }
+// `is_usual` is true if their usual days made it, and they haven't changed it by hand since.
+pub data Booking { desk_id: Text, needs: List<Equipment>, is_pinned: Bool, is_usual: Bool = false }
 
 pub data BookingIndexes { desk: store.Index<(Text, Date)>, person: store.Index<Text> }
 
@@ -56,6 +59,18 @@ pub BookingIndexes is store.Indexes<(Date, Text), Booking> {
     @person.add(person_id)
   }
 }
+
+// The office numbers each save of anyone's usual days, since a clock can tie or go back.
+pub data UsualDays {
+  since: Map<Weekday, Int>,  // Each usual weekday, with the number of the save that added it.
+  needs: List<Equipment>,
+  save_number: Int,
+}
+
+pub fn UsualDays.includes(self, date: Date) -> Bool { @since.has(date.weekday()) }
+
+// Why usual days couldn't have a date. It isn't tried again until a later save.
+pub data Refusal { reason: NoRoom, save_number: Int }
 
 pub type State {
   pub calendar: Calendar = Calendar {},
@@ -69,6 +84,11 @@ pub type State {
 
   // What each person last ticked, by user id, to start their next booking from. It's private too.
   last_needs: store.Table<Text, List<Equipment>> = store.Table(),
+
+  // Only its owner may see any of these rows.
+  usual_days: store.Table<Text, UsualDays> = store.Table(),      // by user id
+  refusals: store.Table<(Date, Text), Refusal> = store.Table(),  // by day and user id
+  usual_saves: Int = 0,
 }
 
 pub State is store.Tables

@@ -1,11 +1,13 @@
 // These tests break each rule in `State.rules` on purpose. The mutations never do, so nothing else
 // would notice if a rule were weakened or removed. The same works for a rule that you add.
 
-import ./calendar { monday, tuesday, wednesday }
+import ./calendar { day, monday, saturday, thursday, tuesday, wednesday }
 
 const manager = Role.staff.rank()
 
 // It's Tuesday. Bo has pinned the window, and Cy needs a monitor. Bo was in on Monday too.
+// Di's usual days are Tuesday, Thursday and Saturday. They've booked her for this Thursday, and she
+// has booked the next by hand.
 fn sample_state() -> State {
   var sample = State {}
   sample.desks.insert("plain", desk_at(1, []))
@@ -17,11 +19,25 @@ fn sample_state() -> State {
   sample.bookings.insert((monday, "bo"), bos)
   sample.bookings.insert((tuesday, "bo"), bos)
   sample.bookings.insert((tuesday, "cy"), cys)
+  sample.usual_days.insert("di", dis_days)
+  sample.bookings.insert((thursday, "di"), dis)
+  sample.bookings.insert((next_thursday, "di"), Booking { ..dis, is_usual: false })
   sample
+}
+
+const next_tuesday = day("2027-03-09")
+const next_thursday = day("2027-03-11")
+const dis_weekdays: List<Weekday> = [2, 4, 6]
+
+const dis_days = UsualDays {
+  since: Map.of(dis_weekdays, weekday => (weekday, 1)),
+  needs: [:monitor],
+  save_number: 1,
 }
 
 const bos = Booking { desk_id: "window", needs: [], is_pinned: true }
 const cys = Booking { desk_id: "screen", needs: [:monitor], is_pinned: false }
+const dis = Booking { ..cys, desk_id: "spare screen", is_usual: true }
 
 fn desk_at(column: grid.Column, kinds: List<Equipment>) -> Desk {
   Desk { name: "{column}", square: Square { column, row: 1 }, equipment: kinds }
@@ -176,4 +192,30 @@ test "a new time zone doesn't end or reopen a booked day" {
 test "only your own ticks are remembered for you" {
   expect is_allowed("bo", current => current.last_needs.put("bo", [:dock]))
   expect not is_allowed("cy", manager, current => current.last_needs.put("bo", [:dock]))
+}
+
+test "only you choose your usual days" {
+  owner = each("di", "ed")
+  changed = UsualDays { ..dis_days, needs: [] }
+  expect is_allowed(owner, current => current.usual_days.put(owner, changed))
+  expect not is_allowed(each("bo", ""), manager, current => current.usual_days.put(owner, changed))
+}
+
+test "usual days book only what was saved, whoever makes the change" {
+  caller = each("di", "bo", "")
+  expect is_allowed(caller, current => current.bookings.put((next_tuesday, "di"), dis))
+  expect not is_allowed(caller, current => current.bookings.put((next_tuesday, "bo"), dis))
+  for date in [tuesday, wednesday, saturday, next_thursday] {
+    expect not is_allowed(caller, current => current.bookings.put((date, "di"), dis))
+  }
+
+  for wrong in [Booking { ..dis, needs: [] }, Booking { ..dis, is_pinned: true }] {
+    expect not is_allowed(caller, current => current.bookings.put((next_tuesday, "di"), wrong))
+  }
+}
+
+test "only you can turn a usual day into one by hand" {
+  by_hand = Booking { ..dis, is_usual: false }
+  expect is_allowed("di", current => current.bookings.put((thursday, "di"), by_hand))
+  expect not is_allowed("bo", manager, current => current.bookings.put((thursday, "di"), by_hand))
 }

@@ -2,10 +2,10 @@
 import ../../share/equipment
 import ../state { Booking, Desk }
 
-pub table NoRoom | message: Str {
-  no_desks | "The office has no desks yet."
-  no_such_desk | "No desk in the office has everything you ticked."
-  all_taken | "Every desk is taken that day."
+pub table NoRoom     | message: Str {
+  no_desks           | "The office has no desks yet."
+  no_such_desk       | "No desk in the office has everything you ticked."
+  all_taken          | "Every desk is taken that day."
   pinned_desk_needed | "That desk is needed by someone who can't be seated anywhere else."
   all_suitable_taken | "Every desk with what you need is taken that day."
 }

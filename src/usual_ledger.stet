@@ -1,0 +1,65 @@
+// How usual days become bookings.
+part of state
+
+// Returns how many dates this has booked for the caller.
+pub fn State.save_usual_days(
+  edit self,
+  tx: Tx,
+  weekdays: [Weekday],
+  needs: List<Equipment>,
+) -> Int {
+  today = @today(tx)
+  @usual_saves += 1
+  previous = @usual_days.get(tx.user_id)
+  since = Map.of(weekdays, weekday => (weekday, previous?.since.get(weekday) else @usual_saves))
+  @usual_days.put(tx.user_id, UsualDays { since, needs, save_number: @usual_saves })
+
+  // Anyone who is ahead of the caller, and is still waiting for one of these, is booked first.
+  dates =
+    @calendar.open_dates_after(today).filter(date => @place_in_line(date, tx.user_id) is not none)
+  @serve_each(dates, today)
+  dates.count(date => @bookings.has((date, tx.user_id)))
+}
+
+// A lower number goes first. It's none unless their usual days have yet to try this date.
+fn State.place_in_line(self, date: Date, person_id: Text) -> Int? {
+  key = (date, person_id)
+  if @bookings.has(key) { return none }
+  usual = try @usual_days.get(person_id)
+  if @refusals.get(key)?.save_number == usual.save_number { return none }
+  usual.since.get(date.weekday())
+}
+
+// Those who are waiting for this date, in order, with their ids.
+fn State.line_for(self, date: Date) -> List<(Text, UsualDays)> {
+  waiting = @usual_days.all().to_list().filter(((id, _)) => @place_in_line(date, id) is not none)
+  waiting.sorted_by(((id, _)) => @place_in_line(date, id) else panic("they're in the line"))
+}
+
+fn State.serve_each(edit self, dates: [Date], today: Date) {
+  for date in dates { @serve(date, today, planner.full_effort / dates.size) }
+}
+
+// Books or refuses everyone who is waiting for this date, and then arranges it once.
+fn State.serve(edit self, date: Date, today: Date, effort: Int) {
+  line = @line_for(date)
+  wanted = line.map(((_, usual)) => usual.booking(desk_id: ""))
+  answers = planner.admit(@desks.all().to_list(), @bookings.all().under(date).values(), wanted)
+  for place, (person_id, usual) in line {
+    key = (date, person_id)
+    if answers[place] is some(reason) {
+      @refusals.put(key, Refusal { reason, save_number: usual.save_number })
+    } else {
+      @refusals.remove(key)
+      @bookings.insert(key, wanted[place])
+    }
+  }
+
+  if answers.has(none) and not @rearrange(date, today, effort) {
+    panic("those who are admitted fit")
+  }
+}
+
+fn UsualDays.booking(self, desk_id: Text) -> Booking {
+  Booking { desk_id, needs: @needs, is_pinned: false, is_usual: true }
+}
