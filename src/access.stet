@@ -40,6 +40,16 @@ pub fn State.own_last_needs(self, user: User) -> List<Equipment> {
 
 pub fn State.own_usual_days(self, user: User) -> UsualDays? { @usual_days.get(user.id) }
 
+pub type Miss = canceled | refused(NoRoom)
+
+// Why the user isn't booked on this date, if it's on one of their usual weekdays.
+pub fn State.own_miss(self, user: User, date: Date) -> Miss? {
+  key = (date, user.id)
+  usual = try @usual_days.get(user.id)
+  if not usual.includes(date) or @bookings.has(key) { return none }
+  if @cancellations.has(key) { :canceled } else { :refused(try @refusals.get(key)?.reason) }
+}
+
 // The first day from `today` on which this desk is pinned, and the id of the person who pinned it.
 pub fn State.next_pin(self, _staff: Staff, desk_id: Str, today: Date) -> (Date, Text)? {
   @bookings_at(desk_id, today).first_where(((_, booking)) => booking.is_pinned)?.0

@@ -20,6 +20,7 @@ pub fn State.cancel(edit self, tx: Tx, date: Date) {
   claim @saved_booking(date, tx.user_id) is none
 
   @bookings.remove((date, tx.user_id))
+  @cancellations.put((date, tx.user_id), ())
   _ = @rearrange(date, @today(tx), planner.full_effort)  // Those who are left already have desks.
 }
 

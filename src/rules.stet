@@ -18,6 +18,7 @@ pub State is saved_state.Stored {
       last_needs,
       usual_days: _,
       refusals: _,
+      cancellations: _,
       usual_saves: _,
     } = after
 
@@ -51,6 +52,10 @@ pub State is saved_state.Stored {
     is_as_saved = books_as_saved(before, after, today)
     kept_to_saved = tx.keeps_rule("usual days book only what was saved", is_as_saved)
     proved require kept_to_saved
+
+    is_remembered = keeps_cancellations(before, after, caller)
+    kept_cancellations = tx.keeps_rule("a date that you cancel is never forgotten", is_remembered)
+    proved require kept_cancellations
 
     kept_needs =
       tx.keeps_rule("a desk that's given has what's needed", gives_suitable_desks(before, after))
@@ -149,7 +154,7 @@ fn books_as_saved(before: State, after: State, today: Date) -> Bool {
     usual = after.usual_days.get(owner) else return false
     may_take_date = match previous {
       some(held) => held.is_usual
-      none => after.calendar.is_open_on(date)
+      none => after.calendar.is_open_on(date) and not before.cancellations.has((date, owner))
     }
 
     may_take_date
@@ -158,6 +163,16 @@ fn books_as_saved(before: State, after: State, today: Date) -> Bool {
       and booking.needs == usual.needs
       and not booking.is_pinned
   })
+}
+
+fn keeps_cancellations(before: State, after: State, caller: Str) -> Bool {
+  after.cancellations.all_changes(
+    before.cancellations,
+    ((_, owner), _, current) => owner == caller and current is not none,
+  )
+    and after.bookings.all_changes(before.bookings, (key, _, current) => {
+      key.1 != caller or current is not none or after.cancellations.has(key)
+    })
 }
 
 fn keeps_pins(before: State, after: State, caller: Str) -> Bool {

@@ -88,6 +88,8 @@ pub type State {
   // Only its owner may see any of these rows.
   usual_days: store.Table<Text, UsualDays> = store.Table(),      // by user id
   refusals: store.Table<(Date, Text), Refusal> = store.Table(),  // by day and user id
+  cancellations: store.Table<(Date, Text), ()> = store.Table(),  // the same
+
   usual_saves: Int = 0,
 }
 

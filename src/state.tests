@@ -7,7 +7,7 @@ const manager = Role.staff.rank()
 
 // It's Tuesday. Bo has pinned the window, and Cy needs a monitor. Bo was in on Monday too.
 // Di's usual days are Tuesday, Thursday and Saturday. They've booked her for this Thursday, and she
-// has booked the next by hand.
+// has booked the next by hand. She has canceled the one after.
 fn sample_state() -> State {
   var sample = State {}
   sample.desks.insert("plain", desk_at(1, []))
@@ -22,11 +22,13 @@ fn sample_state() -> State {
   sample.usual_days.insert("di", dis_days)
   sample.bookings.insert((thursday, "di"), dis)
   sample.bookings.insert((next_thursday, "di"), Booking { ..dis, is_usual: false })
+  sample.cancellations.insert((canceled_thursday, "di"), ())
   sample
 }
 
 const next_tuesday = day("2027-03-09")
 const next_thursday = day("2027-03-11")
+const canceled_thursday = day("2027-03-18")
 const dis_weekdays: List<Weekday> = [2, 4, 6]
 
 const dis_days = UsualDays {
@@ -89,8 +91,13 @@ test "only a manager changes the calendar" {
   expect not is_allowed("bo", current => { current.calendar.open_days = [1] })
 }
 
+fn cancel_for_bo(edit current: State, date: Date) {
+  current.bookings.remove((date, "bo"))
+  current.cancellations.put((date, "bo"), ())
+}
+
 test "nobody loses a confirmed day, unless they cancel it or leave" {
-  expect is_allowed("bo", current => current.bookings.remove((tuesday, "bo")))
+  expect is_allowed("bo", current => cancel_for_bo(edit current, tuesday))
   expect not is_allowed("cy", each(0, manager), current => current.bookings.remove((tuesday, "bo")))
   expect is_allowed("cy", manager, current => {
     current.employees.put("bo", Employee { name: "Bo", has_left: true })
@@ -118,7 +125,7 @@ fn upset_bos_day(edit current: State) {
 
   match upset {
     some(booking) => current.bookings.put((tuesday, "bo"), booking)
-    none => current.bookings.remove((tuesday, "bo"))
+    none => cancel_for_bo(edit current, tuesday)
   }
 }
 
@@ -177,7 +184,7 @@ test "a booked desk keeps what's needed" {
 }
 
 test "a day that has passed never changes" {
-  expect not is_allowed("bo", current => current.bookings.remove((monday, "bo")))
+  expect not is_allowed("bo", current => cancel_for_bo(edit current, monday))
   expect not is_allowed("cy", current => current.bookings.put((monday, "cy"), cys))
 }
 
@@ -205,7 +212,7 @@ test "usual days book only what was saved, whoever makes the change" {
   caller = each("di", "bo", "")
   expect is_allowed(caller, current => current.bookings.put((next_tuesday, "di"), dis))
   expect not is_allowed(caller, current => current.bookings.put((next_tuesday, "bo"), dis))
-  for date in [tuesday, wednesday, saturday, next_thursday] {
+  for date in [tuesday, wednesday, saturday, next_thursday, canceled_thursday] {
     expect not is_allowed(caller, current => current.bookings.put((date, "di"), dis))
   }
 
@@ -218,4 +225,18 @@ test "only you can turn a usual day into one by hand" {
   by_hand = Booking { ..dis, is_usual: false }
   expect is_allowed("di", current => current.bookings.put((thursday, "di"), by_hand))
   expect not is_allowed("bo", manager, current => current.bookings.put((thursday, "di"), by_hand))
+}
+
+test "a date that you cancel is never forgotten, and nobody can cancel one for you" {
+  expect not is_allowed("bo", current => current.bookings.remove((tuesday, "bo")))
+  expect not is_allowed(
+    each("di", "bo"),
+    manager,
+    current => current.cancellations.remove((canceled_thursday, "di")),
+  )
+  expect not is_allowed(
+    "bo",
+    manager,
+    current => current.cancellations.put((next_tuesday, "di"), ()),
+  )
 }

@@ -1,7 +1,6 @@
 // A scene starts on Monday, March 1, so the last date within reach is April 26.
-import calls { Edit, ExportCall }
-import time { Date }
-import server/scenarios { TestClient }
+import calls { Edit, ExportCall, Seen }
+import server/scenarios { TestClient, wait }
 import ./account { joined, signed_in }
 import ./bookings { booking, Choice, who_sits }
 import ./calendar { day, monday, thursday, tuesday }
@@ -37,6 +36,12 @@ pub fn booked_days(client: TestClient) -> Text {
   upcoming = client.send(Server.bookings.upcoming())
   upcoming.map(it => "{it.date.month}/{it.date.day}{if it.is_usual { "" } else { "h" }}").join(" ")
 }
+
+pub fn missed_days(client: TestClient) -> List<Text> {
+  client.send(Server.usual_days.missed()).map(it => "{it.date.month}/{it.date.day} {it.reason}")
+}
+
+pub fn canceling(date: Date) -> ExportCall<()> { Server.bookings.cancel(date, Seen.of(Choice {})) }
 
 // Returns the desks' ids.
 pub fn plain_desks(count: Int) -> List<Text> {
@@ -90,5 +95,53 @@ test "a day stops being usual when its needs or pin are changed by hand, even if
     _ = ann.send(Server.bookings.change(march(16), Edit.of(pinned, Choice {})))
     _ = save_usual(ann, [2])
     expect booked_days(ann) == "3/2 3/9h 3/16h 3/23 3/30 4/6 4/13 4/20"
+  })
+}
+
+test "a refused date is listed, and is tried again only when you save" {
+  play(() => {
+    (desk_ids, ann, bo, cy) = (plain_desks(2), joined("ann"), joined("bo"), joined("cy"))
+    ann.send(booking(march(9), pin: desk_ids[1]))
+    for person in [bo, cy] { person.send(booking(march(16))) }
+    expect save_usual(ann, [2]) == Outcome { booked: 6, missed: 1 }
+    expect booked_days(ann) == "3/2 3/9h 3/23 3/30 4/6 4/13 4/20"
+    expect who_sits(ann, march(9)) == "ann:2*"
+
+    bo.send(canceling(march(16)))
+    wait(24h)
+    expect missed_days(ann) == ["3/16 Every desk is taken that day."]
+    expect who_sits(ann, march(16)) == "cy:2"
+    expect save_usual(ann, [2]).missed == 0
+    expect who_sits(ann, march(16)) == "ann:1 cy:2" and missed_days(ann) == []
+  })
+}
+
+test "a date that you canceled stays canceled, however it was booked, until you book it by hand" {
+  play(() => {
+    (_, ann) = (plain_desks(2), joined("ann"))
+    for date in [march(9), march(10)] {
+      ann.send(booking(date))
+      ann.send(canceling(date))
+    }
+
+    expect missed_days(ann) == []
+    expect save_usual(ann, [2]) == Outcome { booked: 7, missed: 1 }
+    ann.send(canceling(march(23)))
+    expect save_usual(ann, [2]) == Outcome { booked: 0, missed: 2 }
+    expect missed_days(ann) == ["3/9 You canceled this day.", "3/23 You canceled this day."]
+    ann.send(booking(march(9)))
+    expect booked_days(ann) == "3/2 3/9h 3/16 3/30 4/6 4/13 4/20"
+    expect missed_days(ann) == ["3/23 You canceled this day."]
+  })
+}
+
+test "a missed date is listed on the day itself, and not after" {
+  play(() => {
+    (_, ann) = (plain_desks(1), joined("ann"))
+    expect save_usual(ann, [2, 6], [:dock]) == Outcome { booked: 0, missed: 8 }
+    wait(24h)
+    expect missed_days(ann)[0] == "3/2 No desk in the office has everything you ticked."
+    wait(24h)
+    expect missed_days(ann)[0] == "3/9 No desk in the office has everything you ticked."
   })
 }

@@ -24,7 +24,7 @@ pub fn State.save_usual_days(
 // A lower number goes first. It's none unless their usual days have yet to try this date.
 fn State.place_in_line(self, date: Date, person_id: Text) -> Int? {
   key = (date, person_id)
-  if @bookings.has(key) { return none }
+  if @bookings.has(key) or @cancellations.has(key) { return none }
   usual = try @usual_days.get(person_id)
   if @refusals.get(key)?.save_number == usual.save_number { return none }
   usual.since.get(date.weekday())
