@@ -40,6 +40,18 @@ pub fn State.own_last_needs(self, user: User) -> List<Equipment> {
 
 pub fn State.own_usual_days(self, user: User) -> UsualDays? { @usual_days.get(user.id) }
 
+pub fn State.own_usual_dates(self, user: User, today: Date) -> List<Date> {
+  @usual_dates_of(user.id, today)
+}
+
+// Whether this usual booking has kept its old needs, because the new ones couldn't be met.
+pub fn State.has_own_unmet_needs(self, user: User, date: Date) -> Bool {
+  booking = @bookings.get((date, user.id)) else return false
+  booking.is_usual
+    and @refusals.has((date, user.id))
+    and @usual_days.get(user.id)?.needs != booking.needs
+}
+
 pub type Miss = canceled | refused(NoRoom)
 
 // Why the user isn't booked on this date, if it's on one of their usual weekdays.

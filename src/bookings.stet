@@ -17,17 +17,29 @@ pub fn Choice.new(booking: Booking) -> Choice {
   Choice { needs: booking.needs, pinned_desk_id }
 }
 
-pub data MyBooking { key date: Date, desk_name: Text, choice: Choice, is_usual: Bool }
+pub data MyBooking {
+  key date: Date,
+  desk_name: Text,
+  choice: Choice,
+  is_usual: Bool,
+  has_unmet_needs: Bool,
+}
 
-pub fn MyBooking.new(db: State, date: Date, booking: Booking) -> MyBooking {
+pub fn MyBooking.new(db: State, user: User, date: Date, booking: Booking) -> MyBooking {
   desk_name = db.desks.get(booking.desk_id)?.name else "removed"
-  MyBooking { date, desk_name, choice: Choice(booking), is_usual: booking.is_usual }
+  MyBooking {
+    date,
+    desk_name,
+    choice: Choice(booking),
+    is_usual: booking.is_usual,
+    has_unmet_needs: db.has_own_unmet_needs(user, date),
+  }
 }
 
 export query upcoming(user: User, db: State, now: Now) -> List<MyBooking> {
   dates = db.own_days(user, db.calendar.today(now))
   dates.map(
-    date => MyBooking(db, date, db.own_booking(user, date) else panic("that day is booked"))
+    date => MyBooking(db, user, date, db.own_booking(user, date) else panic("that day is booked"))
   )
 }
 

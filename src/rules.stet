@@ -41,7 +41,7 @@ pub State is saved_state.Stored {
       tx.keeps_rule("nobody is moved from a pinned desk", keeps_pins(before, after, caller))
     proved require kept_pins
 
-    is_alone = changes_one_own_day(before, after, caller)
+    is_alone = changes_one_own_day(before, after, caller, today)
     kept_own_days = tx.keeps_rule("a change to your own day changes nothing else", is_alone)
     proved require kept_own_days
 
@@ -53,7 +53,7 @@ pub State is saved_state.Stored {
     kept_to_saved = tx.keeps_rule("usual days book only what was saved", is_as_saved)
     proved require kept_to_saved
 
-    is_remembered = keeps_cancellations(before, after, caller)
+    is_remembered = keeps_cancellations(before, after, caller, today)
     kept_cancellations = tx.keeps_rule("a date that you cancel is never forgotten", is_remembered)
     proved require kept_cancellations
 
@@ -165,14 +165,26 @@ fn books_as_saved(before: State, after: State, today: Date) -> Bool {
   })
 }
 
-fn keeps_cancellations(before: State, after: State, caller: Str) -> Bool {
+fn keeps_cancellations(before: State, after: State, caller: Str, today: Date) -> Bool {
   after.cancellations.all_changes(
     before.cancellations,
     ((_, owner), _, current) => owner == caller and current is not none,
   )
-    and after.bookings.all_changes(before.bookings, (key, _, current) => {
-      key.1 != caller or current is not none or after.cancellations.has(key)
+    and after.bookings.all_changes(before.bookings, (key, previous, current) => {
+      key.1 != caller
+        or current is not none
+        or after.cancellations.has(key)
+        or after.has_dropped(key, previous, today)
     })
+}
+
+// Whether this was a usual booking for a later day, on a weekday that's no longer usual.
+fn State.has_dropped(self, key: (Date, Text), previous: Booking?, today: Date) -> Bool {
+  (date, owner) = key
+  previous?.is_usual == true
+    and date > today
+    and @usual_days.get(owner) is some(usual)
+    and not usual.since.has(date.weekday())
 }
 
 fn keeps_pins(before: State, after: State, caller: Str) -> Bool {
@@ -186,10 +198,10 @@ fn keeps_pins(before: State, after: State, caller: Str) -> Bool {
 // for. This one narrows that to a single day, or to what their usual days ask for, in a change that
 // leaves the office alone. So booking one day can't upset another, and a manager's change to the
 // office can't upset their own.
-fn changes_one_own_day(before: State, after: State, caller: Str) -> Bool {
+fn changes_one_own_day(before: State, after: State, caller: Str, today: Date) -> Bool {
   after.bookings.all_changes(before.bookings, ((date, owner), previous, current) => {
     if owner != caller or is_same_choice(previous, current) { return true }
-    is_by_usual_days = current?.is_usual == true
+    is_by_usual_days = current?.is_usual else after.has_dropped((date, owner), previous, today)
     is_same_office(before, after) and (is_by_usual_days or changes_only_day(before, after, date))
   })
 }

@@ -69,7 +69,7 @@ pub data UsualDays {
 
 pub fn UsualDays.includes(self, date: Date) -> Bool { @since.has(date.weekday()) }
 
-// Why usual days couldn't have a date. It isn't tried again until a later save.
+// Why usual days couldn't book a date, or give it new needs. Only a later save tries again.
 pub data Refusal { reason: NoRoom, save_number: Int }
 
 pub type State {

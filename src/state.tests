@@ -240,3 +240,12 @@ test "a date that you cancel is never forgotten, and nobody can cancel one for y
     current => current.cancellations.put((next_tuesday, "di"), ()),
   )
 }
+
+test "dropping a weekday frees only its owner's usual days" {
+  (caller, date) = (each("di", ""), each(thursday, next_thursday))
+  expect not is_allowed(caller, current => current.bookings.remove((date, "di")))
+  expect (caller == "di" and date == thursday) == is_allowed(caller, current => {
+    current.usual_days.put("di", UsualDays { ..dis_days, since: Map() })
+    current.bookings.remove((date, "di"))
+  })
+}

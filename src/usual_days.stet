@@ -1,5 +1,6 @@
 // The weekdays on which you're booked without asking each time. As with bookings, none of these
 // takes a person's id.
+import calls { Seen }
 import time { Date }
 import server/backend { Now, Tx, User }
 import ../share/equipment { Equipment }
@@ -8,12 +9,22 @@ import ./state { State }
 
 pub data Routine { weekdays: List<Weekday> = [], needs: List<Equipment> = [] }
 
-pub data MissedDay { key date: Date, reason: Text }
-pub data Outcome { booked: Int, missed: Int = 0 }
+// `dates` has the bookings that a save may change or cancel.
+pub data SavedRoutine { routine: Routine = Routine {}, dates: List<Date> = [] }
 
-export query mine(user: User, db: State) -> Routine {
-  usual = db.own_usual_days(user) else return Routine {}
-  Routine { weekdays: usual.since.keys().sorted(), needs: usual.needs }
+pub data MissedDay { key date: Date, reason: Text }
+
+// `unmet` counts the days that couldn't be given the new needs.
+pub data Outcome { booked: Int, missed: Int = 0, unmet: Int = 0 }
+
+export query mine(user: User, db: State, now: Now) -> SavedRoutine {
+  SavedRoutine(db, user, db.calendar.today(now))
+}
+
+fn SavedRoutine.new(db: State, user: User, today: Date) -> SavedRoutine {
+  usual = db.own_usual_days(user) else return SavedRoutine {}
+  routine = Routine { weekdays: usual.since.keys().sorted(), needs: usual.needs }
+  SavedRoutine { routine, dates: db.own_usual_dates(user, today) }
 }
 
 export query missed(user: User, db: State, now: Now) -> List<MissedDay> {
@@ -27,8 +38,20 @@ export query missed(user: User, db: State, now: Now) -> List<MissedDay> {
   })
 }
 
-export mutation save(user: User, edit db: State, edit tx: Tx, routine: Routine) -> Outcome {
+// With `seen`, this cancels just the days that the page asked about, and can't undo another save.
+export mutation save(
+  user: User,
+  edit db: State,
+  edit tx: Tx,
+  seen: Seen<SavedRoutine>,
+  routine: Routine,
+) -> Outcome {
+  today = db.today(tx)
+  seen.check_unchanged(SavedRoutine(db, user, today))
   booked = db.save_usual_days(tx, routine.weekdays, equipment.in_order(routine.needs))
-  open_dates = db.calendar.open_dates_after(db.today(tx))
-  Outcome { booked, missed: open_dates.count(date => db.own_miss(user, date) is not none) }
+  Outcome {
+    booked,
+    missed: db.calendar.open_dates_after(today).count(date => db.own_miss(user, date) is not none),
+    unmet: db.own_usual_dates(user, today).count(date => db.has_own_unmet_needs(user, date)),
+  }
 }

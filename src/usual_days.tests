@@ -1,6 +1,6 @@
 // A scene starts on Monday, March 1, so the last date within reach is April 26.
 import calls { Edit, ExportCall, Seen }
-import server/scenarios { TestClient, wait }
+import server/scenarios { TestClient, kill, start, wait }
 import ./account { joined, signed_in }
 import ./bookings { booking, Choice, who_sits }
 import ./calendar { day, monday, thursday, tuesday }
@@ -16,11 +16,14 @@ pub fn march(number: Int) -> Date { day("2027-03-{number.zero_pad(2)}") }
 
 // The call that a screen which is up to date would make.
 pub fn saving(
-  _client: TestClient,
+  client: TestClient,
   weekdays: List<Weekday>,
   needs: List<Equipment> = [],
 ) -> ExportCall<Outcome> {
-  Server.usual_days.save(Routine { weekdays, needs })
+  Server.usual_days.save(Seen.of(client.send(Server.usual_days.mine())), Routine {
+    weekdays,
+    needs,
+  })
 }
 
 pub fn save_usual(
@@ -53,7 +56,8 @@ test "saving books each usual date from tomorrow to the limit, with the needs th
   play(() => {
     sample.Office { ann, bo, .. } = sample.small_office()
     expect save_usual(ann, [4, 1, 4], [:standing]) == Outcome { booked: 16 }
-    expect ann.send(Server.usual_days.mine()) == Routine { weekdays: [1, 4], needs: [:standing] }
+    expect ann.send(Server.usual_days.mine()).routine
+      == Routine { weekdays: [1, 4], needs: [:standing] }
     expect booked_days(ann)
       == "3/4 3/8 3/11 3/15 3/18 3/22 3/25 3/29 4/1 4/5 4/8 4/12 4/15 4/19 4/22 4/26"
     for mine in ann.send(Server.bookings.upcoming()) {
@@ -143,5 +147,76 @@ test "a missed date is listed on the day itself, and not after" {
     expect missed_days(ann)[0] == "3/2 No desk in the office has everything you ticked."
     wait(24h)
     expect missed_days(ann)[0] == "3/9 No desk in the office has everything you ticked."
+  })
+}
+
+// ## Changing
+
+test "a dropped weekday's dates come back with it, apart from one that you canceled" {
+  play(() => {
+    (_, ann) = (plain_desks(2), joined("ann"))
+    _ = save_usual(ann, [2])
+    ann.send(canceling(march(23)))
+    _ = (save_usual(ann, [2]), save_usual(ann, []))
+    expect booked_days(ann) == "" and missed_days(ann) == []
+    _ = save_usual(ann, [2])
+    kill()
+    start([])
+    wait(5m)
+    expect booked_days(ann) == "3/2 3/9 3/16 3/30 4/6 4/13 4/20"
+    expect missed_days(ann) == ["3/23 You canceled this day."]
+
+    ann.send(booking(march(23)))
+    expect booked_days(ann) == "3/2 3/9 3/16 3/23h 3/30 4/6 4/13 4/20" and missed_days(ann) == []
+  })
+}
+
+// Gives each booking's desk and needs, and whether it's said to lack the new needs.
+fn desks_and_needs(client: TestClient) -> List<(Text, List<Equipment>, Bool)> {
+  client.send(Server.bookings.upcoming())
+    .map(it => (it.desk_name, it.choice.needs, it.has_unmet_needs))
+}
+
+test "new needs apply wherever they can be met, and the next save tries the rest again" {
+  play(() => {
+    (admin, ann, bo) = (signed_in("admin"), joined("ann"), joined("bo"))
+    _ = (add_desk(admin, 1), add_desk(admin, 2, [:standing]))
+    bo.send(booking(march(9), [:standing]))
+    _ = save_usual(ann, [2])
+    expect save_usual(ann, [2], [:standing]) == Outcome { booked: 0, unmet: 1 }
+    standing: (Text, List<Equipment>, Bool) = ("2", [:standing], false)
+    expect desks_and_needs(ann).count(it => it == standing) == 7
+    expect desks_and_needs(ann)[1] == ("1", [], true)
+    expect who_sits(ann, march(9)) == "ann:1 bo:2" and missed_days(ann) == []
+
+    bo.send(Server.bookings.cancel(march(9), Seen.of(Choice { needs: [:standing] })))
+    wait(5m)
+    expect desks_and_needs(ann)[1] == ("1", [], true)
+    expect save_usual(ann, [2], [:standing]) == Outcome { booked: 0 }
+    expect desks_and_needs(ann) == List.filled(8, standing)
+  })
+}
+
+test "new needs leave today alone, and a day that was booked by hand" {
+  play(() => {
+    ann = joined("ann")
+    _ = add_desk(signed_in("admin"), 1, [:dock])
+    ann.send(booking(march(9)))
+    _ = save_usual(ann, [2])
+    wait(24h)
+    _ = save_usual(ann, [2], [:dock])
+    expect desks_and_needs(ann)[..3] == [("1", [], false), ("1", [], false), ("1", [:dock], false)]
+  })
+}
+
+test "a save from a screen that's behind changes nothing" {
+  play(() => {
+    (_, ann) = (plain_desks(1), joined("ann"))
+    _ = save_usual(ann, [2])
+    late = saving(ann, [])
+    if each(true, false) { _ = save_usual(ann, [2, 5]) } else { wait(24h) }
+    before = booked_days(ann)
+    expect ann.send(late) fails e and e.code == "changed_elsewhere"
+    expect booked_days(ann) == before
   })
 }

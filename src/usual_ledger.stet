@@ -12,14 +12,51 @@ pub fn State.save_usual_days(
   @usual_saves += 1
   previous = @usual_days.get(tx.user_id)
   since = Map.of(weekdays, weekday => (weekday, previous?.since.get(weekday) else @usual_saves))
-  @usual_days.put(tx.user_id, UsualDays { since, needs, save_number: @usual_saves })
+  usual = UsualDays { since, needs, save_number: @usual_saves }
+  @usual_days.put(tx.user_id, usual)
 
   // Anyone who is ahead of the caller, and is still waiting for one of these, is booked first.
-  dates =
-    @calendar.open_dates_after(today).filter(date => @place_in_line(date, tx.user_id) is not none)
-  @serve_each(dates, today)
-  dates.count(date => @bookings.has((date, tx.user_id)))
+  wanted = @calendar.open_dates_after(today).filter(date => usual.includes(date))
+  unbooked = wanted.filter(date => not @bookings.has((date, tx.user_id)))
+  @serve_each(wanted, today)
+  @revise_each(@usual_dates_of(tx.user_id, today), tx.user_id, today)
+  unbooked.count(date => @bookings.has((date, tx.user_id)))
 }
+
+// Their bookings that are marked as usual, from tomorrow on.
+fn State.usual_dates_of(self, person_id: Text, today: Date) -> List<Date> {
+  @days_of(person_id, today)
+    .filter(date => date > today and @bookings.get((date, person_id))?.is_usual == true)
+}
+
+// ## Days that are already booked
+
+fn State.revise_each(edit self, dates: [Date], person_id: Text, today: Date) {
+  for date in dates {
+    @revise(date, person_id, today, planner.full_effort / dates.size)
+  }
+}
+
+// Brings a usual booking into line with what its owner has now saved, if there's room.
+fn State.revise(edit self, date: Date, person_id: Text, today: Date, effort: Int) {
+  key = (date, person_id)
+  held = @bookings.get(key) else panic("that day is booked")
+  usual = @usual_days.get(person_id) else panic("they've just been saved")
+  @refusals.remove(key)
+  if not usual.includes(date) {
+    @bookings.remove(key)
+    _ = @rearrange(date, today, effort)  // Those who are left already have desks.
+  } else if held.needs != usual.needs {
+    @bookings.put(key, usual.booking(held.desk_id))
+    if @rearrange(date, today, effort) { return }
+    reason =
+      NoRoom(@desks.all().to_list(), usual.booking(held.desk_id), @bookings.count_under(date))
+    @refusals.put(key, Refusal { reason, save_number: usual.save_number })
+    @bookings.put(key, held)
+  }
+}
+
+// ## Days that aren't
 
 // A lower number goes first. It's none unless their usual days have yet to try this date.
 fn State.place_in_line(self, date: Date, person_id: Text) -> Int? {
@@ -37,7 +74,8 @@ fn State.line_for(self, date: Date) -> List<(Text, UsualDays)> {
 }
 
 fn State.serve_each(edit self, dates: [Date], today: Date) {
-  for date in dates { @serve(date, today, planner.full_effort / dates.size) }
+  awaited = dates.filter(date => not @line_for(date).is_empty())
+  for date in awaited { @serve(date, today, planner.full_effort / awaited.size) }
 }
 
 // Books or refuses everyone who is waiting for this date, and then arranges it once.

@@ -64,6 +64,6 @@ fn summarize(db: State, user: User, teammates: [Colleague], date: Date, today: D
     status: db.calendar.status(date, today),
     teammates_in: teammates.filter(teammate => present.has(teammate.id)),
     people_in: present.size,
-    mine: db.own_booking(user, date).map(booking => MyBooking(db, date, booking)),
+    mine: db.own_booking(user, date).map(booking => MyBooking(db, user, date, booking)),
   }
 }
