@@ -24,11 +24,12 @@ pub fn State.cancel(edit self, tx: Tx, date: Date) {
   _ = @rearrange(date, @today(tx), planner.full_effort)  // Those who are left already have desks.
 }
 
-// Frees the days of someone whose account has been disabled.
+// Frees the days of someone whose account has been disabled, and ends their usual days.
 pub fn State.release_days_of(edit self, tx: Tx, person_id: Str) {
   claim frees_only_days_of(old self, self, person_id, @today(tx))
   claim if (old self).shares_no_desk() { @shares_no_desk() }
 
+  @usual_days.remove(person_id)
   dates = @days_of(person_id, @today(tx))
   for done, date in dates {
     invariant every key: (Date, Text) {

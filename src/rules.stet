@@ -45,7 +45,7 @@ pub State is saved_state.Stored {
     kept_own_days = tx.keeps_rule("a change to your own day changes nothing else", is_alone)
     proved require kept_own_days
 
-    is_own = keeps_usual_days(before, after, caller)
+    is_own = keeps_usual_days(before, after, caller, is_manager)
     kept_usual_days = tx.keeps_rule("only you choose your usual days", is_own)
     proved require kept_usual_days
 
@@ -142,8 +142,11 @@ fn keeps_choices(before: State, after: State, caller: Str) -> Bool {
   })
 }
 
-fn keeps_usual_days(before: State, after: State, caller: Str) -> Bool {
-  after.usual_days.all_changes(before.usual_days, (owner, _, _) => owner == caller)
+fn keeps_usual_days(before: State, after: State, caller: Str, is_manager: Bool) -> Bool {
+  after.usual_days.all_changes(before.usual_days, (owner, _, current) => {
+    owner == caller
+      or (current is none and is_manager and after.employees.get(owner)?.has_left == true)
+  })
 }
 
 // This doesn't let off the caller. A usual booking never takes the place of one that was by hand.

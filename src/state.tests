@@ -249,3 +249,11 @@ test "dropping a weekday frees only its owner's usual days" {
     current.bookings.remove((date, "di"))
   })
 }
+
+test "a manager can end someone's usual days only by marking them as having left" {
+  has_left = each(true, false)
+  expect has_left == is_allowed("bo", manager, current => {
+    current.employees.put("di", Employee { name: "Di", has_left })
+    current.usual_days.remove("di")
+  })
+}

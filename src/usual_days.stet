@@ -3,9 +3,10 @@
 import calls { Seen }
 import time { Date }
 import server/backend { Now, Tx, User }
+import server/jobs
 import ../share/equipment { Equipment }
 import ./calendar { Weekday }
-import ./state { State }
+import ./state { database, State }
 
 pub data Routine { weekdays: List<Weekday> = [], needs: List<Equipment> = [] }
 
@@ -54,4 +55,9 @@ export mutation save(
     missed: db.calendar.open_dates_after(today).count(date => db.own_miss(user, date) is not none),
     unmet: db.own_usual_dates(user, today).count(date => db.has_own_unmet_needs(user, date)),
   }
+}
+
+// Runs until the server stops. A date has to be booked within five minutes.
+pub fn keep_booking() {
+  jobs.every(database, "book usual days", 1m, (db, tx) => db.book_usual_days(tx))
 }

@@ -1,12 +1,14 @@
 // A scene starts on Monday, March 1, so the last date within reach is April 26.
 import calls { Edit, ExportCall, Seen }
-import server/scenarios { TestClient, kill, start, wait }
+import server/scenarios { TestClient, kill, move_clock, start, wait }
 import ./account { joined, signed_in }
 import ./bookings { booking, Choice, who_sits }
 import ./calendar { day, monday, thursday, tuesday }
 import ./days
 import ./desks { add_desk }
 import ./main { play }
+import ./office { Settings }
+import ./people { invited }
 import ./sample
 import ./weeks
 
@@ -115,7 +117,7 @@ test "a refused date is listed, and is tried again only when you save" {
     wait(24h)
     expect missed_days(ann) == ["3/16 Every desk is taken that day."]
     expect who_sits(ann, march(16)) == "cy:2"
-    expect save_usual(ann, [2]).missed == 0
+    expect save_usual(ann, [2]) == Outcome { booked: 1 }
     expect who_sits(ann, march(16)) == "ann:1 cy:2" and missed_days(ann) == []
   })
 }
@@ -218,5 +220,157 @@ test "a save from a screen that's behind changes nothing" {
     before = booked_days(ann)
     expect ann.send(late) fails e and e.code == "changed_elsewhere"
     expect booked_days(ann) == before
+  })
+}
+
+// ## Staying booked
+
+// Sets the clock to that long after the date's midnight in UTC.
+pub fn set_clock(date: Date, time_of_day: Duration) {
+  move_clock(Duration.from_ms((date.start_of_day() + time_of_day).ms() - scenarios.checkpoint().at))
+}
+
+pub fn set_calendar(open_days: List<Weekday> = [1, 2, 3, 4, 5], time_zone: Text = "UTC") {
+  admin = signed_in("admin")
+  saved = admin.send(Server.office.settings())
+  _ = admin.send(Server.office.update(Edit.of(saved, Settings { time_zone, open_days })))
+}
+
+pub const april_27 = day("2027-04-27")
+
+test "a date is booked within five minutes of the office's midnight, and not before" {
+  play(() => {
+    sample.Office { ann, bo, .. } = sample.small_office()
+    (time_zone, midnight) = each(("UTC", 0h), ("America/New_York", 5h), ("Asia/Kathmandu", -345m))
+    set_calendar(time_zone: time_zone)
+    _ = save_usual(ann, [1, 4], [:standing])
+    set_clock(thursday, midnight - 2m)
+    wait(110s)
+    expect who_sits(bo, day("2027-04-29")) == ""
+    wait(5m)
+    expect who_sits(bo, day("2027-04-29")) == "ann:6"
+  })
+}
+
+test "a server that was off catches up, and whoever has had the weekday for longest goes first" {
+  play(() => {
+    (_, ann, bo) = (plain_desks(1), joined("ann"), joined("bo"))
+    _ = save_usual(bo, [2])
+    expect save_usual(ann, [2]) == Outcome { booked: 0, missed: 8 }
+    _ = save_usual(bo, [2, 5])
+    kill()
+    set_clock(march(10), 12h)
+    start([])
+    wait(5m)
+    expect booked_days(bo).ends_with("4/20 4/23 4/27 4/30 5/4") and booked_days(ann) == ""
+    dates = ["3/16", "3/23", "3/30", "4/6", "4/13", "4/20", "4/27", "5/4"]
+    expect missed_days(ann) == dates.map(date => "{date} Every desk is taken that day.")
+  })
+}
+
+test "after months off, the server catches up from tomorrow on" {
+  play(() => {
+    _ = (plain_desks(1), save_usual(joined("ann"), [2]))
+    kill()
+    set_clock(day("2027-06-01"), 6h)  // a Tuesday
+    start([])
+    wait(5m)
+    expect booked_days(signed_in("ann")) == "6/8 6/15 6/22 6/29 7/6 7/13 7/20 7/27"
+  })
+}
+
+test "new needs keep your place, and a break loses it, even if the clock goes back" {
+  play(() => {
+    (ann, bo) = (joined("ann"), joined("bo"))
+    _ = add_desk(signed_in("admin"), 1, [:dock])
+    _ = (save_usual(bo, [2]), save_usual(ann, [2]))
+    move_clock(-1h)
+    has_break = each(false, true)
+    if has_break { _ = save_usual(bo, [3]) }
+    _ = save_usual(bo, [2], [:dock])
+    wait(24h)
+    expect who_sits(ann, april_27) == if has_break { "ann:1" } else { "bo:1" }
+  })
+}
+
+test "saving just after midnight, or just after a weekday reopens, doesn't jump the line" {
+  play(() => {
+    (_, ann, bo) = (plain_desks(1), joined("ann"), joined("bo"))
+    _ = save_usual(bo, [2])
+    was_closed = each(false, true)
+    if was_closed { set_calendar([1]) }
+    set_clock(tuesday, 1s)
+    if was_closed {
+      wait(10s)
+      set_calendar()
+    }
+
+    expect who_sits(ann, april_27) == ""
+    expect save_usual(ann, [2]) == Outcome { booked: 0, missed: 8 }
+    expect who_sits(ann, april_27) == "bo:1"
+  })
+}
+
+test "dates are still booked after a clock that jumped ahead is put right" {
+  play(() => {
+    (_, ann) = (plain_desks(1), joined("ann"))
+    move_clock(240h)
+    wait(2m)
+    move_clock(-240h)
+    _ = save_usual(ann, [2])
+    set_clock(tuesday, 0s)
+    wait(5m)
+    expect who_sits(ann, april_27) == "ann:1"
+  })
+}
+
+// ## The office
+
+test "nothing new is booked on a closed weekday until it reopens" {
+  play(() => {
+    (_, ann) = (plain_desks(2), joined("ann"))
+    _ = save_usual(ann, [2])
+    set_calendar([1, 3, 4, 5])
+    wait(24h)
+    expect booked_days(ann) == "3/2 3/9 3/16 3/23 3/30 4/6 4/13 4/20" and missed_days(ann) == []
+    wait(24h)
+    set_calendar()
+    wait(5m)
+    expect booked_days(ann) == "3/9 3/16 3/23 3/30 4/6 4/13 4/20 4/27"
+  })
+}
+
+test "reopening a weekday retries a refused date only if you've saved since" {
+  play(() => {
+    (_, ann, bo) = (plain_desks(1), joined("ann"), joined("bo"))
+    bo.send(booking(march(9)))
+    _ = save_usual(ann, [2])
+    set_calendar([1])
+    bo.send(canceling(march(9)))
+    has_saved = each(false, true)
+    if has_saved { expect save_usual(ann, [2]) == Outcome { booked: 0 } }
+    expect missed_days(ann) == ["3/9 Every desk is taken that day."]
+    set_calendar()
+    wait(5m)
+    expect who_sits(ann, march(9)) == if has_saved { "ann:1" } else { "" }
+  })
+}
+
+test "disabling an account ends its usual days, but what it canceled stays canceled" {
+  play(() => {
+    (_, admin, (before, ann_id)) = (plain_desks(2), signed_in("admin"), invited("ann"))
+    _ = save_usual(before, [2])
+    before.send(canceling(march(23)))
+    for is_disabled in [true, false] { admin.send(Server.people.set_disabled(ann_id, is_disabled)) }
+    ann = signed_in("ann")
+    for date in [tuesday, march(9)] {
+      set_clock(date, 0s)
+      wait(5m)
+      expect ann.send(Server.usual_days.mine()) == SavedRoutine {}
+      expect booked_days(ann) == "" and missed_days(ann) == []
+    }
+
+    _ = save_usual(ann, [2])
+    expect missed_days(ann) == ["3/23 You canceled this day."]
   })
 }

@@ -23,6 +23,12 @@ pub fn State.save_usual_days(
   unbooked.count(date => @bookings.has((date, tx.user_id)))
 }
 
+// Tries every open date that someone's usual days haven't yet. Nothing records how far this has
+// got, so it does the same for a midnight, a restart, a reopened weekday or a new time zone.
+pub fn State.book_usual_days(edit self, tx: Tx) {
+  @serve_each(@calendar.open_dates_after(@today(tx)), @today(tx))
+}
+
 // Their bookings that are marked as usual, from tomorrow on.
 fn State.usual_dates_of(self, person_id: Text, today: Date) -> List<Date> {
   @days_of(person_id, today)
