@@ -132,4 +132,12 @@ h1 .badge { vertical-align: middle }
   .ticks th * { white-space: normal }
 }
 .steps { display: grid; gap: .6rem; margin: 0 }
-.my-days { max-width: 44rem }
+
+/* My days */
+.my-days { display: grid; grid-template-columns: 19rem minmax(0, 44rem); gap: 1.5rem 2rem; align-items: start }
+@media (width < 56rem) { .my-days { grid-template-columns: minmax(0, 1fr) } }
+.my-days li small { white-space: normal }
+.my-days li .warning { color: var(--warning) }
+.weekdays { grid-template-columns: repeat(auto-fill, minmax(7rem, 1fr)) }
+.confirmed-days > h2 { margin-block: .5rem; font-size: 1.05rem }
+.missed-days { border: 1px dashed var(--warning); background: none; box-shadow: none }

@@ -13,6 +13,7 @@ pub data DaySummary {
   teammates_in: List<Colleague>,
   people_in: Int,
   mine: MyBooking?,
+  my_refusal: Text?,  // Why the user's usual days couldn't book it.
 }
 
 pub data Week {
@@ -21,7 +22,7 @@ pub data Week {
   team: Team?,
   teammates: List<Colleague>,  // This leaves out the user.
   desk_count: Int,
-  days: List<DaySummary>,  // A closed day is only listed if it has bookings.
+  days: List<DaySummary>,  // A closed day is only listed if it has bookings, or a refusal.
   my_last_needs: List<Equipment>,
 }
 
@@ -33,7 +34,9 @@ export query overview(user: User, db: State, now: Now, date: Date?) -> Week {
   var days = List<DaySummary>()
   for offset in 0..7 {
     day = summarize(db, user, teammates, monday.plus_days(offset) else continue, today)
-    if db.calendar.is_open_on(day.date) or day.people_in > 0 { days.push(day) }
+    if db.calendar.is_open_on(day.date) or day.people_in > 0 or day.my_refusal is not none {
+      days.push(day)
+    }
   }
 
   Week {
@@ -65,5 +68,6 @@ fn summarize(db: State, user: User, teammates: [Colleague], date: Date, today: D
     teammates_in: teammates.filter(teammate => present.has(teammate.id)),
     people_in: present.size,
     mine: db.own_booking(user, date).map(booking => MyBooking(db, user, date, booking)),
+    my_refusal: if db.own_miss(user, date) is some(:refused(why)) { why.message } else { none },
   }
 }

@@ -26,6 +26,9 @@ pub view DayCard(week: Week, day: DaySummary, on.book) {
       <Turnout coming={day.teammates_in} team_size={week.teammates.size}/>
     }
     <div class="day-action">
+      if day.my_refusal is some(reason) {
+        <small class="warning">"Usual day missed. {reason}"</small>
+      }
       match (day.mine, day.status) {
         (some(mine), _) => <DeskLink booking={mine}/>
         (none, :open) => <button

@@ -1,31 +1,73 @@
-// All of your bookings from today on.
-import ../../src/bookings
+// All of your bookings from today on, your usual days, and those of them that were missed.
+import ../../src/bookings { MyBooking }
+import ../../src/usual_days { MissedDay }
 import ./booking_views { CancelButton, DeskLink }
 import ./dates { day_name }
 import ./equipment_views
 import ./layout { Shell }
+import ./usual_days_form { UsualDaysForm }
 
 view MyDaysScreen() at "/my-days" in Shell {
   live upcoming = await Server.bookings.upcoming()
+  live usual = await Server.usual_days.mine()
+  live missed = await Server.usual_days.missed()
 
   <title>"My days"</title>
   <h1>"My days"</h1>
-  if @upcoming.is_empty() {
-    <div class="empty">
-      <p>"You have no days coming up."</p>
-      <a class="button" href="/">"See when your team is in"</a>
+  <div class="my-days">
+    <UsualDaysForm saved={@usual}/>
+    <div class="stack">
+      if not @missed.is_empty() { <MissedDays missed={@missed}/> }
+      <ConfirmedDays upcoming={@upcoming}/>
     </div>
-  }
-  <ul class="list my-days" tabindex="-1">
-    for booking in @upcoming {
-      <li>
-        <div>
-          <strong>{day_name(booking.date)}</strong>
-          <small>{equipment_views.in_words(booking.choice.needs)}</small>
-        </div>
-        <DeskLink booking={booking}/>
-        <CancelButton date={booking.date} choice={booking.choice}/>
-      </li>
+  </div>
+}
+
+view ConfirmedDays(upcoming: [MyBooking]) {
+  <div class="confirmed-days">
+    <h2>"Confirmed days"</h2>
+    if upcoming.is_empty() {
+      <div class="empty">
+        <p>"You have no days coming up."</p>
+        <a class="button" href="/">"See when your team is in"</a>
+      </div>
     }
-  </ul>
+    <ul class="list" tabindex="-1">
+      for booking in upcoming {
+        <li>
+          <div>
+            <strong>{day_name(booking.date)}</strong>
+            if booking.is_usual { " " <span class="badge">"Usual"</span> }
+            <small>{equipment_views.in_words(booking.choice.needs)}</small>
+            if booking.has_unmet_needs {
+              <small class="warning">"Your new needs couldn't be met that day."</small>
+            }
+          </div>
+          <DeskLink booking={booking}/>
+          <CancelButton date={booking.date} choice={booking.choice}/>
+        </li>
+      }
+    </ul>
+  </div>
+}
+
+view MissedDays(missed: [MissedDay]) {
+  <div class="card stack missed-days">
+    <hgroup>
+      <h2>"Missed days"</h2>
+      <p>
+        "You aren't booked on these. Save your usual days again to retry any that were refused."
+      </p>
+    </hgroup>
+    <ul class="list">
+      for day in missed {
+        <li>
+          <div><strong>{day_name(day.date)}</strong><small>{day.reason}</small></div>
+          <a class="button" href="/days/{day.date}" aria-label="See {day_name(day.date)}">
+            "See day"
+          </a>
+        </li>
+      }
+    </ul>
+  </div>
 }
