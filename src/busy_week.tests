@@ -3,19 +3,21 @@
 import calls { Edit, Seen }
 import random { Rng }
 import time { Date }
-import server/scenarios { move_clock, Reply, TestClient }
+import server/scenarios { move_clock, Reply, TestClient, wait }
 import ../share/equipment { Equipment }
 import ../share/grid
 import ./account { signed_in }
 import ./bookings { Choice }
-import ./calendar { monday, saturday }
+import ./calendar { monday, saturday, Weekday }
 import ./days
 import ./desks { Details, PlacedDesk }
 import ./main { play }
+import ./office { Settings }
 import ./people
 import ./plain_office { Answer, PlainDesk, PlainOffice, PlainPerson, Request, Seats }
 import ./sample { small_office }
 import ./teams
+import ./usual_days { Routine }
 
 const steps_per_day = 40
 
@@ -36,6 +38,30 @@ test "whatever anyone does all week, each answer is right and every promise is k
     // The week was varied enough to mean something.
     expect Answer.all.all(answer => answers.has(answer))
     expect answers.count(answer => answer is :accepted) >= 60 and week.plain.choices.size >= 10
+  })
+}
+
+test "the same holds when people have usual days, and weekdays close and reopen" with scenarios {
+  set_time_limit(5m)
+  play(() => {
+    var week = Week(small_office().admin), rng = random.new(each(0..6)), most_missed = 0
+    for _ in 0..5 {
+      for _ in 0..steps_per_day / 2 {
+        (caller, request) = if rng.chance(0.4) {
+          week.about_usual_days(edit rng)
+        } else {
+          week.random_request(edit rng)
+        }
+
+        _ = week.step(caller, request)
+      }
+
+      week.pass_midnight()
+      most_missed =
+        max(most_missed, week.plain.people.keys().sum(id => week.plain.missed_days(id).size))
+    }
+
+    expect week.plain.marked_usual.size >= 50 and most_missed >= 8
   })
 }
 
@@ -72,6 +98,7 @@ fn Week.step(edit self, caller: Text, request: Request) -> Answer {
   answer = @plain.answer(caller, request, @seats, new_desk_id)
   expect (request, status) == (request, answer.status)  // A failure then shows the request.
   if answer is :accepted and request is :set_disabled(id, false) { @sign_in_again(id) }
+  if request is :set_open_days(_) { let_usual_days_run() }
 
   seats = @expect_promises_kept()
   if answer is not :accepted { expect seats == @seats }
@@ -82,8 +109,19 @@ fn Week.step(edit self, caller: Text, request: Request) -> Answer {
 
 fn Week.pass_midnight(edit self) {
   move_clock(24h)
+  let_usual_days_run()
   @plain.today = @plain.today.plus_days(1) else never
-  expect @expect_promises_kept() == @seats
+  @plain.book_usual_days()
+
+  // Only the date that has just come within reach may differ.
+  seats = @expect_promises_kept()
+  expect seats.filter(((date, _), _) => date != @plain.today.plus_days(56)) == @seats
+  @seats = seats
+}
+
+fn let_usual_days_run() {
+  move_clock(4m)
+  wait(3s)
 }
 
 fn Week.sign_in_again(edit self, person_id: Text) {
@@ -99,6 +137,9 @@ fn Week.expect_promises_kept(self) -> Seats {
   expect shown_desks(@manager()) == @plain.desks
   expect shown_people(@manager()) == @plain.people
   expect @shown_choices() == @plain.choices.filter(((date, _), _) => date >= @plain.today)
+  for id, person in @plain.people {
+    if not person.is_disabled and not @plain.routines.is_empty() { @expect_usual_days_shown(id) }
+  }
 
   seats = @shown_seats()
   expect seats.size == @plain.choices.size
@@ -113,6 +154,13 @@ fn Week.expect_promises_kept(self) -> Seats {
   }
 
   seats
+}
+
+fn Week.expect_usual_days_shown(self, id: Text) {
+  expect @client(id).send(Server.usual_days.mine()).routine
+    == (@plain.routines.get(id) else Routine {})
+  missed = @client(id).send(Server.usual_days.missed())
+  expect missed.map(day => (day.date, day.reason.contains("canceled"))) == @plain.missed_days(id)
 }
 
 // If everyone whose desk still suits them could have stayed at it today, they have.
@@ -151,6 +199,12 @@ fn Week.shown_choices(self) -> Map<(Date, Text), Choice> {
   for id, person in @plain.people {
     if person.is_disabled { continue }
     for mine in @client(id).send(Server.bookings.upcoming()) {
+      expect mine.is_usual == @plain.marked_usual.has((mine.date, id))
+      if mine.date > @plain.today {
+        expect mine.has_unmet_needs
+          == (mine.is_usual and @plain.routines.get(id)?.needs != mine.choice.needs)
+      }
+
       choices[(mine.date, id)] = mine.choice
     }
   }
@@ -160,7 +214,9 @@ fn Week.shown_choices(self) -> Map<(Date, Text), Choice> {
 
 fn Week.shown_seats(self) -> Seats {
   var seats: Seats = Map()
-  for date in monday.through(saturday) {
+  var dates = @plain.booked_dates()
+  for date in monday.through(saturday) { dates.add(date) }
+  for date in dates {
     for seat in @manager().send(Server.days.seating(date)).seats {
       key = (date, seat.person_id)
       expect seat.is_pinned == (@plain.choices.get(key)?.pinned_desk_id is not none)
@@ -189,6 +245,21 @@ fn Week.about_a_day(self, caller: Text, edit rng: Rng) -> Request {
   is_mistaken = rng.chance(0.1)
   if @plain.choices.has((date, caller)) == is_mistaken { return :book(date, choice) }
   if rng.chance(0.2) { :cancel(date) } else { :change(date, choice) }
+}
+
+fn Week.about_usual_days(self, edit rng: Rng) -> (Text, Request) {
+  if rng.chance(0.25) {
+    open_days: List<List<Weekday>> = [[1, 2, 3, 4, 5], [1, 2, 3, 4], [1, 2, 4, 5]]
+    return (@manager_id, :set_open_days(rng.choice(open_days) else never))
+  }
+
+  weekdays: List<List<Weekday>> = [[], [3], [5], [3, 5], [3, 5, 6]]
+  routine = Routine {
+    weekdays: rng.choice(weekdays) else never,
+    needs: some_equipment(edit rng, 0.25),
+  }
+
+  (rng.choice(@plain.people.keys()) else never, :save_usual_days(routine))
 }
 
 fn Week.about_a_desk(self, edit rng: Rng) -> Request {
@@ -232,6 +303,15 @@ fn Week.send(self, caller: Text, request: Request) -> Reply {
       client.post_call(Server.bookings.change(date, Edit.of(@held(date, caller), choice)))
     }
     :cancel(date) => client.post_call(Server.bookings.cancel(date, Seen.of(@held(date, caller))))
+    :save_usual_days(routine) => {
+      // Someone who is disabled can't ask what's saved.
+      seen = client.send(Server.usual_days.mine()) catch _ { usual_days.SavedRoutine {} }
+      client.post_call(Server.usual_days.save(Seen.of(seen), routine))
+    }
+    :set_open_days(open_days) => {
+      seen = Settings { time_zone: "UTC", open_days: @plain.open_days }
+      client.post_call(Server.office.update(Edit.of(seen, Settings { ..seen, open_days })))
+    }
     :add_desk(square, kinds) => client.post_call(Server.desks.add(square, kinds))
     :move_desk(id, square) => client.post_call(Server.desks.move(id, square))
     :equip_desk(id, kinds) => {

@@ -4,11 +4,15 @@ import time { Date }
 import ../share/equipment { Equipment }
 import ../share/grid { Square }
 import ./bookings { Choice }
+import ./calendar { Weekday }
+import ./usual_days { Routine }
 
 pub type Request =
   | book(Date, Choice)
   | change(Date, Choice)
   | cancel(Date)
+  | save_usual_days(Routine)
+  | set_open_days(List<Weekday>)
   | add_desk(Square, List<Equipment>)
   | move_desk(desk_id: Text, square: Square)
   | equip_desk(desk_id: Text, kinds: List<Equipment>)
@@ -34,6 +38,13 @@ pub data PlainOffice {
   desks: Map<Text, PlainDesk>,
   people: Map<Text, PlainPerson>,
   choices: Map<(Date, Text), Choice> = Map(),
+  open_days: List<Weekday> = [1, 2, 3, 4, 5],
+  routines: Map<Text, Routine> = Map(),
+  line: List<(Int, Text)> = [],  // Each usual weekday and its person, in the order they were added.
+  marked_usual: Set<(Date, Text)> = Set(),
+  tried: Set<(Date, Text)> = Set(),  // since that person last saved
+  refused: Set<(Date, Text)> = Set(),
+  canceled: Set<(Date, Text)> = Set(),
 }
 
 // The desk that the server gave each person on each day. The rules leave that open.
@@ -49,7 +60,7 @@ pub fn PlainOffice.answer(
 ) -> Answer {
   person = @people.get(caller) else never
   if person.is_disabled { return :signed_out }
-  is_for_anyone = request is :book(_, _) | :change(_, _) | :cancel(_)
+  is_for_anyone = request is :book(_, _) | :change(_, _) | :cancel(_) | :save_usual_days(_)
   if not is_for_anyone and not person.is_manager { return :forbidden }
   if request is :set_disabled(id, _) and id == caller { return :forbidden }
   if request is :change(date, _) and date >= @today and not @choices.has((date, caller)) {
@@ -59,7 +70,7 @@ pub fn PlainOffice.answer(
   if not @allows(caller, request, seats) { return :refused }
   var changed = copy self
   changed.apply(caller, request, new_desk_id)
-  if not changed.choices.all(((date, _), _) => date < @today or changed.has_room(date)) {
+  if not changed.booked_dates().all(date => date < @today or changed.has_room(date)) {
     return :refused
   }
 
@@ -71,7 +82,7 @@ pub fn PlainOffice.answer(
 fn PlainOffice.allows(self, caller: Text, request: Request, seats: Seats) -> Bool {
   match request {
     :book(date, choice) => date >= @today
-      and date.weekday() <= 5
+      and @open_days.has(date.weekday())
       and not @choices.has((date, caller))
       and not @unseats_today(caller, date, choice, seats)
     :change(date, choice) => date >= @today and not @unseats_today(caller, date, choice, seats)
@@ -86,8 +97,18 @@ fn PlainOffice.allows(self, caller: Text, request: Request, seats: Seats) -> Boo
 
 fn PlainOffice.apply(edit self, caller: Text, request: Request, new_desk_id: Text) {
   match request {
-    :book(date, choice) | :change(date, choice) => @choices[(date, caller)] = choice
-    :cancel(date) => _ = @choices.swap_remove((date, caller))
+    :book(date, choice) | :change(date, choice) => {
+      if @choices.get((date, caller)) != choice { _ = @marked_usual.swap_remove((date, caller)) }
+      @choices[(date, caller)] = choice
+    }
+    :cancel(date) => if @choices.swap_remove((date, caller)) is not none {
+      @canceled.add((date, caller))
+    }
+    :save_usual_days(routine) => @save_usual_days(caller, routine)
+    :set_open_days(weekdays) => {
+      @open_days = weekdays
+      @book_usual_days()
+    }
     :add_desk(square, kinds) => @desks[new_desk_id] = PlainDesk { square, kinds }
     :move_desk(id, square) => if edit @desks.get(id) is some(desk) { desk.square = square }
     :equip_desk(id, kinds) => if edit @desks.get(id) is some(desk) { desk.kinds = kinds }
@@ -101,10 +122,74 @@ fn PlainOffice.apply(edit self, caller: Text, request: Request, new_desk_id: Tex
       today = @today
       if is_disabled {
         @choices.retain(((date, owner), _) => owner != id or date < today)
+        _ = @routines.swap_remove(id)
+        @line.retain(((_, owner)) => owner != id)
       }
     }
   }
 }
+
+fn PlainOffice.save_usual_days(edit self, caller: Text, routine: Routine) {
+  @routines[caller] = routine
+  @line.retain(((weekday, owner)) => owner != caller or routine.weekdays.any(it => it == weekday))
+  for weekday in routine.weekdays {
+    if not @line.has((weekday, caller)) { @line.push((weekday, caller)) }
+  }
+
+  for date in @within_reach()[1..] {
+    key = (date, caller)
+    _ = @tried.swap_remove(key)
+    if not @marked_usual.has(key) or not @choices.has(key) { continue }
+    if routine.weekdays.has(date.weekday()) {
+      _ = @try_to_give(key, routine.needs)
+    } else {
+      _ = @choices.swap_remove(key)
+    }
+  }
+
+  @book_usual_days()
+}
+
+pub fn PlainOffice.book_usual_days(edit self) {
+  for date in @within_reach()[1..] {
+    for (weekday, person_id) in copy @line {
+      key = (date, person_id)
+      if weekday != date.weekday() or not @open_days.has(date.weekday()) { continue }
+      if @choices.has(key) or @canceled.has(key) or @tried.has(key) { continue }
+      @tried.add(key)
+      if @try_to_give(key, copy @routines.get(person_id)?.needs else never) {
+        @marked_usual.add(key)
+        _ = @refused.swap_remove(key)
+      } else {
+        @refused.add(key)
+      }
+    }
+  }
+}
+
+fn PlainOffice.try_to_give(edit self, key: (Date, Text), needs: List<Equipment>) -> Bool {
+  var changed = copy self
+  changed.choices[key] = Choice { needs }
+  if not changed.has_room(key.0) { return false }
+  self = changed
+  true
+}
+
+// Gives each date, and whether they canceled it.
+pub fn PlainOffice.missed_days(self, person_id: Text) -> List<(Date, Bool)> {
+  dates = @within_reach().filter(date => {
+    key = (date, person_id)
+    @line.has((date.weekday(), person_id))
+      and not @choices.has(key)
+      and (@refused.has(key) or @canceled.has(key))
+  })
+
+  dates.map(date => (date, @canceled.has((date, person_id))))
+}
+
+fn PlainOffice.within_reach(self) -> List<Date> { @today.through(@today.plus_days(56) else never) }
+
+pub fn PlainOffice.booked_dates(self) -> Set<Date> { Set.of(@choices.keys().map(key => key.0)) }
 
 fn PlainOffice.is_empty(self, square: Square) -> Bool {
   @desks.all((_, desk) => desk.square != square)
