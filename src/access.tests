@@ -8,6 +8,7 @@ import ./calendar { tuesday }
 import ./desks { add_desk, desk_named, Details }
 import ./main { play }
 import ./people { invited }
+import ./usual_days { save_usual, saving }
 
 // This fails if a user can see or change what's another's, or use what's only for staff. It finds
 // each export by itself, so keep it when you replace the example. If the app is meant to share
@@ -91,6 +92,27 @@ test "no refusal tells a colleague or a manager what you ticked" with scenarios 
   })
 }
 
+// Ann has the same bookings either way. In one world they're usual, and she also asks for
+// Saturdays. In the other they're by hand, and she has missed every Friday for lack of a dock.
+test "neither a colleague nor a manager can tell your usual days, their needs or what was missed"
+    with scenarios {
+  set_time_limit(5m)
+  two_worlds.run(play, except: ["POST /_calls/desks/update"], worlds => {
+    (admin, ann, bo) = (signed_in("admin"), joined("ann"), joined("bo"))
+    for column in 1..=2 { _ = add_desk(admin, column, [:standing]) }
+    _ = worlds.secretly_either(
+      owner: ann,
+      outsiders: [bo, admin],
+      () => ann.post_call(saving(ann, [2, 6], [:standing])),
+      () => {
+        for week in 0..8 { ann.send(booking(tuesday.plus_days(7 * week) else never)) }
+        ann.post_call(saving(ann, [5], [:dock]))
+      },
+    )
+    _ = save_usual(bo, [2, 5])
+  })
+}
+
 // List what a lower role may use after `except`, so that a route that's added later is refused too.
 const only_for_admins = """
   /_calls/people/* except /_calls/people/list /_calls/people/invite /_calls/people/withdraw
@@ -104,9 +126,16 @@ fn set_up_users(name: Str) -> Customer {
   expect signed_out.post("/_calls/sign_out", "").status() == 204
   ((clerk, _), (leaver, leaver_id)) =
     (invited("clerk-{name}", :staff), invited("left-{name}", :staff))
+  admin.send(Server.people.invite("No show", "no-show-{name}@example.com", :member))
+  for person in admin.send(Server.people.list()) {
+    if person.is_invited { admin.send(Server.people.withdraw(person.id)) }
+  }
+
   _ = add_desk(admin, admin.send(Server.desks.list()).size + 1, Equipment.all)
   user.send(booking(tuesday))
   _ = user.send(Server.bookings.change(tuesday, Edit.of(Choice {}, Choice { needs: [:monitor] })))
+  _ = save_usual(user, [if name == access_test.names[0] { 3 } else { 4 }])
+  user.send(usual_days.canceling(user.send(Server.usual_days.mine()).dates[0]))
   Customer {
     people: [user],
     staff: [copy admin, copy clerk],  // They may see every user's data.

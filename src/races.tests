@@ -9,6 +9,7 @@ import ./calendar { tuesday }
 import ./desks { add_desk, desk_named, Details }
 import ./main { play }
 import ./people { invited }
+import ./usual_days { april_27, missed_days, plain_desks, save_usual, saving, set_clock }
 
 with scenarios
 
@@ -158,5 +159,47 @@ test "a booking races the disabling of its owner, and never leaves a desk blocke
 
     expect answers[0] is none | some("signed_out")
     expect answers[1] is none and who_sits(manager, tuesday) == ""
+  })
+}
+
+test "two people save the same weekday for the only desk, and one gets every date" {
+  play(() => {
+    (_, racers) = (plain_desks(1), [joined("ann"), joined("bo")])
+    saves = racers.map(racer => saving(racer, [2]))
+    expect race(2, i => refusal(racers[i], saves[i])).all(answer => answer is none)
+    counts =
+      racers.map(racer => (racer.send(Server.bookings.upcoming()).size, missed_days(racer).size))
+    expect counts.sorted() == [(0, 8), (8, 0)]
+  })
+}
+
+test "two saves race the midnight booking, and neither jumps the line" {
+  set_time_limit(2m)
+  play(() => {
+    (_, first, racers) = (plain_desks(1), joined("cy"), [joined("ann"), joined("bo")])
+    _ = save_usual(first, [2])
+    saves = racers.map(racer => saving(racer, [2]))
+    set_clock(tuesday, 0s)
+    expect race(2, i => refusal(racers[i], saves[i])).all(answer => answer is none)
+    expect who_sits(first, april_27) == "cy:1"
+  })
+}
+
+test "a save races the disabling of its owner, and never leaves usual days running" {
+  play(() => {
+    (_, manager, (ann, ann_id)) = (plain_desks(1), signed_in("admin"), invited("ann"))
+    (save, disabling) = (saving(ann, [2]), Server.people.set_disabled(ann_id, true))
+    answers = race(2, racer => {
+      if racer == 1 { return refusal(manager, disabling) }
+      _ = ann.send(save) catch error { return error.kind.name }
+      none
+    })
+
+    expect answers[0] is none | some("signed_out")
+    set_clock(tuesday, 0s)
+    wait(1m)
+    expect answers[1] is none
+      and who_sits(manager, tuesday) == ""
+      and who_sits(manager, april_27) == ""
   })
 }

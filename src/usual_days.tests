@@ -324,6 +324,22 @@ test "dates are still booked after a clock that jumped ahead is put right" {
   })
 }
 
+test "a crash or a bad disk at midnight only delays the booking" {
+  set_time_limit(2m)
+  play(() => {
+    (_, ann, bo) = (plain_desks(1), joined("ann"), joined("bo"))
+    _ = (save_usual(bo, [2]), save_usual(ann, [2]))
+    simulate(() => {
+      set_clock(tuesday, 0s)
+      wait(3s)
+    })
+
+    wait(2m)
+    expect who_sits(ann, april_27) == "bo:1"
+    expect missed_days(ann).last() == "4/27 Every desk is taken that day."
+  })
+}
+
 // ## The office
 
 test "nothing new is booked on a closed weekday until it reopens" {
