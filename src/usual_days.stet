@@ -57,7 +57,8 @@ export mutation save(
   }
 }
 
-// Runs until the server stops. A date has to be booked within five minutes.
+// Runs until the server stops. All eight weeks take seven batches, which have to fit in five
+// minutes.
 pub fn keep_booking() {
-  jobs.every(database, "book usual days", 1m, (db, tx) => db.book_usual_days(tx))
+  jobs.every(database, "book usual days", 30s, (db, tx) => db.book_usual_days(tx))
 }

@@ -268,14 +268,17 @@ test "a server that was off catches up, and whoever has had the weekday for long
   })
 }
 
-test "after months off, the server catches up from tomorrow on" {
+test "after months off, the server catches up on all eight weeks from tomorrow, within five minutes" {
   play(() => {
-    _ = (plain_desks(1), save_usual(joined("ann"), [2]))
+    every_day: List<Weekday> = [1, 2, 3, 4, 5, 6, 7]
+    set_calendar(every_day)
+    _ = (plain_desks(1), save_usual(joined("ann"), every_day))
     kill()
-    set_clock(day("2027-06-01"), 6h)  // a Tuesday
+    set_clock(day("2027-06-01"), 6h)
     start([])
     wait(5m)
-    expect booked_days(signed_in("ann")) == "6/8 6/15 6/22 6/29 7/6 7/13 7/20 7/27"
+    dates = signed_in("ann").send(Server.bookings.upcoming()).map(it => it.date)
+    expect dates == day("2027-06-02").through(day("2027-07-27"))
   })
 }
 

@@ -18,15 +18,19 @@ pub fn State.save_usual_days(
   // Anyone who is ahead of the caller, and is still waiting for one of these, is booked first.
   wanted = @calendar.open_dates_after(today).filter(date => usual.includes(date))
   unbooked = wanted.filter(date => not @bookings.has((date, tx.user_id)))
-  @serve_each(wanted, today)
+  @serve_each(wanted.filter(date => @is_awaited(date)), today)
   @revise_each(@usual_dates_of(tx.user_id, today), tx.user_id, today)
   unbooked.count(date => @bookings.has((date, tx.user_id)))
 }
 
-// Tries every open date that someone's usual days haven't yet. Nothing records how far this has
-// got, so it does the same for a midnight, a restart, a reopened weekday or a new time zone.
+// Other changes wait for a batch, and its dates share one search's effort.
+const dates_per_batch = 8
+
+// Tries the earliest open dates that anyone is waiting for. Nothing records how far this has got,
+// so it does the same for a midnight, a restart, a reopened weekday or a new time zone.
 pub fn State.book_usual_days(edit self, tx: Tx) {
-  @serve_each(@calendar.open_dates_after(@today(tx)), @today(tx))
+  dates = @calendar.open_dates_after(@today(tx)).filter(date => @is_awaited(date))
+  @serve_each(dates[..min(dates.size, dates_per_batch)], @today(tx))
 }
 
 // Their bookings that are marked as usual, from tomorrow on.
@@ -79,9 +83,12 @@ fn State.line_for(self, date: Date) -> List<(Text, UsualDays)> {
   waiting.sorted_by(((id, _)) => @place_in_line(date, id) else panic("they're in the line"))
 }
 
+fn State.is_awaited(self, date: Date) -> Bool {
+  @usual_days.all().keys().any(id => @place_in_line(date, id) is not none)
+}
+
 fn State.serve_each(edit self, dates: [Date], today: Date) {
-  awaited = dates.filter(date => not @line_for(date).is_empty())
-  for date in awaited { @serve(date, today, planner.full_effort / awaited.size) }
+  for date in dates { @serve(date, today, planner.full_effort / dates.size) }
 }
 
 // Books or refuses everyone who is waiting for this date, and then arranges it once.
