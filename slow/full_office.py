@@ -1,5 +1,6 @@
 #!/usr/bin/env python3
 """Fills the largest floor through the built server, with more people than desks booking at once.
+Then they all have every day as usual, for eight weeks.
 
 It takes over a minute. Run it with: stet build && slow/full_office.py tmp/main
 """
@@ -26,11 +27,11 @@ class Client:
             return json.loads(reply.read() or "null")
 
 
-def wait_for(answer):
+def wait_for(answer, pause=0.01):
     for _ in range(3000):
         if found := answer():
             return found
-        time.sleep(0.01)
+        time.sleep(pause)
     raise TimeoutError(answer)
 
 
@@ -43,7 +44,7 @@ def is_serving():
 
 def mailed_codes():
     with open("server.log") as log:
-        return re.findall(r"/reset#([\w.-]+)", log.read())
+        return re.findall(r"/reset#([\w.-]+)[^\w.-]", log.read())  # The last may be half written.
 
 
 def signed_in(name):
@@ -76,6 +77,41 @@ def book(person, date):
         return json.load(refusal)["message"]
 
 
+def save_usual_days(person, weekdays, needs):
+    """Returns the outcome, and how many seconds it took."""
+    seen, start = person.call("usual_days/mine"), time.monotonic()
+    outcome = person.call("usual_days/save", seen=seen, routine={"weekdays": weekdays, "needs": needs})
+    return outcome, time.monotonic() - start
+
+
+def set_open_days(admin, open_days):
+    saved = admin.call("office/settings")
+    admin.call("office/update", change={"was": saved, "now": {**saved, "open_days": open_days}})
+
+
+def fill_with_usual_days(admin, people, today):
+    every_day = list(range(1, 8))
+    set_open_days(admin, [1])
+    slowest = max(save_usual_days(person, every_day, ["monitor"])[1] for person in people)
+    print(f"Saving usual days, with one weekday open, took up to {slowest:.1f} s.")
+
+    set_open_days(admin, every_day)
+    start = time.monotonic()
+    wait_for(lambda: len(people[0].call("bookings/upcoming")) == 56, pause=0.1)
+    print(f"Six reopened weekdays were booked after {time.monotonic() - start:.0f} s.")
+    for ahead in range(1, 57):
+        seats = admin.call("days/seating", date=str(today + datetime.timedelta(days=ahead)))["seats"]
+        assert len({seat["desk_id"] for seat in seats}) == len(seats) == DESKS
+    for person in people[DESKS:]:
+        assert not any(booking["is_usual"] for booking in person.call("bookings/upcoming"))
+
+    # One of this person's 56 days was booked by hand.
+    for change, weekdays, booked in [("New needs", every_day, 0), ("Dropping", [], 0), ("Adding", every_day, 55)]:
+        outcome, seconds = save_usual_days(people[0], weekdays, [])
+        print(f"{change}, on every day of a full office, took {seconds:.1f} s.")
+        assert outcome == {"booked": booked, "missed": 0, "unmet": 0}, outcome
+
+
 def main():
     wait_for(is_serving)
     admin = signed_in("admin")
@@ -92,6 +128,7 @@ def main():
     assert answers.count("Every desk is taken that day.") == PEOPLE - DESKS, set(answers)
     seats = admin.call("days/seating", date=monday)["seats"]
     assert len({seat["desk_id"] for seat in seats}) == len(seats) == DESKS
+    fill_with_usual_days(admin, people, today)
 
 
 program = os.path.abspath(sys.argv[1])
