@@ -120,12 +120,11 @@ fn save(edit db: State, tx: Tx, user: User, date: Date, choice: Choice) {
     check_desk_can_be_taken(db, user, desk_id, date, is_today: date == db.today(tx))
   }
 
-  (previous, is_pinned) = (db.own_booking(user, date), choice.pinned_desk_id is not none)
   booking = Booking {
-    desk_id: choice.pinned_desk_id else previous?.desk_id else "",
+    desk_id: choice.pinned_desk_id else db.own_booking(user, date)?.desk_id else "",
     needs,
-    is_pinned,
-    is_usual: previous is some(held) and held.is_usual and held.needs == needs and not is_pinned,
+    is_pinned: choice.pinned_desk_id is not none,
+    is_usual: false,  // `book` keeps the mark if nothing has changed.
   }
 
   if not db.book(tx, date, booking) {

@@ -43,6 +43,8 @@ pub fn within_reach(today: Date) -> List<Date> {
 
 // The dates that usual days may book.
 pub fn Calendar.open_dates_after(self, today: Date) -> List<Date> {
+  claim every date in result { date > today and @is_open_on(date) }
+
   within_reach(today).filter(date => date > today and @is_open_on(date))
 }
 

@@ -8,10 +8,18 @@ import ./planner/planner
 // change has to fail.
 pub fn State.book(edit self, tx: Tx, date: Date, take booking: Booking) -> Bool {
   claim keeps_choices_except(old self, self, date, tx.user_id)
-  claim is_same_choice(booking, @saved_booking(date, tx.user_id))
+  claim @saved_booking(date, tx.user_id) is some(saved)
+    and is_same_choice(Booking { ..booking, is_usual: saved.is_usual }, saved)
 
+  // A day that's booked or changed by hand isn't marked as usual.
+  claim if @saved_booking(date, tx.user_id)?.is_usual == true {
+    is_same_choice((old self).saved_booking(date, tx.user_id), @saved_booking(date, tx.user_id))
+  }
+
+  is_usual =
+    is_same_choice(@bookings.get((date, tx.user_id)), Booking { ..booking, is_usual: true })
   @last_needs.put(tx.user_id, booking.needs)
-  @bookings.put((date, tx.user_id), booking)
+  @bookings.put((date, tx.user_id), Booking { ..booking, is_usual })
   @rearrange(date, @today(tx), planner.full_effort)
 }
 
@@ -27,6 +35,7 @@ pub fn State.cancel(edit self, tx: Tx, date: Date) {
 // Frees the days of someone whose account has been disabled, and ends their usual days.
 pub fn State.release_days_of(edit self, tx: Tx, person_id: Str) {
   claim frees_only_days_of(old self, self, person_id, @today(tx))
+  claim @saved_usual_days(person_id) is none
   claim if (old self).shares_no_desk() { @shares_no_desk() }
 
   @usual_days.remove(person_id)

@@ -15,18 +15,21 @@ import ./bookings
 import ./people
 import ./routes
 import ./state { database, State }
+import ./usual_days
 
-// State.rules can't see what was asked for. These tie the only three ways to change someone's
-// choice to the mutations that ask for it, whose own claims say what each does.
+// State.rules can't see what was asked for. These tie the only four ways to change what someone has
+// chosen to the mutations that ask for it, whose own claims say what each does.
 claim never uses State.book except [bookings.book, bookings.change]
 claim never uses State.cancel except [bookings.cancel]
 claim never uses State.release_days_of except [people.set_disabled]
+claim never uses State.save_usual_days except [usual_days.save]
 
 // A mutation is also a function, which another file's could call.
 claim never uses bookings.book except [bookings.add_routes]
 claim never uses bookings.change except [bookings.add_routes]
 claim never uses bookings.cancel except [bookings.add_routes]
 claim never uses people.set_disabled except [people.add_routes]
+claim never uses usual_days.save except [usual_days.add_routes]
 
 fn main() {
   system.private_file_modes()  // so that this machine's other users can't read what it saves

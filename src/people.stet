@@ -97,6 +97,7 @@ export mutation set_disabled(
   // Days are freed only along with disabling their owner's account, and then all of them are.
   claim before State.release_days_of(_, _, person_id) { members.disable(id: person_id) returned _ }
   claim if succeeds and is_disabled { state.frees_only_days_of(old db, db, id, db.today(tx)) }
+  claim if succeeds and is_disabled { db.saved_usual_days(id) is none }
 
   claim if not is_disabled { state.keeps_all_choices(old db, db) }
 

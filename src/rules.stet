@@ -8,7 +8,8 @@ pub State is saved_state.Stored {
   staff_role = Role.staff.rank()  // The lowest rank for an export that takes `Staff`.
 
   fn rules(before: State, after: State, edit tx: Tx) {
-    // A new table won't compile until it's listed here. Give it a rule too.
+    // A new table won't compile until it's listed here. Give it a rule too. The refusals and the
+    // count of saves have none, since they only decide who is tried, and in what order.
     State {
       calendar: _,
       employees: _,

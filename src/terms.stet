@@ -47,15 +47,18 @@ pub spec fn State.saved_booking(self, date: Date, person_id: Text) -> Booking? {
 
 // All that has changed is that some unpinned bookings, from today on, are at other suitable desks.
 spec fn only_reseats(before: State, after: State, today: Date) -> Bool {
-  every key: (Date, Text) {
-    match (before.bookings.row(key), after.bookings.row(key)) {
-      (none, none) => true
-      (some(previous), some(current)) => current.needs == previous.needs
-        and current.is_pinned == previous.is_pinned
-        and (current.desk_id == previous.desk_id
-          or (not current.is_pinned and key.0 >= today and after.has_suitable_desk(current)))
-      else => false
-    }
+  every key: (Date, Text) { is_only_reseated(before, after, key, today) }
+}
+
+spec fn is_only_reseated(before: State, after: State, key: (Date, Text), today: Date) -> Bool {
+  match (before.bookings.row(key), after.bookings.row(key)) {
+    (none, none) => true
+    (some(previous), some(current)) => current.needs == previous.needs
+      and current.is_pinned == previous.is_pinned
+      and current.is_usual == previous.is_usual
+      and (current.desk_id == previous.desk_id
+        or (not current.is_pinned and key.0 >= today and after.has_suitable_desk(current)))
+    else => false
   }
 }
 
@@ -87,5 +90,64 @@ pub spec fn frees_only_days_of(before: State, after: State, person_id: Str, toda
     } else {
       is_same_choice(before.bookings.row(key), after.bookings.row(key))
     }
+  }
+}
+
+// ## Usual days
+
+pub spec fn State.saved_usual_days(self, person_id: Text) -> UsualDays? {
+  @usual_days.row(person_id)
+}
+
+// This later day is booked just as its owner's usual days ask, at a suitable desk.
+spec fn State.is_booked_as_usual(self, key: (Date, Text), today: Date) -> Bool {
+  booking = @bookings.row(key) else return false
+  usual = @usual_days.row(key.1) else return false
+  key.0 > today
+    and usual.since.has(key.0.weekday())
+    and booking.needs == usual.needs
+    and booking.is_usual
+    and not booking.is_pinned
+    and @has_suitable_desk(booking)
+}
+
+spec fn is_added_as_usual(before: State, after: State, key: (Date, Text), today: Date) -> Bool {
+  before.bookings.row(key) is none
+    and before.cancellations.row(key) is none
+    and before.calendar.is_open_on(key.0)
+    and after.is_booked_as_usual(key, today)
+}
+
+// A usual booking has been given the new needs, or has gone along with its weekday.
+spec fn is_revised(before: State, after: State, key: (Date, Text), today: Date) -> Bool {
+  previous = before.bookings.row(key)
+  if after.bookings.row(key) is none { return after.has_dropped(key, previous, today) }
+  previous?.is_usual == true and after.is_booked_as_usual(key, today)
+}
+
+spec fn only_adds_usual_days(before: State, after: State, today: Date) -> Bool {
+  every key: (Date, Text) {
+    is_only_reseated(before, after, key, today) or is_added_as_usual(before, after, key, today)
+  }
+}
+
+spec fn only_revises_days_of(before: State, after: State, person_id: Text, today: Date) -> Bool {
+  every key: (Date, Text) {
+    is_only_reseated(before, after, key, today)
+      or (key.1 == person_id and is_revised(before, after, key, today))
+  }
+}
+
+// What saving usual days must never do. Only this person's usual bookings for later days may be
+// altered or lost, no canceled date comes back, and no remembered ticks change.
+pub spec fn does_no_harm(before: State, after: State, person_id: Text, today: Date) -> Bool {
+  identical(after.last_needs, before.last_needs) and every key: (Date, Text) {
+    may_differ = match before.bookings.row(key) {
+      some(held) => key.1 == person_id and held.is_usual
+      none => before.cancellations.row(key) is none
+    }
+
+    (may_differ and key.0 > today)
+      or is_same_choice(before.bookings.row(key), after.bookings.row(key))
   }
 }

@@ -47,6 +47,14 @@ export mutation save(
   seen: Seen<SavedRoutine>,
   routine: Routine,
 ) -> Outcome {
+  claim if succeeds {
+    db.saved_usual_days(tx.user_id) is some(saved)
+      and (every weekday: Weekday { saved.since.has(weekday) == routine.weekdays.has(weekday) })
+      and every kind: Equipment { saved.needs.has(kind) == routine.needs.has(kind) }
+  }
+
+  claim state.does_no_harm(old db, db, tx.user_id, db.today(tx))
+
   today = db.today(tx)
   seen.check_unchanged(SavedRoutine(db, user, today))
   booked = db.save_usual_days(tx, routine.weekdays, equipment.in_order(routine.needs))

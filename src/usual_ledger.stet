@@ -8,6 +8,18 @@ pub fn State.save_usual_days(
   weekdays: [Weekday],
   needs: List<Equipment>,
 ) -> Int {
+  claim every key: (Date, Text) {
+    is_only_reseated(old self, self, key, @today(tx))
+      or is_added_as_usual(old self, self, key, @today(tx))
+      or (key.1 == tx.user_id and is_revised(old self, self, key, @today(tx)))
+  }
+
+  claim if (old self).shares_no_desk() { @shares_no_desk() }
+  claim @usual_days.differs_only_at(old @usual_days, tx.user_id)
+  claim @saved_usual_days(tx.user_id) is some(saved)
+    and saved.needs == needs
+    and every weekday: Weekday { saved.since.has(weekday) == weekdays.has(weekday) }
+
   today = @today(tx)
   @usual_saves += 1
   previous = @usual_days.get(tx.user_id)
@@ -19,7 +31,7 @@ pub fn State.save_usual_days(
   wanted = @calendar.open_dates_after(today).filter(date => usual.includes(date))
   unbooked = wanted.filter(date => not @bookings.has((date, tx.user_id)))
   @serve_each(wanted.filter(date => @is_awaited(date)), today)
-  @revise_each(@usual_dates_of(tx.user_id, today), tx.user_id, today)
+  @revise_days_of(tx.user_id, today)
   unbooked.count(date => @bookings.has((date, tx.user_id)))
 }
 
@@ -29,26 +41,44 @@ const dates_per_batch = 8
 // Tries the earliest open dates that anyone is waiting for. Nothing records how far this has got,
 // so it does the same for a midnight, a restart, a reopened weekday or a new time zone.
 pub fn State.book_usual_days(edit self, tx: Tx) {
+  claim only_adds_usual_days(old self, self, @today(tx))
+  claim if (old self).shares_no_desk() { @shares_no_desk() }
+
   dates = @calendar.open_dates_after(@today(tx)).filter(date => @is_awaited(date))
   @serve_each(dates[..min(dates.size, dates_per_batch)], @today(tx))
 }
 
 // Their bookings that are marked as usual, from tomorrow on.
 fn State.usual_dates_of(self, person_id: Text, today: Date) -> List<Date> {
+  claim every date in result {
+    date > today and @bookings.row((date, person_id))?.is_usual == true
+  }
+
   @days_of(person_id, today)
     .filter(date => date > today and @bookings.get((date, person_id))?.is_usual == true)
 }
 
 // ## Days that are already booked
 
-fn State.revise_each(edit self, dates: [Date], person_id: Text, today: Date) {
+fn State.revise_days_of(edit self, person_id: Text, today: Date) {
+  claim only_revises_days_of(old self, self, person_id, today)
+  claim if (old self).shares_no_desk() { @shares_no_desk() }
+
+  dates = @usual_dates_of(person_id, today)
   for date in dates {
+    invariant only_revises_days_of(old self, self, person_id, today)
+    invariant if (old self).shares_no_desk() { @shares_no_desk() }
+
     @revise(date, person_id, today, planner.full_effort / dates.size)
   }
 }
 
 // Brings a usual booking into line with what its owner has now saved, if there's room.
 fn State.revise(edit self, date: Date, person_id: Text, today: Date, effort: Int) {
+  proved require date > today and @bookings.row((date, person_id))?.is_usual != false
+  claim only_revises_days_of(old self, self, person_id, today)
+  claim if (old self).shares_no_desk() { @shares_no_desk() }
+
   key = (date, person_id)
   held = @bookings.get(key) else panic("that day is booked")
   usual = @usual_days.get(person_id) else panic("they've just been saved")
@@ -79,6 +109,13 @@ fn State.place_in_line(self, date: Date, person_id: Text) -> Int? {
 
 // Those who are waiting for this date, in order, with their ids.
 fn State.line_for(self, date: Date) -> List<(Text, UsualDays)> {
+  claim every (id, usual) in result {
+    identical(@usual_days.row(id), some(usual))
+      and usual.since.has(date.weekday())
+      and @bookings.row((date, id)) is none
+      and @cancellations.row((date, id)) is none
+  }
+
   waiting = @usual_days.all().to_list().filter(((id, _)) => @place_in_line(date, id) is not none)
   waiting.sorted_by(((id, _)) => @place_in_line(date, id) else panic("they're in the line"))
 }
@@ -88,15 +125,35 @@ fn State.is_awaited(self, date: Date) -> Bool {
 }
 
 fn State.serve_each(edit self, dates: [Date], today: Date) {
-  for date in dates { @serve(date, today, planner.full_effort / dates.size) }
+  proved require every date in dates { date > today and @calendar.is_open_on(date) }
+  claim only_adds_usual_days(old self, self, today)
+  claim if (old self).shares_no_desk() { @shares_no_desk() }
+
+  for date in dates {
+    invariant only_adds_usual_days(old self, self, today)
+    invariant if (old self).shares_no_desk() { @shares_no_desk() }
+
+    @serve(date, today, planner.full_effort / dates.size)
+  }
 }
 
 // Books or refuses everyone who is waiting for this date, and then arranges it once.
 fn State.serve(edit self, date: Date, today: Date, effort: Int) {
+  proved require date > today and @calendar.is_open_on(date)
+  claim only_adds_usual_days(old self, self, today)
+  claim if (old self).shares_no_desk() { @shares_no_desk() }
+
   line = @line_for(date)
   wanted = line.map(((_, usual)) => usual.booking(desk_id: ""))
   answers = planner.admit(@desks.all().to_list(), @bookings.all().under(date).values(), wanted)
   for place, (person_id, usual) in line {
+    invariant answers[..place].has(none) or identical(@bookings, old @bookings)
+    invariant every other: (Date, Text) {
+      identical(@bookings.row(other), (old @bookings).row(other)) or any done in 0..place {
+        other == (date, line[done].0) and identical(@bookings.row(other), some(wanted[done]))
+      }
+    }
+
     key = (date, person_id)
     if answers[place] is some(reason) {
       @refusals.put(key, Refusal { reason, save_number: usual.save_number })
