@@ -35,7 +35,13 @@ pub fn State.cancel(edit self, tx: Tx, date: Date) {
 // Frees the days of someone whose account has been disabled, and ends their usual days.
 pub fn State.release_days_of(edit self, tx: Tx, person_id: Str) {
   claim frees_only_days_of(old self, self, person_id, @today(tx))
+  claim every key: (Date, Text) {
+    (key.1 == person_id and key.0 >= @today(tx))
+      or is_only_reseated(old self, self, key, @today(tx))
+  }
+
   claim @saved_usual_days(person_id) is none
+  claim @usual_days.differs_only_at(old @usual_days, person_id)
   claim if (old self).shares_no_desk() { @shares_no_desk() }
 
   @usual_days.remove(person_id)
