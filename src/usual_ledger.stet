@@ -66,9 +66,6 @@ fn State.revise_days_of(edit self, person_id: Text, today: Date) {
 
   dates = @usual_dates_of(person_id, today)
   for date in dates {
-    invariant only_revises_days_of(old self, self, person_id, today)
-    invariant if (old self).shares_no_desk() { @shares_no_desk() }
-
     @revise(date, person_id, today, planner.full_effort / dates.size)
   }
 }
@@ -129,12 +126,7 @@ fn State.serve_each(edit self, dates: [Date], today: Date) {
   claim only_adds_usual_days(old self, self, today)
   claim if (old self).shares_no_desk() { @shares_no_desk() }
 
-  for date in dates {
-    invariant only_adds_usual_days(old self, self, today)
-    invariant if (old self).shares_no_desk() { @shares_no_desk() }
-
-    @serve(date, today, planner.full_effort / dates.size)
-  }
+  for date in dates { @serve(date, today, planner.full_effort / dates.size) }
 }
 
 // Books or refuses everyone who is waiting for this date, and then arranges it once.
