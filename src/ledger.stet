@@ -16,8 +16,7 @@ pub fn State.book(edit self, tx: Tx, date: Date, take booking: Booking) -> Bool 
     is_same_choice((old self).saved_booking(date, tx.user_id), @saved_booking(date, tx.user_id))
   }
 
-  is_usual =
-    is_same_choice(@bookings.get((date, tx.user_id)), Booking { ..booking, is_usual: true })
+  is_usual = @bookings.get((date, tx.user_id)) == Booking { ..booking, is_usual: true }
   @last_needs.put(tx.user_id, booking.needs)
   @bookings.put((date, tx.user_id), Booking { ..booking, is_usual })
   @rearrange(date, @today(tx), planner.full_effort)
