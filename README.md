@@ -1,54 +1,60 @@
 # Desks Near Your Team
 
-Daily desk booking for an office where people come in to sit with their colleagues. You see which days your team is in, book one, tick the equipment you need, and pin a desk if you care which. The app seats everyone else in clusters of teammates, and draws the result. An office manager lays out the desks, invites people and puts them in teams. NOTES.md has the rules.
+Daily desk booking for an office where people come in to sit with their colleagues. You see which days your team is in, book one, tick the equipment you need, and pin a desk if you care which. Or save your usual weekdays under My days, and they're booked for you as they come within reach. The app seats everyone else in clusters of teammates, and draws the result. An office manager lays out the desks, invites people and puts them in teams. NOTES.md has the rules.
 
     ADMIN_EMAIL=you@example.com ADMIN_PASSWORD=… stet run --watch
 
 Open http://127.0.0.1:8081, sign in as that admin, and follow the four steps shown. People join only by invitation, and with no mail settings each invitation's link is printed in the terminal. An admin can demote or disable any other. `stet run --watch` and the tests need Node 22.15 or later.
 
 ## What's proved, and what's only tested
-**Proved for every mutation** (src/rules.stet), and checked again as each one runs:
+**Proved for every mutation, and for the job that books usual days** (src/rules.stet), and checked again as each one runs:
 - Nobody else's change costs you a confirmed day, unless a manager marks you as having left.
 - Nobody else's change moves you from a desk that you've pinned, and that desk stays on its square until the day has passed.
-- Nobody else can book in your name, or change what you need or whether you've pinned.
-- A change to what you've chosen for one day touches no other day, and no desk, team, person or calendar. So a manager's change to the office can't upset their own day or pin.
+- Nobody else's change books a day in your name, unless it's one of your usual days. Nor does it change what you need, whether you've pinned, or whether a day is marked "Usual".
+- Only you choose your usual days. A manager can only end them, by marking you as having left.
+- When usual days book a date or give it new needs, it's after today, on a weekday that you've saved, unpinned, and has exactly the needs that you've saved. It never takes the place of a day that isn't marked "Usual".
+- A date that you cancel is recorded for good, and usual days never book a date that's recorded.
+- A change by hand to one day touches no other. Only what your usual days ask for may change several at once. Neither touches a desk, team, person or calendar, so a manager's change to the office can't upset their own day or pin.
 - From today on, everyone who is booked has a desk with all that their booking asks for, even after desks are removed or stripped.
 - No desk is given to two people on one day.
 - No booking on a past day changes, and a new time zone doesn't end or reopen a booked day.
 - Only a manager changes the desks, the teams, who is in them and the calendar. Everyone's team exists.
 
-**Proved of the mutations that ask for it** (src/bookings.stet and src/people.stet):
-- When a booking or a change is confirmed, it's saved with exactly the needs and the pin that you asked for, at a desk that has them.
+**Proved of the mutations that ask for it** (src/bookings.stet, src/usual_days.stet and src/people.stet):
+- When a booking or a change is confirmed, it's saved with exactly the needs and the pin that you asked for, at a desk that has them. It isn't marked "Usual", unless it already was and nothing has changed.
 - Canceling removes that day. Booking, changing or canceling leaves every other day, need and pin as it was, including your own.
-- Someone's days are freed only along with disabling their account. That frees all of theirs from today on, and nobody else's.
-- The code that books, cancels or frees a day can only be reached through those mutations, and no other file's mutation can call them (src/main.stet). The rest of src/ledger.stet only moves unpinned people to other suitable desks.
+- Your usual days are saved with exactly the weekdays and needs that you asked for. Saving them alters or cancels only your own "Usual" days after today, apart from reseating, and leaves the remembered ticks alone.
+- A manager frees someone's days only along with disabling their account. That frees all of theirs from today on, and nobody else's, and ends their usual days.
+- The code that books, cancels or frees a day can only be reached through those mutations, and no other file's mutation can call them (src/main.stet). The rest of the two ledgers only adds usual days, or moves unpinned people to other suitable desks.
 
 **Where the proofs stop:**
-- They say nothing about which requests are accepted, so a server that refused everything would pass them.
+- They say nothing about which requests are accepted, so a server that refused everything would pass them. So would one whose usual days never booked, dropped or updated anything.
+- Dates that were canceled before the app had usual days weren't recorded, so usual days can book them.
 - Those about a pinned desk's square, lasting equipment and shared desks go from a new office, a change at a time. They don't cover rows that another release saved, or a past day that reopens because the machine's clock is set back.
-- A rule can't see a request. So a new function in the state module could alter one of the caller's own days unasked, unless it gets claims like the others in src/ledger.stet. So could a new mutation in src/bookings.stet that calls one of the others there.
+- A rule can't see a request. So a new function in the state module could alter one of the caller's own days unasked, unless it gets claims like the others in src/ledger.stet. So could a new mutation in src/bookings.stet or src/usual_days.stet that calls one of the others there.
 - They let a manager rename a pinned desk, or free someone's days by disabling and then enabling their account (NOTES.md).
 - They take Stet's libraries on trust, for the store, for who is calling, for what a form's edit holds, and for running changes one at a time.
 
 **Checked on every change, and tested, but not proved:** two desks never share a square or a name.
 
 **Only tested:**
-- That a request is accepted whenever it should be. In a random week of bookings, desk and team changes, disabled accounts and midnights, every answer is compared with a plain model (src/busy_week.tests). The planner is compared with trying every seating, on small floors.
+- That a request is accepted whenever it should be. In a random week of bookings, usual days, closed weekdays, desk and team changes, disabled accounts and midnights, every answer is compared with a plain model (src/busy_week.tests). The planner is compared with trying every seating, on small floors.
+- That usual days book every open date that they should, within five minutes and in the right order of people, and that a dropped weekday or new needs take effect. The same goes for the counts, the missed days and the question before days are canceled (src/usual_days.tests and src/my_days.tests).
 - Working out the office's date, and that nobody is moved needlessly on the day itself.
 - How good the clusters are, and that each kind of change rearranges the day (src/regrouping.tests). The search is limited, and can miss the best seating. On drawn floors, even with no search at all, nobody is moved for nothing, or sits alone while there's a spare desk beside their team.
-- That no reply or refusal names what you ticked, to a colleague or a manager, and that only managers see email addresses. Whether a request is refused can still give a need away (NOTES.md).
-- Races between bookings, and against a manager who removes, strips or moves the desk, or disables the account (src/races.tests). The seven races get about 1,100 runs in all, which is a sample of their orders.
+- That no reply or refusal names what you ticked, your usual days or what they missed, to a colleague or a manager, and that only managers see email addresses. Whether a request is refused can still give a need away (NOTES.md).
+- Races between bookings, between saves of usual days, and against a manager who removes, strips or moves the desk, or disables the account (src/races.tests). The ten races get about 1,400 runs in all, which is a sample of their orders.
 - Lost replies, crashes, and everything that the page sends and shows, including that it asks for what you ticked (src/ticks.tests).
 
 To run it all:
 
     stet prove --thorough && stet test --thorough --scripts
-    stet build && slow/full_office.py tmp/main    # 390 people book 384 desks
+    stet build && slow/full_office.py tmp/main    # 390 people book 384 desks, by hand and by usual days
 
 ## Reading the code
-- src/state.stet has the saved data. Its parts are rules.stet, ledger.stet, which writes bookings, access.stet, which says who may see them, and terms.stet, which has the words that the claims use. Run `stet accept` after changing a saved type.
+- src/state.stet has the saved data. Its parts are rules.stet, ledger.stet and usual_ledger.stet, which write bookings, access.stet, which says who may see them, and terms.stet, which has the words that the claims use. Run `stet accept` after changing a saved type.
 - src/planner/ works out one day. matching.stet fits everyone in, and clusters.stet improves the score in score.stet. Both can only move people through plan.stet, which refuses a bad move.
-- The other files in src/ export what the screens in site/src/ call, and share/ is for both.
+- The other files in src/ export what the screens in site/src/ call, and share/ is for both. src/usual_days.stet also has the job that looks for dates to book, every 30 seconds.
 
 The page uses Stet's look, data_table, zoomable, dialog, tabs, menus, toasts, tooltips and MultiSelect. The floor editor uses only the dragging of extra/sortable, since its lists put things in order and a floor has gaps. It scrolls rather than zooms, because a drag there moves a desk. There are too few commands to need shortcuts, and nothing to resize with panes.
 
@@ -59,6 +65,7 @@ For a hosting service, run `stet release --verify --target x86_64-linux-gnu` and
 - HOST=0.0.0.0 serves other machines, and PORT is 8080 by default. HOSTS lists the names that people call it by, separated by commas, such as notes.example.com or a router's nas.lan or nas.fritz.box. The server refuses any other, apart from an address or a local name such as localhost.
 - STET_BEHIND_PROXY=https says that a proxy in front of it handles TLS. With no proxy, as on a local network, set it to `none`. Passwords and cookies then travel unencrypted.
 - DATA is the folder that it saves in, which has to be on a disk that lasts. After the first start, set DATA_THERE=1, so that it won't start empty if that disk is missing. Back it up with `out/backup --from FOLDER --to NEW_FOLDER`, and never with cp.
+- An office from before usual days opens as it was. Back it up first, since the earlier release won't start on data that uses them.
 - The office's time zone isn't a setting of the server. A manager chooses it under Manage.
 - ADMIN_EMAIL and ADMIN_PASSWORD add an admin. Use an address that's yours, since its mail can reset the password. If no admin can sign in, a new address adds another.
 - SMTP is the mail relay's HOST:PORT, and SMTP_LOGIN is user:password@HOST if it needs a login. MAIL_FROM is the sender's address, and SITE_URL is where a mail's links lead.

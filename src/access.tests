@@ -93,7 +93,8 @@ test "no refusal tells a colleague or a manager what you ticked" with scenarios 
 }
 
 // Ann has the same bookings either way. In one world they're usual, and she also asks for
-// Saturdays. In the other they're by hand, and she has missed every Friday for lack of a dock.
+// Saturdays. In the other they're by hand, and she has missed every Friday for lack of a dock. As
+// above, a manager who strips her desk can find out what her bookings need.
 test "neither a colleague nor a manager can tell your usual days, their needs or what was missed"
     with scenarios {
   set_time_limit(5m)
