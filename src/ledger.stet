@@ -145,6 +145,15 @@ fn State.rearrange(edit self, date: Date, today: Date, effort: Int) -> Bool {
     }
 
     (desk_id, _) = desks[seats[person]]
+
+    // Without this, the prover searches for over a minute.
+    prove identical((old @bookings).row(key), some(booking))
+      and key.0 == date
+      and identical(bookings[person], booking)
+      and identical(@desks.row(desk_id), some(desks[seats[person]].1))
+      and (not booking.is_pinned or desk_id == booking.desk_id)
+      and @has_suitable_desk(Booking { ..booking, desk_id })
+
     if @bookings.get(key)?.desk_id != desk_id { @bookings.put(key, Booking { ..booking, desk_id }) }
   }
 
