@@ -1,8 +1,7 @@
 # Notes
 
 ## Open questions
-- **Does reopening a weekday retry a usual date that was refused before it closed?** The ticket says both that its dates are tried, and that a refused date is tried again only when its owner saves. It's retried only if they've saved since the refusal. The alternative is to retry them all, which lets a manager run a waiting list by closing and reopening.
-- **Does a canceled date count as "missed" in what a save reports?** It does, since My days lists it among the missed days. The alternative is to count only refusals.
+- **What should adding a holiday do to the bookings that its date already has?** The ticket says that the office is empty on a holiday, but rule 1 says that nobody loses a confirmed day, and the ticket doesn't lift it. So the holiday is refused until everyone who is booked has canceled. Usual days fill dates 8 weeks ahead, so a holiday is easiest to add before then. The alternatives are to cancel those bookings, which needs a new exception to rule 1, or to keep them, as closing a weekday does, which leaves people in on a holiday.
 
 ## Rules that always hold
 1. Nobody loses a confirmed day, unless they cancel it, drop the usual weekday that booked it, or a manager disables their account.
@@ -11,11 +10,13 @@
 4. No desk is given to two people on one day, and nobody has two desks. If two people try for the last suitable desk, only one is confirmed.
 5. Nothing is booked in your name unless you asked for that date, or it falls on a usual weekday that you saved yourself, with exactly the needs that you saved. Only you can change what you need or what you've pinned. Managers are no exception.
 6. A day that has passed never changes.
-7. Only a manager changes the desks, the teams, who is in them and the office's calendar.
+7. Only a manager changes the desks, the teams, who is in them and the office's calendar, and only a manager adds or removes a holiday.
 8. Two desks never share a square or a name.
 9. A booking is saved with just the needs and the pin that were asked for. Booking, changing or canceling one day leaves your other days alone. Saving your usual days is your own request for those dates, so it may change several.
 10. Usual days never bring back a date that you canceled, or change a day that you booked or changed by hand, beyond ordinary reseating. They never touch today.
 11. Nobody's usual days cost anyone else a confirmed day, a pinned desk or the equipment that they need.
+12. Nobody can book a holiday, by hand or by usual days, and the office is empty on one.
+13. Adding or removing a holiday changes no booking.
 
 ## Other rules
 - A visitor sees only the sign-in form. People join by a manager's invitation.
@@ -44,13 +45,23 @@
 
 ### Usual days
 - You choose your usual weekdays and one set of needs, with no pin. Saving books each such open date from tomorrow to the 8-week limit. Each is accepted or refused as a booking by hand would be, and a refusal doesn't stop the others.
-- A save says how many of those dates it booked, and how many are missed. A date that you already had counts as neither.
+- A save says how many of those dates it booked, and how many are missed, whether they were refused or you canceled them. A date that you already had counts as neither.
 - A date that comes within reach, or whose weekday reopens, is booked within five minutes. After the server has been off, it catches up from tomorrow on. Nothing new is booked on a closed weekday, but it stays among your usual days.
+- Reopening a weekday retries a date that was refused before it closed only if you've saved since the refusal.
 - Whoever has had the weekday as usual for longest, without a break, goes first. Changing your needs or other weekdays keeps your place, and saving just after midnight doesn't jump the line. A booking by hand doesn't wait for the line.
 - These bookings are marked "Usual" in My days, until you change their needs or pin by hand. Saving a day's form with nothing changed keeps the mark.
 - Usual days don't alter the ticks that are remembered for your next booking by hand.
 - A date that you cancel is never booked by usual days, even if you had none then, or have since rebooked it by hand or been disabled. You can still book it by hand. Dates that were canceled before this app had usual days weren't recorded, so they can be booked.
-- My days lists each of your usual dates within reach that was refused or canceled, with the reason at the time, until it's booked or has passed. The week shows a refused one too. There's no waiting list: it's tried again only when you save, which you can do with nothing changed.
+- My days lists each of your usual dates within reach that was refused or canceled, with the reason at the time, until it's booked or has passed. The week shows a refused one too. There's no waiting list: it's tried again only when you save, which you can do with nothing changed, or after it has been a holiday.
 - Dropping a weekday cancels its "Usual" bookings from tomorrow on, once you've been told how many and agreed. If those days have changed meanwhile, nothing is saved. They can come back if you add the weekday again.
 - New needs apply to your "Usual" bookings from tomorrow on, on a closed weekday too. Where they can't be met, the day stays as it was, My days says so, and your next save tries again.
 - Colleagues and managers see these bookings like any others, and never your usual days, their needs or what was missed.
+- On a narrow screen, My days starts with the usual days form and the missed days folded, above your confirmed days. Each takes one line, which gives your weekdays or how many were missed, and opens it.
+
+### Holidays
+- Under Settings, a manager adds a holiday: one date, from today to 730 days ahead, and a name of up to 40 characters that isn't blank. It may fall on a closed weekday. Any other date or name is refused with the reason, as is a date that's already a holiday.
+- A date that anyone has booked is refused too, and the manager is told how many people would have to cancel.
+- Settings lists the holidays from today on, in date order. A manager can remove one until it has passed.
+- The week and the day's seating show a holiday to everyone as "Closed: " and its name, even on a closed weekday or after it has passed. A request to book it is refused with "The office is closed that day."
+- Usual days skip a holiday. It isn't counted or listed as missed, even if you had canceled that date or been refused it.
+- Once a holiday is removed, its date can be booked like any other. Usual days try it within five minutes, in their usual order, even for someone who was refused it before. They still leave out today, a closed weekday, and anyone who canceled that date, even to make way for the holiday.
