@@ -70,3 +70,5 @@ pub fn State.next_pin(self, _staff: Staff, desk_id: Str, today: Date) -> (Date, 
 pub fn State.has_bookings(self, _staff: Staff, from: Date, until: Date) -> Bool {
   @is_booked_between(from, until)
 }
+
+pub fn State.headcount(self, _staff: Staff, date: Date) -> Int { @bookings.count_under(date) }

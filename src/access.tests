@@ -142,6 +142,7 @@ fn set_up_users(name: Str) -> Customer {
     staff: [copy admin, copy clerk],  // They may see every user's data.
     staff_only: [
       "/_calls/people/*",
+      "/_calls/holidays/*",
       "/_calls/office/* except /_calls/office/today",
       "/_calls/desks/* except /_calls/desks/list",
       "/_calls/teams/* except /_calls/teams/directory",

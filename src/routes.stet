@@ -6,6 +6,7 @@ import ./account_mail
 import ./bookings
 import ./days
 import ./desks
+import ./holidays
 import ./office
 import ./people
 import ./reset
@@ -27,6 +28,7 @@ pub fn add(edit router: backend.Router) {
   bookings.add_routes(edit router)
   days.add_routes(edit router)
   desks.add_routes(edit router)
+  holidays.add_routes(edit router)
   office.add_routes(edit router)
   people.add_routes(edit router)
   reset.add_routes(edit router)

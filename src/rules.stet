@@ -12,6 +12,7 @@ pub State is saved_state.Stored {
     // count of saves have none, since they only decide who is tried, and in what order.
     State {
       calendar: _,
+      holidays: _,
       employees: _,
       teams: _,
       desks: _,
@@ -66,6 +67,10 @@ pub State is saved_state.Stored {
       tx.keeps_rule("a day that has passed never changes", keeps_past(before, after, today))
     proved require kept_past
 
+    is_apart = keeps_holidays_apart(before, after)
+    kept_bookings = tx.keeps_rule("adding or removing a holiday changes no booking", is_apart)
+    proved require kept_bookings
+
     is_harmless = keeps_booked_dates(after, today, new_today)
     kept_dates = tx.keeps_rule("a new time zone doesn't end or reopen a booked day", is_harmless)
     proved require kept_dates
@@ -112,6 +117,7 @@ pub State is saved_state.Stored {
 // People may give or change their own name, and nothing else.
 fn keeps_office(before: State, after: State, caller: Str) -> Bool {
   after.calendar == before.calendar
+    and after.holidays.all_changes(before.holidays, (_, _, _) => false)
     and after.desks.all_changes(before.desks, (_, _, _) => false)
     and after.teams.all_changes(before.teams, (_, _, _) => false)
     and after.employees.all_changes(before.employees, (id, previous, current) => {
@@ -255,6 +261,13 @@ fn keeps_desks_suitable(before: State, after: State, today: Date) -> Bool {
 
 fn keeps_past(before: State, after: State, today: Date) -> Bool {
   after.bookings.all_changes(before.bookings, ((date, _), _, _) => date >= today)
+    and after.holidays.all_changes(before.holidays, (date, _, _) => date >= today)
+}
+
+// This rules out even a move to another desk.
+fn keeps_holidays_apart(before: State, after: State) -> Bool {
+  after.holidays.all_changes(before.holidays, (_, _, _) => false)
+    or after.bookings.all_changes(before.bookings, (_, _, _) => false)
 }
 
 // A day that's ended early is lost, though its row is still there.

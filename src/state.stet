@@ -72,8 +72,12 @@ pub fn UsualDays.includes(self, date: Date) -> Bool { @since.has(date.weekday())
 // Why usual days couldn't book a date, or give it new needs. Only a later save tries again.
 pub data Refusal { reason: NoRoom, save_number: Int }
 
+pub type HolidayName = Text
+  where not it.is_blank() and it.char_count() <= 40, "Enter a name of up to 40 characters."
+
 pub type State {
   pub calendar: Calendar = Calendar {},
+  pub holidays: store.Table<Date, HolidayName> = store.Table(),
   pub employees: store.Table<Text, Employee> = store.Table(),                       // by user id
   pub teams: store.Table<Text, Team> = store.Table(),                               // by id
   pub desks: store.Table<Text, Desk, store.InMemory, DeskIndexes> = store.Table(),  // by id

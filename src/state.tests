@@ -7,7 +7,8 @@ const manager = Role.staff.rank()
 
 // It's Tuesday. Bo has pinned the window, and Cy needs a monitor. Bo was in on Monday too.
 // Di's usual days are Tuesday, Thursday and Saturday. They've booked her for this Thursday, and she
-// has booked the next by hand. She has canceled the one after.
+// has booked the next by hand. She has canceled the one after. There was a holiday last Friday, and
+// there's another on the last Thursday of March.
 fn sample_state() -> State {
   var sample = State {}
   sample.desks.insert("plain", desk_at(1, []))
@@ -23,12 +24,15 @@ fn sample_state() -> State {
   sample.bookings.insert((thursday, "di"), dis)
   sample.bookings.insert((next_thursday, "di"), Booking { ..dis, is_usual: false })
   sample.cancellations.insert((canceled_thursday, "di"), ())
+  for date in [past_holiday, holiday] { sample.holidays.insert(date, "Founders' day") }
   sample
 }
 
 const next_tuesday = day("2027-03-09")
 const next_thursday = day("2027-03-11")
 const canceled_thursday = day("2027-03-18")
+const past_holiday = day("2027-02-26")
+const holiday = day("2027-03-25")
 const dis_weekdays: List<Weekday> = [2, 4, 6]
 
 const dis_days = UsualDays {
@@ -256,4 +260,36 @@ test "a manager can end someone's usual days only by marking them as having left
     current.employees.put("di", Employee { name: "Di", has_left })
     current.usual_days.remove("di")
   })
+}
+
+type HolidayChange = add | rename | remove
+
+fn change_holiday(edit current: State, change: HolidayChange) {
+  match change {
+    :add => current.holidays.insert(wednesday, "Moving day")
+    :rename => current.holidays.put(holiday, "Moving day")
+    :remove => current.holidays.remove(holiday)
+  }
+}
+
+test "only a manager changes the holidays" {
+  change = each(HolidayChange.all)
+  expect is_allowed("bo", manager, current => change_holiday(edit current, change))
+  expect not is_allowed("bo", current => change_holiday(edit current, change))
+}
+
+test "adding or removing a holiday changes no booking" {
+  expect not is_allowed("bo", manager, current => {
+    change_holiday(edit current, each(HolidayChange.all))
+    current.bookings.put((tuesday, "cy"), Booking { ..cys, desk_id: "spare screen" })
+  })
+}
+
+test "a day that has passed never gains or loses a holiday" {
+  expect not is_allowed("bo", manager, current => current.holidays.remove(past_holiday))
+  expect not is_allowed(
+    "bo",
+    manager,
+    current => current.holidays.insert(day("2027-02-25"), "Late"),
+  )
 }

@@ -1,0 +1,111 @@
+// A scene starts on Monday, March 1, so the last date within reach is April 26.
+import calls { ExportCall }
+import server/scenarios { TestClient, kill, start }
+import ./account { joined, signed_in }
+import ./bookings { booking, refusal, who_sits }
+import ./calendar { day, monday, saturday, tuesday }
+import ./main { play }
+import ./usual_days {
+  booked_days, canceling, march, plain_desks, save_usual, set_calendar, set_clock,
+}
+
+with scenarios
+
+pub fn adding(date: Date, name: HolidayName = "Good Friday") -> ExportCall<()> {
+  Server.holidays.add(date, name)
+}
+
+pub fn removing(date: Date, name: HolidayName = "Good Friday") -> ExportCall<()> {
+  Server.holidays.remove(Seen.of(Holiday { date, name }))
+}
+
+fn listed(manager: TestClient) -> List<Text> {
+  manager.send(Server.holidays.upcoming()).map(holiday => "{holiday.date} {holiday.name}")
+}
+
+// ## Adding and removing
+
+test "holidays from today to 730 days ahead are listed in date order, and any other is refused" {
+  play(() => {
+    (admin, ann) = (signed_in("admin"), joined("ann"))
+    expect listed(admin) == []
+    admin.send(adding(day("2029-02-28"), "Last"))
+    admin.send(adding(saturday, "Weekend"))
+    admin.send(adding(monday, "Today"))
+
+    expect refusal(admin, adding(day(each("2027-02-26", "2027-02-28", "0000-01-01"))))
+      == "That day has already passed."
+    for date in [day("2029-03-01"), day("9999-12-31")] {
+      expect refusal(admin, adding(date)) == "A holiday can be up to 730 days ahead."
+    }
+
+    expect refusal(admin, adding(saturday)) == "That day is already a holiday."
+    for call in [adding(tuesday), removing(saturday, "Weekend")] {
+      expect ann.send(call) fails e and e.kind is :forbidden
+    }
+
+    expect listed(admin) == ["2027-03-01 Today", "2027-03-06 Weekend", "2029-02-28 Last"]
+  })
+}
+
+test "a holiday's name has up to 40 characters, and isn't blank" {
+  play(() => {
+    admin = signed_in("admin")
+    for name in [Text(""), "   ", "\u{3000}", "x".repeat(41)] {
+      reply = admin.post("/_calls/holidays/add", `{"date":"2027-03-02","name":"` + name + `"}`)
+      expect reply.status() == 400 and reply.body.contains("Enter a name of up to 40 characters.")
+    }
+
+    admin.send(adding(tuesday, "é".repeat(40)))
+    expect listed(admin) == ["2027-03-02 {"é".repeat(40)}"]
+  })
+}
+
+test "a holiday can be removed until it has passed, by the office's time zone" {
+  play(() => {
+    admin = signed_in("admin")
+    admin.send(adding(tuesday, "Moving day"))
+    set_calendar(time_zone: "America/New_York")
+    kill()
+    has_passed = each(false, true)
+    set_clock(march(3), if has_passed { 5h } else { 4h })
+    start([])
+    if has_passed {
+      expect refusal(admin, removing(tuesday, "Moving day")) == "That holiday has already passed."
+    } else {
+      expect listed(admin) == ["2027-03-02 Moving day"]
+      admin.send(removing(tuesday, "Moving day"))
+    }
+
+    expect listed(admin) == []
+  })
+}
+
+test "a screen that's behind can't remove a holiday that has taken another's place" {
+  play(() => {
+    admin = signed_in("admin")
+    admin.send(adding(tuesday))
+    for _ in 0..2 { admin.send(removing(tuesday)) }
+    admin.send(adding(tuesday, "Moving day"))
+    expect admin.send(removing(tuesday)) fails e and e.code == "changed_elsewhere"
+    expect listed(admin) == ["2027-03-02 Moving day"]
+  })
+}
+
+test "a date that's booked can't be a holiday until everyone has canceled it" {
+  play(() => {
+    (_, admin, ann, bo) = (plain_desks(2), signed_in("admin"), joined("ann"), joined("bo"))
+    _ = save_usual(ann, [5])
+    bo.send(booking(march(26)))
+    expect refusal(admin, adding(march(26)))
+      == "2 people have booked March 26. Ask them to cancel it first."
+    expect who_sits(ann, march(26)) == "ann:1 bo:2" and listed(admin) == []
+
+    bo.send(canceling(march(26)))
+    expect refusal(admin, adding(march(26)))
+      == "1 person has booked March 26. Ask them to cancel it first."
+    ann.send(canceling(march(26)))
+    admin.send(adding(march(26)))
+    expect booked_days(ann) == "3/5 3/12 3/19 4/2 4/9 4/16 4/23"
+  })
+}
