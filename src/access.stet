@@ -54,11 +54,12 @@ pub fn State.has_own_unmet_needs(self, user: User, date: Date) -> Bool {
 
 pub type Miss = canceled | refused(NoRoom)
 
-// Why the user isn't booked on this date, if it's on one of their usual weekdays.
+// Why the user isn't booked on this date, if it's on one of their usual weekdays. Nobody misses a
+// holiday.
 pub fn State.own_miss(self, user: User, date: Date) -> Miss? {
   key = (date, user.id)
   usual = try @usual_days.get(user.id)
-  if not usual.includes(date) or @bookings.has(key) { return none }
+  if not usual.includes(date) or @bookings.has(key) or @holidays.has(date) { return none }
   if @cancellations.has(key) { :canceled } else { :refused(try @refusals.get(key)?.reason) }
 }
 

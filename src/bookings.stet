@@ -52,7 +52,7 @@ export mutation book(user: User, edit db: State, edit tx: Tx, date: Date, choice
     fail calls.invalid("You've already booked that day.")
   }
 
-  match db.calendar.status(date, db.today(tx)) {
+  match db.status(date, db.today(tx)) {
     :closed => fail calls.invalid("The office is closed that day.")
     :too_early => fail calls.invalid("You can book up to {weeks_ahead} weeks ahead.")
     else => save(edit db, tx, user, date, choice)

@@ -1,4 +1,4 @@
-// Which days can be booked.
+// The office's date, and its open weekdays. open_dates.stet takes the holidays into account.
 import time { Date }
 import tzdata
 
@@ -16,7 +16,7 @@ pub fn Calendar.today(self, now: Moment) -> Date {
   tzdata.load(@time_zone)?.to_local(now).date else time.date(now)
 }
 
-pub fn Calendar.is_open_on(self, date: Date) -> Bool {
+pub fn Calendar.is_open_weekday(self, date: Date) -> Bool {
   @open_days.any(day => day == date.weekday())
 }
 
@@ -24,28 +24,15 @@ pub fn Calendar.is_open_on(self, date: Date) -> Bool {
 pub fn Calendar.nearest_open_day(self, date: Date, step: Int) -> Date? {
   for distance in 1..=7 {
     other = try date.plus_days(distance * step)
-    if @is_open_on(other) { return other }
+    if @is_open_weekday(other) { return other }
   }
 
   none
 }
 
-pub fn Calendar.status(self, date: Date, today: Date) -> DayStatus {
-  if date < today { return :past }
-  if not @is_open_on(date) { return :closed }
-  if time.days_between(today, date) > 7 * weeks_ahead { :too_early } else { :open }
-}
-
 // From today to the last day that can be booked, whether or not they're open.
 pub fn within_reach(today: Date) -> List<Date> {
   today.through(today.plus_days(7 * weeks_ahead) else panic("it isn't yet the year 9999"))
-}
-
-// The dates that usual days may book.
-pub fn Calendar.open_dates_after(self, today: Date) -> List<Date> {
-  claim every date in result { date > today and @is_open_on(date) }
-
-  within_reach(today).filter(date => date > today and @is_open_on(date))
 }
 
 // Gives "March 2", for a refusal's message.

@@ -7,16 +7,6 @@ pub const wednesday = day("2027-03-03")
 pub const thursday = day("2027-03-04")
 pub const saturday = day("2027-03-06")
 
-test "open days can be booked from today to eight weeks ahead" {
-  calendar = Calendar {}
-  expect calendar.status(monday, tuesday) is :past
-  expect calendar.status(tuesday, tuesday) is :open
-  expect calendar.status(saturday, tuesday) is :closed
-  expect calendar.status(day("2027-04-27"), tuesday) is :open
-  expect calendar.status(day("2027-04-28"), tuesday) is :too_early
-  expect calendar.status(day("9999-12-31"), tuesday) is :too_early
-}
-
 test "the day turns over at the office's midnight" {
   now = tuesday.start_of_day()
   expect Calendar { time_zone: "America/New_York" }.today(now + 4h) == monday

@@ -35,7 +35,7 @@ export query seating(user: User, db: State, now: Now, date: Date) -> Day {
   Day {
     date,
     is_today: date == today,
-    status: db.calendar.status(date, today),
+    status: db.status(date, today),
     previous_open_day: db.calendar.nearest_open_day(date, step: -1),
     next_open_day: db.calendar.nearest_open_day(date, step: 1),
     seats: seats.sorted_by(seat => unicode.name_key(seat.name)),

@@ -40,6 +40,7 @@ export mutation add(staff: Staff, edit db: State, edit tx: Tx, date: Date, name:
   }
 
   db.holidays.insert(date, name)
+  db.forget_refusals(date)  // If the holiday is removed, usual days try the date afresh.
 }
 
 export mutation remove(_: Staff, edit db: State, edit tx: Tx, seen: Seen<Holiday>) {

@@ -1,12 +1,13 @@
 // A scene starts on Monday, March 1, so the last date within reach is April 26.
 import calls { ExportCall }
-import server/scenarios { TestClient, kill, start }
+import server/scenarios { TestClient, kill, start, wait }
 import ./account { joined, signed_in }
 import ./bookings { booking, refusal, who_sits }
 import ./calendar { day, monday, saturday, tuesday }
 import ./main { play }
 import ./usual_days {
-  booked_days, canceling, march, plain_desks, save_usual, set_calendar, set_clock,
+  booked_days, canceling, march, missed_days, Outcome, plain_desks, save_usual, set_calendar,
+  set_clock,
 }
 
 with scenarios
@@ -107,5 +108,95 @@ test "a date that's booked can't be a holiday until everyone has canceled it" {
     ann.send(canceling(march(26)))
     admin.send(adding(march(26)))
     expect booked_days(ann) == "3/5 3/12 3/19 4/2 4/9 4/16 4/23"
+  })
+}
+
+// ## Booking
+
+test "nobody can book a holiday until it's removed, and then only if its weekday is open" {
+  play(() => {
+    (desk_ids, admin, ann) = (plain_desks(2), signed_in("admin"), joined("ann"))
+    dates = [monday, saturday, march(26), day("2027-05-03")]
+    for date in dates {
+      admin.send(adding(date))
+      expect refusal(ann, booking(date)) == "The office is closed that day."
+      expect refusal(admin, booking(date, pin: desk_ids[0])) == "The office is closed that day."
+    }
+
+    for date in [march(25), day("2027-04-02")] { ann.send(booking(date)) }
+    for date in dates { admin.send(removing(date)) }
+    expect dates.map(date => refusal(ann, booking(date)) else "booked")
+      == ["booked", "The office is closed that day.", "booked", "You can book up to 8 weeks ahead."]
+  })
+}
+
+// ## Usual days
+
+test "saving usual days skips a holiday, and doesn't miss it" {
+  play(() => {
+    (_, ann) = (plain_desks(2), joined("ann"))
+    signed_in("admin").send(adding(march(26)))
+    expect save_usual(ann, [5]) == Outcome { booked: 7, missed: 0 }
+    expect booked_days(ann) == "3/5 3/12 3/19 4/2 4/9 4/16 4/23" and missed_days(ann) == []
+  })
+}
+
+test "a holiday is skipped when it comes within reach, even after a restart" {
+  play(() => {
+    (_, ann) = (plain_desks(2), joined("ann"))
+    _ = save_usual(ann, [1])
+    signed_in("admin").send(adding(day("2027-05-03"), "May Day"))
+    kill()
+    start([])
+    for date in [march(8), march(15)] {
+      set_clock(date, 0s)
+      wait(5m)
+    }
+
+    expect booked_days(ann) == "3/15 3/22 3/29 4/5 4/12 4/19 4/26 5/10" and missed_days(ann) == []
+  })
+}
+
+test "usual days try a holiday that's removed within five minutes, in their usual order" {
+  play(() => {
+    (_, admin, ann, bo) = (plain_desks(1), signed_in("admin"), joined("ann"), joined("bo"))
+    admin.send(adding(march(26)))
+    _ = save_usual(bo, [5])
+    expect save_usual(ann, [5]) == Outcome { booked: 0, missed: 7 }
+    admin.send(removing(march(26)))
+    wait(5m)
+    expect booked_days(bo) == "3/5 3/12 3/19 3/26 4/2 4/9 4/16 4/23" and booked_days(ann) == ""
+    expect missed_days(ann).size == 8
+      and missed_days(ann)[3] == "3/26 Every desk is taken that day."
+  })
+}
+
+test "a date isn't missed while it's a holiday, and afterwards is tried unless you canceled it" {
+  play(() => {
+    (_, admin, ann, bo) = (plain_desks(1), signed_in("admin"), joined("ann"), joined("bo"))
+    _ = (save_usual(bo, [5]), save_usual(ann, [5]))
+    bo.send(canceling(march(26)))
+    admin.send(adding(march(26)))
+    expect missed_days(bo) == [] and missed_days(ann).size == 7
+    expect save_usual(bo, [5]) == Outcome { booked: 0, missed: 0 }
+
+    // Ann's other Fridays aren't tried again, though one of them is now free.
+    bo.send(canceling(march(19)))
+    admin.send(removing(march(26)))
+    wait(5m)
+    expect booked_days(ann) == "3/26" and missed_days(ann).size == 7
+    expect missed_days(bo) == ["3/19 You canceled this day.", "3/26 You canceled this day."]
+  })
+}
+
+test "usual days don't book a removed holiday that's today, or on a closed weekday" {
+  play(() => {
+    (_, admin, ann) = (plain_desks(1), signed_in("admin"), joined("ann"))
+    for date in [tuesday, saturday] { admin.send(adding(date)) }
+    _ = save_usual(ann, [2, 6])
+    set_clock(tuesday, 8h)
+    for date in [tuesday, saturday] { admin.send(removing(date)) }
+    wait(5m)
+    expect booked_days(ann) == "3/9 3/16 3/23 3/30 4/6 4/13 4/20 4/27" and missed_days(ann) == []
   })
 }

@@ -67,6 +67,9 @@ pub State is saved_state.Stored {
       tx.keeps_rule("a day that has passed never changes", keeps_past(before, after, today))
     proved require kept_past
 
+    kept_empty = tx.keeps_rule("nobody is booked on a holiday", keeps_holidays_empty(before, after))
+    proved require kept_empty
+
     is_apart = keeps_holidays_apart(before, after)
     kept_bookings = tx.keeps_rule("adding or removing a holiday changes no booking", is_apart)
     proved require kept_bookings
@@ -164,7 +167,7 @@ fn books_as_saved(before: State, after: State, today: Date) -> Bool {
     usual = after.usual_days.get(owner) else return false
     may_take_date = match previous {
       some(held) => held.is_usual
-      none => after.calendar.is_open_on(date) and not before.cancellations.has((date, owner))
+      none => after.is_open_on(date) and not before.cancellations.has((date, owner))
     }
 
     may_take_date
@@ -262,6 +265,16 @@ fn keeps_desks_suitable(before: State, after: State, today: Date) -> Bool {
 fn keeps_past(before: State, after: State, today: Date) -> Bool {
   after.bookings.all_changes(before.bookings, ((date, _), _, _) => date >= today)
     and after.holidays.all_changes(before.holidays, (date, _, _) => date >= today)
+}
+
+// Neither a booking nor a holiday can be added on a date that has the other.
+fn keeps_holidays_empty(before: State, after: State) -> Bool {
+  after.bookings.all_changes(before.bookings, ((date, _), previous, current) => {
+    previous is not none or current is none or not after.holidays.has(date)
+  })
+    and after.holidays.all_changes(before.holidays, (date, _, current) => {
+      current is none or after.bookings.count_under(date) == 0
+    })
 }
 
 // This rules out even a move to another desk.

@@ -2,6 +2,7 @@
 // the reply is sent.
 part access        // who may see what
 part ledger        // how bookings are written
+part open_dates    // which dates can be booked
 part rules         // what every change has to keep true
 part terms         // what the claims are written in
 part usual_ledger  // how usual days become bookings
@@ -14,7 +15,7 @@ import server/saved_state { Tx }
 import server/store
 import ../share/equipment { Equipment }
 import ../share/grid { Square }
-import ./calendar { Calendar, Weekday }
+import ./calendar { Calendar, DayStatus, Weekday }
 import ./key_order
 import ./planner/no_room { NoRoom }
 import ./roles { Role }

@@ -278,6 +278,13 @@ test "only a manager changes the holidays" {
   expect not is_allowed("bo", current => change_holiday(edit current, change))
 }
 
+test "nobody is booked on a holiday, whichever comes first" {
+  wanted = each(dis, Booking { ..dis, is_usual: false })
+  expect is_allowed("di", current => current.bookings.put((next_tuesday, "di"), wanted))
+  expect not is_allowed("di", current => current.bookings.put((holiday, "di"), wanted))
+  expect not is_allowed("bo", manager, current => current.holidays.insert(thursday, "Moving day"))
+}
+
 test "adding or removing a holiday changes no booking" {
   expect not is_allowed("bo", manager, current => {
     change_holiday(edit current, each(HolidayChange.all))

@@ -114,7 +114,7 @@ spec fn State.is_booked_as_usual(self, key: (Date, Text), today: Date) -> Bool {
 spec fn is_added_as_usual(before: State, after: State, key: (Date, Text), today: Date) -> Bool {
   before.bookings.row(key) is none
     and before.cancellations.row(key) is none
-    and before.calendar.is_open_on(key.0)
+    and before.is_open_on(key.0)
     and after.is_booked_as_usual(key, today)
 }
 

@@ -60,7 +60,7 @@ export mutation save(
   booked = db.save_usual_days(tx, routine.weekdays, equipment.in_order(routine.needs))
   Outcome {
     booked,
-    missed: db.calendar.open_dates_after(today).count(date => db.own_miss(user, date) is not none),
+    missed: db.open_dates_after(today).count(date => db.own_miss(user, date) is not none),
     unmet: db.own_usual_dates(user, today).count(date => db.has_own_unmet_needs(user, date)),
   }
 }

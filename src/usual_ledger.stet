@@ -28,7 +28,7 @@ pub fn State.save_usual_days(
   @usual_days.put(tx.user_id, usual)
 
   // Anyone who is ahead of the caller, and is still waiting for one of these, is booked first.
-  wanted = @calendar.open_dates_after(today).filter(date => usual.includes(date))
+  wanted = @open_dates_after(today).filter(date => usual.includes(date))
   unbooked = wanted.filter(date => not @bookings.has((date, tx.user_id)))
   @serve_each(wanted.filter(date => @is_awaited(date)), today)
   @revise_days_of(tx.user_id, today)
@@ -39,13 +39,18 @@ pub fn State.save_usual_days(
 const dates_per_batch = 8
 
 // Tries the earliest open dates that anyone is waiting for. Nothing records how far this has got,
-// so it does the same for a midnight, a restart, a reopened weekday or a new time zone.
+// so it does the same for a midnight, a restart, a reopened date or a new time zone.
 pub fn State.book_usual_days(edit self, tx: Tx) {
   claim only_adds_usual_days(old self, self, @today(tx))
   claim if (old self).shares_no_desk() { @shares_no_desk() }
 
-  dates = @calendar.open_dates_after(@today(tx)).filter(date => @is_awaited(date))
+  dates = @open_dates_after(@today(tx)).filter(date => @is_awaited(date))
   @serve_each(dates[..min(dates.size, dates_per_batch)], @today(tx))
+}
+
+// Puts everyone who was refused this date back in its line.
+pub fn State.forget_refusals(edit self, date: Date) {
+  for key in @refusals.all().under(date).keys() { @refusals.remove(key) }
 }
 
 // Their bookings that are marked as usual, from tomorrow on.
@@ -122,7 +127,7 @@ fn State.is_awaited(self, date: Date) -> Bool {
 }
 
 fn State.serve_each(edit self, dates: [Date], today: Date) {
-  proved require every date in dates { date > today and @calendar.is_open_on(date) }
+  proved require every date in dates { date > today and @is_open_on(date) }
   claim only_adds_usual_days(old self, self, today)
   claim if (old self).shares_no_desk() { @shares_no_desk() }
 
@@ -131,7 +136,7 @@ fn State.serve_each(edit self, dates: [Date], today: Date) {
 
 // Books or refuses everyone who is waiting for this date, and then arranges it once.
 fn State.serve(edit self, date: Date, today: Date, effort: Int) {
-  proved require date > today and @calendar.is_open_on(date)
+  proved require date > today and @is_open_on(date)
   claim only_adds_usual_days(old self, self, today)
   claim if (old self).shares_no_desk() { @shares_no_desk() }
 

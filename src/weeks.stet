@@ -34,7 +34,7 @@ export query overview(user: User, db: State, now: Now, date: Date?) -> Week {
   var days = List<DaySummary>()
   for offset in 0..7 {
     day = summarize(db, user, teammates, monday.plus_days(offset) else continue, today)
-    if db.calendar.is_open_on(day.date) or day.people_in > 0 or day.my_refusal is not none {
+    if db.calendar.is_open_weekday(day.date) or day.people_in > 0 or day.my_refusal is not none {
       days.push(day)
     }
   }
@@ -51,7 +51,7 @@ export query overview(user: User, db: State, now: Now, date: Date?) -> Week {
 }
 
 fn next_working_day(db: State, user: User, today: Date) -> Date {
-  if db.calendar.is_open_on(today) or db.own_booking(user, today) is not none { return today }
+  if db.calendar.is_open_weekday(today) or db.own_booking(user, today) is not none { return today }
   db.calendar.nearest_open_day(today, step: 1) else today
 }
 
@@ -64,7 +64,7 @@ fn summarize(db: State, user: User, teammates: [Colleague], date: Date, today: D
   present = Set.of(db.attendance(user, date).map(it => it.person_id))
   DaySummary {
     date,
-    status: db.calendar.status(date, today),
+    status: db.status(date, today),
     teammates_in: teammates.filter(teammate => present.has(teammate.id)),
     people_in: present.size,
     mine: db.own_booking(user, date).map(booking => MyBooking(db, user, date, booking)),
