@@ -19,7 +19,7 @@ fieldset[name=code] { display: contents }
 .manager-panel { display: grid; grid-template-columns: minmax(0, 1fr); gap: 1.25rem; padding: 0 }
 .manager-panel > header { display: flex; flex-wrap: wrap; align-items: end; justify-content: space-between; gap: 1rem }
 /* A name may be one word of 100 letters. */
-td.wrap, .my-seat, .team-badge, .team-card, .alert, h2 { overflow-wrap: anywhere }
+td.wrap, .my-seat, .team-badge, .team-card, .alert, .holiday, h2 { overflow-wrap: anywhere }
 @media (width >= 56rem) { td.wrap { min-width: 10rem } }
 .card h2 { margin: 0; font-size: 1.05rem }
 .with-icon { display: inline-flex; align-items: center; gap: .5em }
@@ -116,6 +116,7 @@ h1 .badge { vertical-align: middle }
 .day.past { border-style: dashed; background: none; box-shadow: none; color: var(--muted-foreground); filter: saturate(.2) }
 .day-action { display: grid; gap: .4rem; margin-top: auto; text-align: center }
 .day-action > * { width: 100% }
+.day .holiday { font-weight: 550 }
 .desk-link { border-color: transparent; background: var(--primary); color: var(--primary-foreground) }
 .day .desk-link { height: auto; min-height: 2rem; white-space: normal; overflow-wrap: anywhere }
 .turnout { display: grid; gap: .5rem }

@@ -22,6 +22,7 @@ pub data Day {
   date: Date,
   is_today: Bool,
   status: DayStatus,
+  holiday_name: Text?,
   previous_open_day: Date?,
   next_open_day: Date?,
   seats: List<Seat>,  // by name
@@ -36,6 +37,7 @@ export query seating(user: User, db: State, now: Now, date: Date) -> Day {
     date,
     is_today: date == today,
     status: db.status(date, today),
+    holiday_name: db.holidays.get(date),
     previous_open_day: db.calendar.nearest_open_day(date, step: -1),
     next_open_day: db.calendar.nearest_open_day(date, step: 1),
     seats: seats.sorted_by(seat => unicode.name_key(seat.name)),

@@ -4,8 +4,9 @@ import test_tabs { css }
 import server/scenarios
 import ./account { signed_in }
 import ./bookings { booking }
-import ./calendar { tuesday }
+import ./calendar { tuesday, wednesday }
 import ./desks { add_desk, Details }
+import ./holidays
 import ./main { play }
 import ./people { invited }
 import ./teams
@@ -31,12 +32,15 @@ test "every screen fits its window, with the longest names that are accepted"
 
     admin.send(booking(tuesday, pin: desk_id))
     ann.send(booking(tuesday))
+    admin.send(holidays.adding(wednesday, word.repeat(4)))
 
     tab = admin.open_tab("/")
     var too_wide = List<(Int, Text)>()
     for width in [1280, 390] {
       tab.resize(width, 800)
-      for address in ["/", "/days/2027-03-02", "/my-days", "/floor", "/teams", "/people"] {
+      for address in [
+        "/", "/days/2027-03-02", "/days/2027-03-03", "/my-days", "/floor", "/teams", "/people",
+      ] {
         tab.visit(address)
         is_cut_off =
           tab.bounding_boxes(css("main, td")).any(cell => cell.x + cell.width > F64(width))

@@ -10,6 +10,7 @@ import ./teams { Colleague, Team }
 pub data DaySummary {
   key date: Date,
   status: DayStatus,
+  holiday_name: Text?,
   teammates_in: List<Colleague>,
   people_in: Int,
   mine: MyBooking?,
@@ -22,7 +23,7 @@ pub data Week {
   team: Team?,
   teammates: List<Colleague>,  // This leaves out the user.
   desk_count: Int,
-  days: List<DaySummary>,  // A closed day is only listed if it has bookings, or a refusal.
+  days: List<DaySummary>,  // A closed weekday needs a holiday, bookings or a refusal to be listed.
   my_last_needs: List<Equipment>,
 }
 
@@ -34,9 +35,8 @@ export query overview(user: User, db: State, now: Now, date: Date?) -> Week {
   var days = List<DaySummary>()
   for offset in 0..7 {
     day = summarize(db, user, teammates, monday.plus_days(offset) else continue, today)
-    if db.calendar.is_open_weekday(day.date) or day.people_in > 0 or day.my_refusal is not none {
-      days.push(day)
-    }
+    has_news = day.holiday_name is not none or day.people_in > 0 or day.my_refusal is not none
+    if db.calendar.is_open_weekday(day.date) or has_news { days.push(day) }
   }
 
   Week {
@@ -65,6 +65,7 @@ fn summarize(db: State, user: User, teammates: [Colleague], date: Date, today: D
   DaySummary {
     date,
     status: db.status(date, today),
+    holiday_name: db.holidays.get(date),
     teammates_in: teammates.filter(teammate => present.has(teammate.id)),
     people_in: present.size,
     mine: db.own_booking(user, date).map(booking => MyBooking(db, user, date, booking)),

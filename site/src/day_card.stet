@@ -10,7 +10,6 @@ import ./turnout
 const max_faces = 5
 
 pub view DayCard(week: Week, day: DaySummary, on.book) {
-  live free_desks = week.desk_count - day.people_in
   live has_most = turnout.has_most_of_team(week, day)
 
   <article class="card day" class.popular={@has_most} class.past={day.status is :past}>
@@ -25,32 +24,42 @@ pub view DayCard(week: Week, day: DaySummary, on.book) {
     if not week.teammates.is_empty() {
       <Turnout coming={day.teammates_in} team_size={week.teammates.size}/>
     }
-    <div class="day-action">
-      if day.my_refusal is some(reason) {
-        <small class="warning">"Usual day missed. {reason}"</small>
-      }
-      match (day.mine, day.status) {
-        (some(mine), _) => <DeskLink booking={mine}/>
-        (none, :open) => <button
-          aria-label="Book {day_name(day.date)}"
-          disabled={@free_desks <= 0}
-          on.click={on.book()}
-        >
-          "Book"
-        </button>
-        (none, :closed) => <p>"Closed"</p>
-        (none, :too_early) => <p>"Too early to book"</p>
-        (none, :past) => {}
-      }
-      <small class="muted">
-        if day.status is :past {
-          "{day.people_in.with_noun("person", "people")} booked"
-        } else {
-          "{@free_desks.with_noun("desk", "desks")} free"
-        }
-      </small>
-    </div>
+    if day.holiday_name is some(name) {
+      <p class="day-action holiday">"Closed: {name}"</p>
+    } else {
+      <DayAction week={week} day={day} on.book={on.book()}/>
+    }
   </article>
+}
+
+view DayAction(week: Week, day: DaySummary, on.book) {
+  live free_desks = week.desk_count - day.people_in
+
+  <div class="day-action">
+    if day.my_refusal is some(reason) {
+      <small class="warning">"Usual day missed. {reason}"</small>
+    }
+    match (day.mine, day.status) {
+      (some(mine), _) => <DeskLink booking={mine}/>
+      (none, :open) => <button
+        aria-label="Book {day_name(day.date)}"
+        disabled={@free_desks <= 0}
+        on.click={on.book()}
+      >
+        "Book"
+      </button>
+      (none, :closed) => <p>"Closed"</p>
+      (none, :too_early) => <p>"Too early to book"</p>
+      (none, :past) => {}
+    }
+    <small class="muted">
+      if day.status is :past {
+        "{day.people_in.with_noun("person", "people")} booked"
+      } else {
+        "{@free_desks.with_noun("desk", "desks")} free"
+      }
+    </small>
+  </div>
 }
 
 view Turnout(coming: [Colleague], team_size: Int) {

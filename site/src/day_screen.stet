@@ -39,7 +39,9 @@ view DayScreen(date: Date) at "/days/{date}" in Shell {
       }
     </nav>
   </header>
-  if @all_desks.is_empty() {
+  if @day.holiday_name is some(name) {
+    <div class="empty"><h2 class="holiday">"Closed: {name}"</h2></div>
+  } else if @all_desks.is_empty() {
     <p class="empty">"The office manager hasn't placed any desks yet."</p>
   } else {
     <DayPlanner day={@day} all_desks={@all_desks}/>
