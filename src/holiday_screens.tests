@@ -1,8 +1,8 @@
 // What the page shows and sends for holidays.
-import test_tabs { css }
+import test_tabs { BrowserTab, css }
 import server/scenarios { becomes_true }
-import ./account { signed_in }
-import ./bookings { who_sits }
+import ./account { joined, signed_in }
+import ./bookings { booking, who_sits }
 import ./calendar { saturday, tuesday, wednesday }
 import ./holidays { adding, removing }
 import ./main { play }
@@ -58,5 +58,59 @@ test "a holiday shows after it has passed, and on a closed weekday" {
     expect tab.texts(css(".day:nth-child(6) .day-action")) == ["Closed: Open house"]
     tab.click("Tuesday")
     expect tab.is_visible("Closed: Moving day")
+  })
+}
+
+// ## Settings
+
+fn add_holiday(tab: BrowserTab, date: Str, name: Str) {
+  tab.type("Holiday's date", date)
+  tab.type("Holiday's name", name)
+  tab.click("Add holiday")
+}
+
+fn listed(tab: BrowserTab) -> List<Text> { tab.texts(css(".holidays td:nth-child(2)")) }
+
+test "a manager adds holidays under Settings, sees them earliest first, and removes one" {
+  play(() => {
+    tab = signed_in("admin").open_tab("/settings")
+    expect tab.is_visible("There are no holidays coming up.")
+    tab.set_network(each(:ok, :lost_reply(1)))
+    add_holiday(tab, "2029-02-28", "Last")
+    expect becomes_true(20s, () => tab.value("Holiday's name") == "")
+    add_holiday(tab, "2027-03-06", "Open house")
+    add_holiday(tab, "2027-03-01", "Moving day")
+    expect listed(tab) == ["Moving day", "Open house", "Last"]
+    expect tab.texts(css(".holidays td:first-child"))
+      == ["Monday, March 1, 2027", "Saturday, March 6, 2027", "Wednesday, February 28, 2029"]
+
+    tab.click("Remove Open house, Mar 6, 2027")
+    tab.click("Remove it")
+    expect listed(tab) == ["Moving day", "Last"]
+    set_clock(tuesday, 1m)
+    tab.reload()
+    expect listed(tab) == ["Last"]
+  })
+}
+
+test "Settings says why a holiday is refused" {
+  play(() => {
+    sample.Office { admin, ann, .. } = small_office()
+    admin.send(adding(saturday, "Open house"))
+    ann.send(booking(wednesday))
+    tab = admin.open_tab("/settings")
+    refusals: List<(Text, Text, Text)> = [
+      ("2027-02-26", "Early", "That day has already passed."),
+      ("2027-03-02", "   ", "Enter a name of up to 40 characters."),
+      ("2029-03-01", "Late", "A holiday can be up to 730 days ahead."),
+      ("2027-03-02", "x".repeat(41), "Enter a name of up to 40 characters."),
+      ("2027-03-06", "Again", "That day is already a holiday."),
+      ("2027-03-03", "Booked", "1 person has booked March 3. Ask them to cancel it first."),
+    ]
+
+    for (date, name, reason) in refusals {
+      add_holiday(tab, date, name)
+      expect tab.is_visible(reason) and listed(tab) == ["Open house"]
+    }
   })
 }

@@ -40,6 +40,7 @@ test "every screen fits its window, with the longest names that are accepted"
       tab.resize(width, 800)
       for address in [
         "/", "/days/2027-03-02", "/days/2027-03-03", "/my-days", "/floor", "/teams", "/people",
+        "/settings",
       ] {
         tab.visit(address)
         is_cut_off =

@@ -1,13 +1,16 @@
-// Where a manager sets the office's calendar.
+// Where a manager sets the office's calendar and its holidays.
 import editing { Draft }
 import locale
 import widgets/toasts
+import ../../src/holidays
 import ../../src/office
+import ./holiday_views { Holidays }
 import ./layout { ManagerShell }
 
 view SettingsScreen() at "/settings" in ManagerShell {
   live saved = await Server.office.settings()
   live zones = await Server.office.time_zones()
+  live upcoming = await Server.holidays.upcoming()
   var draft = Draft.of(@saved)
 
   <title>"Settings"</title>
@@ -40,4 +43,5 @@ view SettingsScreen() at "/settings" in ManagerShell {
     <small class="muted">"Closing a day stops new bookings, and keeps those already made."</small>
     <footer><button class="primary">"Save"</button></footer>
   </form>
+  <Holidays upcoming={@upcoming}/>
 }
