@@ -136,7 +136,16 @@ h1 .badge { vertical-align: middle }
 
 /* My days */
 .my-days { display: grid; grid-template-columns: 19rem minmax(0, 44rem); gap: 1.5rem 2rem; align-items: start }
-@media (width < 56rem) { .my-days { grid-template-columns: minmax(0, 1fr) } }
+.fold { display: none }
+@media (width < 56rem) {
+  .my-days { grid-template-columns: minmax(0, 1fr); gap: 1rem }
+  .fold { display: flex; align-items: center; justify-content: space-between; gap: 1rem; width: 100%; padding: .6rem 1rem; border: 1px solid var(--border); border-radius: var(--radius); text-align: start }
+  .fold small { display: block; color: var(--muted-foreground); white-space: normal }
+  .fold > .with-icon { flex: none; color: var(--primary-text) }
+  .fold + * { margin-top: .5rem }
+  .fold[aria-expanded=false] + *, .fold + * h2 { display: none }
+  .missed-fold > .fold { border: 1px dashed var(--warning) }
+}
 .my-days li small { white-space: normal }
 .my-days li .warning { color: var(--warning) }
 .weekdays { grid-template-columns: repeat(auto-fill, minmax(7rem, 1fr)) }

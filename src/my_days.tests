@@ -151,3 +151,48 @@ test "the week shows a refused usual day to its owner, even if that weekday has 
     expect signed_in("admin").open_tab("/").count(css(".day .warning")) == 0
   })
 }
+
+// ## On a phone
+
+// Whether all of the target is on the screen, above the bar at its foot.
+fn is_in_sight(tab: BrowserTab, target: Str) -> Bool {
+  (box, bar) = (tab.bounding_box(target), tab.bounding_box(css(".shell > header nav")))
+  box.y >= 0.0 and box.y + box.height <= bar.y
+}
+
+test "on a phone your days start on the first screen, and you can change your usual days from there" {
+  play(() => {
+    (_, ann) = (plain_desks(2), joined("ann"))
+    tab = ann.open_tab("/")
+    tab.resize(390, 800)
+    tab.visit("/my-days")
+    expect tab.texts(css(".fold small")) == ["None chosen"]
+    _ = save_usual(ann, [2])
+    tab.reload()
+    expect tab.texts(css(".confirmed-days strong"))[0] == "Tuesday, Mar 2"
+    expect is_in_sight(tab, css(".confirmed-days li:first-child"))
+      and is_in_sight(tab, css(".fold"))
+    expect not tab.is_visible("Save usual days")
+
+    tab.click(css(".fold"))
+    expect is_in_sight(tab, "Save usual days")
+    tick_and_save(tab, ["Thursday"])
+    expect tab.is_visible("Saved: 8 days booked, 0 missed.")
+    expect tab.texts(css(".fold small")) == ["Tuesday and Thursday"]
+  })
+}
+
+test "on a phone, missed days don't push your confirmed days off the first screen" {
+  play(() => {
+    (_, ann, bo) = (plain_desks(1), joined("ann"), joined("bo"))
+    _ = (save_usual(bo, [1, 3, 4, 5]), save_usual(ann, [1, 2, 3, 4, 5, 6, 7]))
+    tab = ann.open_tab("/my-days")
+    expect tab.is_visible("See Wednesday, Mar 3") and not tab.is_visible(css(".fold"))
+
+    tab.resize(390, 800)
+    expect is_in_sight(tab, css(".confirmed-days li:first-child"))
+    expect tab.texts(css(".missed-fold .fold small")) == ["32 days"]
+    tab.click(css(".missed-fold .fold"))
+    expect is_in_sight(tab, "See Wednesday, Mar 3")
+  })
+}

@@ -1,6 +1,8 @@
 // All of your bookings from today on, your usual days, and those of them that were missed.
+import icons { Icon }
+import locale
 import ../../src/bookings { MyBooking }
-import ../../src/usual_days { MissedDay }
+import ../../src/usual_days { MissedDay, Routine }
 import ./booking_views { CancelButton, DeskLink }
 import ./dates { day_name }
 import ./equipment_views
@@ -15,12 +17,54 @@ view MyDaysScreen() at "/my-days" in Shell {
   <title>"My days"</title>
   <h1>"My days"</h1>
   <div class="my-days">
-    <UsualDaysForm saved={@usual}/>
+    <Fold title="Usual days" summary={weekdays_in_words(@usual.routine)} verb="Change">
+      <UsualDaysForm saved={@usual}/>
+    </Fold>
     <div class="stack">
-      if not @missed.is_empty() { <MissedDays missed={@missed}/> }
+      if not @missed.is_empty() {
+        <Fold
+          title="Missed days"
+          summary={@missed.size.with_noun("day", "days")}
+          verb="See why"
+          class="missed-fold"
+        >
+          <MissedDays missed={@missed}/>
+        </Fold>
+      }
       <ConfirmedDays upcoming={@upcoming}/>
     </div>
   </div>
+}
+
+// On a narrow screen this is one line until it's opened, so that the confirmed days start on the
+// first screen. A wide one just shows what's in it.
+view Fold(title: Str, summary: Str, verb: Str, children: view(), ...div) {
+  var is_open = false
+
+  <div ...>
+    <button
+      type="button"
+      class="plain fold"
+      aria-expanded={@is_open}
+      on.click={@is_open = not @is_open}
+    >
+      <span><strong>{title}</strong>" "<small>{summary}</small></span>
+      " "
+      <span class="with-icon">
+        if @is_open {
+          "Hide" <Icon name={icons.chevron_up}/>
+        } else {
+          {verb} <Icon name={icons.chevron_down}/>
+        }
+      </span>
+    </button>
+    children()
+  </div>
+}
+
+fn weekdays_in_words(routine: Routine) -> Text {
+  if routine.weekdays.is_empty() { return "None chosen" }
+  locale.list(routine.weekdays.map(weekday => locale.weekday_name(weekday)))
 }
 
 view ConfirmedDays(upcoming: [MyBooking]) {
