@@ -11,6 +11,7 @@ import ./bookings { Choice }
 import ./calendar { monday, saturday, Weekday }
 import ./days
 import ./desks { Details, PlacedDesk }
+import ./holidays { adding, removing }
 import ./main { play }
 import ./office { Settings }
 import ./people
@@ -65,6 +66,32 @@ test "the same holds when people have usual days, and weekdays close and reopen"
   })
 }
 
+test "the same holds when holidays come and go" with scenarios {
+  set_time_limit(5m)
+  play(() => {
+    var week = Week(small_office().admin), rng = random.new(each(0..4)), added = 0, filled = 0
+    for _ in 0..5 {
+      for _ in 0..steps_per_day / 2 {
+        (caller, request) = match rng.below(5) {
+          0 | 1 => week.about_a_holiday(edit rng)
+          2 => week.about_usual_days(edit rng)
+          else => week.random_request(edit rng)
+        }
+
+        booked = week.plain.choices.size
+        answer = week.step(caller, request)
+        if request is :add_holiday(_) and answer is :accepted { added += 1 }
+        if request is :remove_holiday(_) and week.plain.choices.size > booked { filled += 1 }
+      }
+
+      week.pass_midnight()
+    }
+
+    // Several holidays were added, and usual days filled one that was removed.
+    expect added >= 4 and filled >= 1
+  })
+}
+
 // `seats` is the seating as it was last seen.
 data Week {
   manager_id: Text,
@@ -98,7 +125,7 @@ fn Week.step(edit self, caller: Text, request: Request) -> Answer {
   answer = @plain.answer(caller, request, @seats, new_desk_id)
   expect (request, status) == (request, answer.status)  // A failure then shows the request.
   if answer is :accepted and request is :set_disabled(id, false) { @sign_in_again(id) }
-  if request is :set_open_days(_) { let_usual_days_run() }
+  if request is :set_open_days(_) | :remove_holiday(_) { let_usual_days_run() }
 
   seats = @expect_promises_kept()
   if answer is not :accepted { expect seats == @seats }
@@ -136,6 +163,8 @@ fn Week.sign_in_again(edit self, person_id: Text) {
 fn Week.expect_promises_kept(self) -> Seats {
   expect shown_desks(@manager()) == @plain.desks
   expect shown_people(@manager()) == @plain.people
+  expect @manager().send(Server.holidays.upcoming()).map(holiday => holiday.date)
+    == @plain.holidays.keys().filter(date => date >= @plain.today).sorted()
   expect @shown_choices() == @plain.choices.filter(((date, _), _) => date >= @plain.today)
   for id, person in @plain.people {
     if not person.is_disabled and not @plain.routines.is_empty() { @expect_usual_days_shown(id) }
@@ -262,6 +291,17 @@ fn Week.about_usual_days(self, edit rng: Rng) -> (Text, Request) {
   (rng.choice(@plain.people.keys()) else never, :save_usual_days(routine))
 }
 
+// Most are on the weekdays that people have as usual.
+fn Week.about_a_holiday(self, edit rng: Rng) -> (Text, Request) {
+  caller = if rng.chance(0.1) { rng.choice(@plain.people.keys()) else never } else { @manager_id }
+  if rng.chance(0.3) and rng.choice(@plain.holidays.keys()) is some(date) {
+    return (caller, :remove_holiday(date))
+  }
+
+  offsets = [1, 2, 3, 4, 5, 9, 11, 16, 18, 58, 60, 732]
+  (caller, :add_holiday(monday.plus_days(rng.choice(offsets) else never) else never))
+}
+
 fn Week.about_a_desk(self, edit rng: Rng) -> Request {
   square = grid.square_at(rng.between(1, 5), rng.between(1, 3)) else never
   kinds = some_equipment(edit rng, 0.4)
@@ -312,6 +352,8 @@ fn Week.send(self, caller: Text, request: Request) -> Reply {
       seen = Settings { time_zone: "UTC", open_days: @plain.open_days }
       client.post_call(Server.office.update(Edit.of(seen, Settings { ..seen, open_days })))
     }
+    :add_holiday(date) => client.post_call(adding(date))
+    :remove_holiday(date) => client.post_call(removing(date))
     :add_desk(square, kinds) => client.post_call(Server.desks.add(square, kinds))
     :move_desk(id, square) => client.post_call(Server.desks.move(id, square))
     :equip_desk(id, kinds) => {

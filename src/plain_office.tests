@@ -13,6 +13,8 @@ pub type Request =
   | cancel(Date)
   | save_usual_days(Routine)
   | set_open_days(List<Weekday>)
+  | add_holiday(Date)
+  | remove_holiday(Date)
   | add_desk(Square, List<Equipment>)
   | move_desk(desk_id: Text, square: Square)
   | equip_desk(desk_id: Text, kinds: List<Equipment>)
@@ -39,6 +41,7 @@ pub data PlainOffice {
   people: Map<Text, PlainPerson>,
   choices: Map<(Date, Text), Choice> = Map(),
   open_days: List<Weekday> = [1, 2, 3, 4, 5],
+  holidays: Set<Date> = Set(),
   routines: Map<Text, Routine> = Map(),
   line: List<(Int, Text)> = [],  // Each usual weekday and its person, in the order they were added.
   marked_usual: Set<(Date, Text)> = Set(),
@@ -83,10 +86,15 @@ fn PlainOffice.allows(self, caller: Text, request: Request, seats: Seats) -> Boo
   match request {
     :book(date, choice) => date >= @today
       and @open_days.has(date.weekday())
+      and not @holidays.has(date)
       and not @choices.has((date, caller))
       and not @unseats_today(caller, date, choice, seats)
     :change(date, choice) => date >= @today and not @unseats_today(caller, date, choice, seats)
     :cancel(date) => date >= @today or not @choices.has((date, caller))
+    :add_holiday(date) => @today <= date <= (@today.plus_days(730) else never)
+      and not @holidays.has(date)
+      and not @booked_dates().has(date)
+    :remove_holiday(date) => date >= @today or not @holidays.has(date)
     :add_desk(square, _) => @is_empty(square)
     :move_desk(id, square) =>
       @desks.get(id)?.square == square or (@is_empty(square) and not @is_pinned(id))
@@ -107,6 +115,11 @@ fn PlainOffice.apply(edit self, caller: Text, request: Request, new_desk_id: Tex
     :save_usual_days(routine) => @save_usual_days(caller, routine)
     :set_open_days(weekdays) => {
       @open_days = weekdays
+      @book_usual_days()
+    }
+    :add_holiday(date) => @holidays.add(date)
+    :remove_holiday(date) => if @holidays.swap_remove(date) {
+      for id in @people.keys() { _ = (@tried.swap_remove((date, id)), @refused.swap_remove((date, id))) }
       @book_usual_days()
     }
     :add_desk(square, kinds) => @desks[new_desk_id] = PlainDesk { square, kinds }
@@ -152,6 +165,7 @@ fn PlainOffice.save_usual_days(edit self, caller: Text, routine: Routine) {
 
 pub fn PlainOffice.book_usual_days(edit self) {
   for date in @within_reach()[1..] {
+    if @holidays.has(date) { continue }
     for (weekday, person_id) in copy @line {
       key = (date, person_id)
       if weekday != date.weekday() or not @open_days.has(date.weekday()) { continue }
@@ -180,6 +194,7 @@ pub fn PlainOffice.missed_days(self, person_id: Text) -> List<(Date, Bool)> {
   dates = @within_reach().filter(date => {
     key = (date, person_id)
     @line.has((date.weekday(), person_id))
+      and not @holidays.has(date)
       and not @choices.has(key)
       and (@refused.has(key) or @canceled.has(key))
   })

@@ -7,9 +7,11 @@ import ./account { joined, signed_in }
 import ./bookings { booking, refusal, who_sits }
 import ./calendar { tuesday }
 import ./desks { add_desk, desk_named, Details }
+import ./holidays { adding, removing }
 import ./main { play }
 import ./people { invited }
 import ./usual_days { april_27, missed_days, plain_desks, save_usual, saving, set_clock }
+import ./days
 
 with scenarios
 
@@ -201,5 +203,39 @@ test "a save races the disabling of its owner, and never leaves usual days runni
     expect answers[1] is none
       and who_sits(manager, tuesday) == ""
       and who_sits(manager, april_27) == ""
+  })
+}
+
+test "a booking races a holiday on its date, and only one succeeds" {
+  play(() => {
+    (_, manager, ann) = (plain_desks(1), signed_in("admin"), joined("ann"))
+    answers = race(2, racer => {
+      if racer == 0 { refusal(ann, booking(tuesday)) } else { refusal(manager, adding(tuesday)) }
+    })
+
+    is_holiday = ann.send(Server.days.seating(tuesday)).holiday_name is not none
+    if answers[0] is none {
+      expect answers[1] == "1 person has booked March 2. Ask them to cancel it first."
+      expect not is_holiday and who_sits(ann, tuesday) == "ann:1"
+    } else {
+      expect answers[0] == "The office is closed that day."
+      expect answers[1] is none and is_holiday and who_sits(ann, tuesday) == ""
+    }
+  })
+}
+
+test "a save races the removal of a holiday, and doesn't jump the line" {
+  play(() => {
+    (_, manager, ann, bo) = (plain_desks(1), signed_in("admin"), joined("ann"), joined("bo"))
+    manager.send(adding(tuesday))
+    _ = save_usual(bo, [2])
+    save = saving(ann, [2])
+    answers = race(2, racer => {
+      if racer == 0 { refusal(ann, save) } else { refusal(manager, removing(tuesday)) }
+    })
+
+    wait(1m)
+    expect answers.all(answer => answer is none) and who_sits(ann, tuesday) == "bo:1"
+    expect missed_days(ann)[0] == "3/2 Every desk is taken that day."
   })
 }
