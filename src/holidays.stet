@@ -17,6 +17,9 @@ export query upcoming(_: Staff, db: State, now: Now) -> List<Holiday> {
 }
 
 export mutation add(staff: Staff, edit db: State, edit tx: Tx, date: Date, name: HolidayName) {
+  claim if succeeds { db.holidays.row(date) == name }
+  claim db.holidays.differs_only_at(old db.holidays, date)
+
   today = db.today(tx)
   if date < today {
     fail calls.invalid("That day has already passed.", field: "date")
@@ -44,6 +47,9 @@ export mutation add(staff: Staff, edit db: State, edit tx: Tx, date: Date, name:
 }
 
 export mutation remove(_: Staff, edit db: State, edit tx: Tx, seen: Seen<Holiday>) {
+  claim if succeeds { db.holidays.row(seen.value.date) is none }
+  claim db.holidays.differs_only_at(old db.holidays, seen.value.date)
+
   date = seen.value.date
   name = db.holidays.get(date) else return
   if date < db.today(tx) { fail calls.invalid("That holiday has already passed.") }

@@ -119,7 +119,10 @@ fn PlainOffice.apply(edit self, caller: Text, request: Request, new_desk_id: Tex
     }
     :add_holiday(date) => @holidays.add(date)
     :remove_holiday(date) => if @holidays.swap_remove(date) {
-      for id in @people.keys() { _ = (@tried.swap_remove((date, id)), @refused.swap_remove((date, id))) }
+      for id in @people.keys() {
+        _ = (@tried.swap_remove((date, id)), @refused.swap_remove((date, id)))
+      }
+
       @book_usual_days()
     }
     :add_desk(square, kinds) => @desks[new_desk_id] = PlainDesk { square, kinds }

@@ -98,6 +98,9 @@ pub State is saved_state.Stored {
 
       // The bookings' index by desk checks this one as well.
       proved require if before.shares_no_desk() { after.shares_no_desk() }
+
+      // This is what the rule about holidays is for.
+      proved require if before.is_empty_on_holidays() { after.is_empty_on_holidays() }
     }
   }
 

@@ -34,8 +34,13 @@ spec fn State.shares_no_desk_on(self, date: Date) -> Bool {
   }
 }
 
+spec fn State.is_empty_on_holidays(self) -> Bool {
+  every key: (Date, Text) { @holidays.row(key.0) is none or @bookings.row(key) is none }
+}
+
 pub proof fn new_office_is_sound(today: Date) {
   claim State {}.suits_everyone_from(today) and State {}.shares_no_desk()
+  claim State {}.is_empty_on_holidays()
 }
 
 // Only a claim can call this, so it shows other modules' code nothing.

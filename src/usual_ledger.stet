@@ -50,6 +50,11 @@ pub fn State.book_usual_days(edit self, tx: Tx) {
 
 // Puts everyone who was refused this date back in its line.
 pub fn State.forget_refusals(edit self, date: Date) {
+  claim identical(self, State { ..old self, refusals: @refusals })
+  claim every key: (Date, Text) {
+    if key.0 != date { identical(@refusals.row(key), (old @refusals).row(key)) }
+  }
+
   for key in @refusals.all().under(date).keys() { @refusals.remove(key) }
 }
 
