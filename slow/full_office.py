@@ -1,6 +1,6 @@
 #!/usr/bin/env python3
 """Fills the largest floor through the built server, with more people than desks booking at once.
-Then they all have every day as usual, for eight weeks.
+Then they all have every day as usual, for eight weeks, and every later date that can be is a holiday.
 
 It takes over a minute. Run it with: stet build && slow/full_office.py tmp/main
 """
@@ -89,11 +89,37 @@ def set_open_days(admin, open_days):
     admin.call("office/update", change={"was": saved, "now": {**saved, "open_days": open_days}})
 
 
+def add_holidays(admin, dates):
+    start = time.monotonic()
+    for date in dates:
+        admin.call("holidays/add", date=str(date), name="W" * 40)
+    print(f"Adding a holiday took {(time.monotonic() - start) / len(dates) * 1000:.0f} ms on average.")
+    assert [holiday["date"] for holiday in admin.call("holidays/upcoming")] == [str(date) for date in dates]
+
+
+def remove_first_holiday(admin):
+    holiday = admin.call("holidays/upcoming")[0]
+    seats = lambda: admin.call("days/seating", date=holiday["date"])["seats"]
+    assert not seats()
+    admin.call("holidays/remove", seen=holiday)
+    start = time.monotonic()
+    assert len(wait_for(seats, pause=0.1)) == DESKS
+    print(f"A removed holiday was booked after {time.monotonic() - start:.0f} s.")
+    try:
+        admin.call("holidays/add", **holiday)
+    except urllib.error.HTTPError as refusal:
+        assert json.load(refusal)["message"].startswith(f"{DESKS} people have booked")
+    assert len(seats()) == DESKS
+
+
 def fill_with_usual_days(admin, people, today):
+    next_monday = 7 - today.weekday()
+    add_holidays(admin, [today + datetime.timedelta(days=ahead) for ahead in [next_monday, *range(57, 731)]])
     every_day = list(range(1, 8))
     set_open_days(admin, [1])
     slowest = max(save_usual_days(person, every_day, ["monitor"])[1] for person in people)
     print(f"Saving usual days, with one weekday open, took up to {slowest:.1f} s.")
+    remove_first_holiday(admin)
 
     set_open_days(admin, every_day)
     start = time.monotonic()
