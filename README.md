@@ -1,6 +1,6 @@
 # Desks Near Your Team
 
-Daily desk booking for an office where people come in to sit with their colleagues. You see which days your team is in, book one, tick the equipment you need, and pin a desk if you care which. Or save your usual weekdays under My days, and they're booked for you as they come within reach. The app seats everyone else in clusters of teammates, and draws the result. An office manager lays out the desks, invites people and puts them in teams. NOTES.md has the rules.
+Daily desk booking for an office where people come in to sit with their colleagues. You see which days your team is in, book one, tick the equipment you need, and pin a desk if you care which. Or save your usual weekdays under My days, and they're booked for you as they come within reach. The app seats everyone else in clusters of teammates, and draws the result. An office manager lays out the desks, invites people, puts them in teams and closes the office for holidays. NOTES.md has the rules.
 
     ADMIN_EMAIL=you@example.com ADMIN_PASSWORD=… stet run --watch
 
@@ -17,14 +17,17 @@ Open http://127.0.0.1:8081, sign in as that admin, and follow the four steps sho
 - A change by hand to one day touches no other. Only what your usual days ask for may change several at once. Neither touches a desk, team, person or calendar, so a manager's change to the office can't upset their own day or pin.
 - From today on, everyone who is booked has a desk with all that their booking asks for, even after desks are removed or stripped.
 - No desk is given to two people on one day.
-- No booking on a past day changes, and a new time zone doesn't end or reopen a booked day.
-- Only a manager changes the desks, the teams, who is in them and the calendar. Everyone's team exists.
+- Nobody is booked on a holiday: no booking is added on one, by hand or by usual days, and no holiday is added on a date that's booked.
+- Adding or removing a holiday changes no booking, not even its desk.
+- No booking or holiday on a past day changes, and a new time zone doesn't end or reopen a booked day.
+- Only a manager changes the desks, the teams, who is in them, the calendar and the holidays. Everyone's team exists.
 
-**Proved of the mutations that ask for it** (src/bookings.stet, src/usual_days.stet and src/people.stet):
+**Proved of the mutations that ask for it** (src/bookings.stet, src/usual_days.stet, src/people.stet and src/holidays.stet):
 - When a booking or a change is confirmed, it's saved with exactly the needs and the pin that you asked for, at a desk that has them. It isn't marked "Usual", unless it already was and nothing has changed.
 - Canceling removes that day. Booking, changing or canceling leaves every other day, need and pin as it was, including your own.
 - Your usual days are saved with exactly the weekdays and needs that you asked for. Saving them alters or cancels only your own "Usual" days after today, apart from reseating, and leaves the remembered ticks alone.
 - A manager frees someone's days only along with disabling their account. That frees all of theirs from today on, and nobody else's, and ends their usual days.
+- A holiday that's accepted is saved with the date and the name that were asked for, and one that's removed is gone. Neither touches another holiday.
 - The code that books, cancels or frees a day can only be reached through those mutations, and no other file's mutation can call them (src/main.stet). The rest of the two ledgers only adds usual days, or moves unpinned people to other suitable desks.
 
 **Where the proofs stop:**
@@ -38,21 +41,22 @@ Open http://127.0.0.1:8081, sign in as that admin, and follow the four steps sho
 **Checked on every change, and tested, but not proved:** two desks never share a square or a name.
 
 **Only tested:**
-- That a request is accepted whenever it should be. In a random week of bookings, usual days, closed weekdays, desk and team changes, disabled accounts and midnights, every answer is compared with a plain model (src/busy_week.tests). The planner is compared with trying every seating, on small floors.
+- That a request is accepted whenever it should be. In a random week of bookings, usual days, closed weekdays, holidays, desk and team changes, disabled accounts and midnights, every answer is compared with a plain model (src/busy_week.tests). The planner is compared with trying every seating, on small floors.
 - That usual days book every open date that they should, within five minutes and in the right order of people, and that a dropped weekday or new needs take effect. The same goes for the counts, the missed days and the question before days are canceled (src/usual_days.tests and src/my_days.tests).
+- Which dates and names a holiday may have, that it isn't counted or listed as missed, and that usual days try its date once it's removed (src/holidays.tests).
 - Working out the office's date, and that nobody is moved needlessly on the day itself.
 - How good the clusters are, and that each kind of change rearranges the day (src/regrouping.tests). The search is limited, and can miss the best seating. On drawn floors, even with no search at all, nobody is moved for nothing, or sits alone while there's a spare desk beside their team.
 - That no reply or refusal names what you ticked, your usual days or what they missed, to a colleague or a manager, and that only managers see email addresses. Whether a request is refused can still give a need away (NOTES.md).
-- Races between bookings, between saves of usual days, and against a manager who removes, strips or moves the desk, or disables the account (src/races.tests). The ten races get about 1,400 runs in all, which is a sample of their orders.
+- Races between bookings, between saves of usual days, and against a manager who removes, strips or moves the desk, disables the account, or adds or removes a holiday (src/races.tests). The twelve races get about 1,600 runs in all, which is a sample of their orders.
 - Lost replies, crashes, and everything that the page sends and shows, including that it asks for what you ticked (src/ticks.tests).
 
 To run it all:
 
     stet prove --thorough && stet test --thorough --scripts
-    stet build && slow/full_office.py tmp/main    # 390 people book 384 desks, by hand and by usual days
+    stet build && slow/full_office.py tmp/main    # 390 people book 384 desks, by hand and by usual days, around holidays
 
 ## Reading the code
-- src/state.stet has the saved data. Its parts are rules.stet, ledger.stet and usual_ledger.stet, which write bookings, access.stet, which says who may see them, and terms.stet, which has the words that the claims use. Run `stet accept` after changing a saved type.
+- src/state.stet has the saved data. Its parts are rules.stet, ledger.stet and usual_ledger.stet, which write bookings, access.stet, which says who may see them, open_dates.stet, which says which dates can be booked, and terms.stet, which has the words that the claims use. Run `stet accept` after changing a saved type.
 - src/planner/ works out one day. matching.stet fits everyone in, and clusters.stet improves the score in score.stet. Both can only move people through plan.stet, which refuses a bad move.
 - The other files in src/ export what the screens in site/src/ call, and share/ is for both. src/usual_days.stet also has the job that looks for dates to book, every 30 seconds.
 
@@ -65,7 +69,7 @@ For a hosting service, run `stet release --verify --target x86_64-linux-gnu` and
 - HOST=0.0.0.0 serves other machines, and PORT is 8080 by default. HOSTS lists the names that people call it by, separated by commas, such as notes.example.com or a router's nas.lan or nas.fritz.box. The server refuses any other, apart from an address or a local name such as localhost.
 - STET_BEHIND_PROXY=https says that a proxy in front of it handles TLS. With no proxy, as on a local network, set it to `none`. Passwords and cookies then travel unencrypted.
 - DATA is the folder that it saves in, which has to be on a disk that lasts. After the first start, set DATA_THERE=1, so that it won't start empty if that disk is missing. Back it up with `out/backup --from FOLDER --to NEW_FOLDER`, and never with cp.
-- An office from before usual days opens as it was. Back it up first, since the earlier release won't start on data that uses them.
+- An office from before usual days or holidays opens as it was, with none. Back it up first, since an earlier release won't start on data that uses them.
 - The office's time zone isn't a setting of the server. A manager chooses it under Manage.
 - ADMIN_EMAIL and ADMIN_PASSWORD add an admin. Use an address that's yours, since its mail can reset the password. If no admin can sign in, a new address adds another.
 - SMTP is the mail relay's HOST:PORT, and SMTP_LOGIN is user:password@HOST if it needs a login. MAIL_FROM is the sender's address, and SITE_URL is where a mail's links lead.
