@@ -7,36 +7,39 @@ Daily desk booking for an office where people come in to sit with their colleagu
 Open http://127.0.0.1:8081, sign in as that admin, and follow the four steps shown. People join only by invitation, and with no mail settings each invitation's link is printed in the terminal. An admin can demote or disable any other. `stet run --watch` and the tests need Node 22.15 or later.
 
 ## What's proved, and what's only tested
-**Proved for every mutation, and for the job that books usual days** (src/rules.stet), and checked again as each one runs:
-- Nobody else's change costs you a confirmed day, unless a manager marks you as having left.
-- Nobody else's change moves you from a desk that you've pinned, and that desk stays on its square until the day has passed.
-- Nobody else's change books a day in your name, unless it's one of your usual days. Nor does it change what you need, whether you've pinned, or whether a day is marked "Usual".
+**Proved of every change,** whether a person or their usual days made it (src/rules.stet):
+- Nobody else can cost you a confirmed day, unless a manager marks you as having left.
+- Nobody else can move you from a desk that you've pinned, and that desk stays on its square until the day has passed.
+- Nobody else can book a day in your name, though their change may set off your usual days. Nor can they change what you need, whether you've pinned, or whether a day is marked "Usual".
 - Only you choose your usual days. A manager can only end them, by marking you as having left.
-- When usual days book a date or give it new needs, it's after today, on a weekday that you've saved, unpinned, and has exactly the needs that you've saved. It never takes the place of a day that isn't marked "Usual".
-- A date that you cancel is recorded for good, and usual days never book a date that's recorded.
-- A change by hand to one day touches no other. Only what your usual days ask for may change several at once. Neither touches a desk, team, person or calendar, so a manager's change to the office can't upset their own day or pin.
-- From today on, everyone who is booked has a desk with all that their booking asks for, even after desks are removed or stripped.
+- Usual days book only dates after today, on a weekday that you've saved, unpinned and with exactly the needs that you've saved. The same holds when they give a day new needs. They never replace a day that isn't marked "Usual".
+- Once you cancel a date, usual days never book it for you again. Dropping a weekday doesn't count as canceling its dates.
+- Booking, changing or canceling one day by hand touches no other day.
+- A manager's change to the desks, teams, people or calendar can't cost them their own day or pin either.
+- From today on, everyone who is booked has a desk with all that their booking asks for, even after a desk is removed or loses equipment.
 - No desk is given to two people on one day.
-- Nobody is booked on a holiday: no booking is added on one, by hand or by usual days, and no holiday is added on a date that's booked.
+- Nobody is booked on a holiday. A holiday can't be booked, by hand or by usual days, and a booked date can't be made a holiday.
 - Adding or removing a holiday changes no booking, not even its desk.
-- No booking or holiday on a past day changes, and a new time zone doesn't end or reopen a booked day.
+- No booking or holiday changes while its date is in the past. A new time zone can't end or reopen a day that has bookings, but it can one that has none, including a holiday.
 - Only a manager changes the desks, the teams, who is in them, the calendar and the holidays. Everyone's team exists.
 
-**Proved of the mutations that ask for it** (src/bookings.stet, src/usual_days.stet, src/people.stet and src/holidays.stet):
-- When a booking or a change is confirmed, it's saved with exactly the needs and the pin that you asked for, at a desk that has them. It isn't marked "Usual", unless it already was and nothing has changed.
-- Canceling removes that day. Booking, changing or canceling leaves every other day, need and pin as it was, including your own.
-- Your usual days are saved with exactly the weekdays and needs that you asked for. Saving them alters or cancels only your own "Usual" days after today, apart from reseating, and leaves the remembered ticks alone.
-- A manager frees someone's days only along with disabling their account. That frees all of theirs from today on, and nobody else's, and ends their usual days.
+**Proved of particular requests** (src/bookings.stet, src/usual_days.stet, src/people.stet and src/holidays.stet):
+- When a booking or a change to one is confirmed, it's saved with exactly the needs and the pin that you asked for, at a desk that has them. It isn't marked "Usual", unless it already was and nothing has changed.
+- Canceling removes that day. Booking, changing or canceling leaves every other booking's day, needs and pin as they were, including yours.
+- Your usual days are saved with exactly the weekdays and needs that you asked for. Saving them can alter or cancel only your own "Usual" days after today, though unpinned people may be moved to other desks. It leaves the ticks for your next booking by hand alone.
+- A manager frees someone's days only by disabling their account. That frees all of theirs from today on, and nobody else's, and ends their usual days.
 - A holiday that's accepted is saved with the date and the name that were asked for, and one that's removed is gone. Neither touches another holiday.
-- The code that books, cancels or frees a day can only be reached through those mutations, and no other file's mutation can call them (src/main.stet). The rest of the two ledgers only adds usual days, or moves unpinned people to other suitable desks.
+- No other request can call the code that books by hand, cancels, saves usual days or frees a leaver's days (src/main.stet).
 
 **Where the proofs stop:**
-- They say nothing about which requests are accepted, so a server that refused everything would pass them. So would one whose usual days never booked, dropped or updated anything.
+- They don't say that anyone sits near their team.
+- They don't say which requests are accepted, so a server that refused everything would pass them. So would one whose usual days never booked, dropped or updated anything.
+- They're about what the server saves. What the page sends and shows is only tested, and so are who may make someone a manager and which date it is in the office.
 - Dates that were canceled before the app had usual days weren't recorded, so usual days can book them.
-- Those about a pinned desk's square, lasting equipment and shared desks go from a new office, a change at a time. They don't cover rows that another release saved, or a past day that reopens because the machine's clock is set back.
-- A rule can't see a request. So a new function in the state module could alter one of the caller's own days unasked, unless it gets claims like the others in src/ledger.stet. So could a new mutation in src/bookings.stet or src/usual_days.stet that calls one of the others there.
+- Three are proved by starting from an empty office and following each change: that a pinned desk stays on its square, that a booked desk keeps its equipment, and that no desk is shared. So they don't cover data that another release saved, or a past day that reopens because the machine's clock is set back.
 - They let a manager rename a pinned desk, or free someone's days by disabling and then enabling their account (NOTES.md).
-- They take Stet's libraries on trust, for the store, for who is calling, for what a form's edit holds, and for running changes one at a time.
+- The rules in the first list can't see what you asked for. So new code could alter your own days unasked, when you make some other request, unless it gets claims like those behind the second list.
+- They trust Stet's libraries to store the data, to say who is calling and what a form has changed, and to run changes one at a time.
 
 **Checked on every change, and tested, but not proved:** two desks never share a square or a name.
 
@@ -45,7 +48,7 @@ Open http://127.0.0.1:8081, sign in as that admin, and follow the four steps sho
 - That usual days book every open date that they should, within five minutes and in the right order of people, and that a dropped weekday or new needs take effect. The same goes for the counts, the missed days and the question before days are canceled (src/usual_days.tests and src/my_days.tests).
 - Which dates and names a holiday may have, that it isn't counted or listed as missed, and that usual days try its date once it's removed (src/holidays.tests).
 - Working out the office's date, and that nobody is moved needlessly on the day itself.
-- How good the clusters are, and that each kind of change rearranges the day (src/regrouping.tests). The search is limited, and can miss the best seating. On drawn floors, even with no search at all, nobody is moved for nothing, or sits alone while there's a spare desk beside their team.
+- How good the clusters are, and that each kind of change rearranges the day (src/regrouping.tests). The search is limited, and can miss the best seating, by a long way on dates that were booked by saving usual days (REVIEWS.md). On drawn floors, even with no search at all, nobody is moved for nothing, or sits alone while there's a spare desk beside their team.
 - That no reply or refusal names what you ticked, your usual days or what they missed, to a colleague or a manager, and that only managers see email addresses. Whether a request is refused can still give a need away (NOTES.md).
 - Races between bookings, between saves of usual days, and against a manager who removes, strips or moves the desk, disables the account, or adds or removes a holiday (src/races.tests). The twelve races get about 1,600 runs in all, which is a sample of their orders.
 - Lost replies, crashes, and everything that the page sends and shows, including that it asks for what you ticked (src/ticks.tests).
