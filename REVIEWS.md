@@ -52,3 +52,38 @@ These were seen too, and NOTES.md already records them as rules:
 - Anyone can take a colleague's name.
 - A refusal to pin a desk can give away that its holder needs its equipment.
 - If the clock is set back past midnight, someone can be booked at a desk that has gone, and that day refuses new bookings.
+
+## January 8, 2027, of d4ca284
+A second review of the same code, which looked where the first didn't. Tried through the built server, in Chromium and in scenes:
+- Data saved by the releases before usual days and before holidays, going back to those releases, two servers on one folder, and a log that's cut short.
+- A mail relay that's down, slow or refuses an address. Reset links after a new password or a disabled account, an expired invitation, a changed ADMIN_EMAIL, and two admins removing each other at once.
+- The clusters of up to 140 people who book on the day itself, or who are all booked at once, as at midnight. For a later day, floors built from a known best seating, with needs, with pins or with every desk taken.
+- Removing a desk, moving or disabling someone and deleting a team, with 380 people booked for eight weeks. The slowest took 2.2 seconds.
+- The page on the largest floor, on a screen 320 wide, in nine tabs and over plain HTTP. Dragging and touch, presses while a save is on its way, a session that ends, a manager who is demoted, and midnight in Kathmandu.
+
+No confirmed day, pin or equipment was lost, except from the log that I cut, and the server warned of that. Nobody saw or changed what isn't theirs. There's one more bug. I didn't retry bugs 1 and 2, as the code hasn't changed.
+
+### Bug 3: people who book on the day itself are seated apart from their team, while whole tables stand empty
+**Input.** There are four tables of six plain desks. Each is three wide and two deep, from columns 1, 5, 9 and 13, and the desks are added a table at a time. Teams A, B, C and D have four people each. All 16 book today, in the order A, B, C, D, A, B and so on, with nothing ticked or pinned.
+
+**Right answer.** Each team has a table, as it does when they book a later date in the same order. SPEC.md has people arranged "into clusters of teammates where it can". NOTES.md says that today's seating is never shuffled, but nobody would have to move here: the first of each team to book could have had an empty table. The app can't know who else will book, so it can't always be right. I count this because it does so badly on a floor with room for every team.
+
+**What it did.** B's first person was put at A's table while three were empty. In the end every team is split, four people have no teammate beside them, and one table is unused:
+
+    A A B    C C D    A C .    . . .
+    A B B    C D D    B D .    . . .
+
+In bug 1's office, with all 75 booking today, 26 people sat with no teammate and all 15 teams were split. In four shuffled orders, 15 to 21 sat alone and 14 or 15 teams were split. For a later date, the same five orders left nobody alone and split no team.
+
+The smallest case has one desk by itself at column 1, added first, and a table of six from column 3. Two teammates book today. The first gets the lone desk, and the second sits alone at the table.
+
+### For the owner to decide
+Each of these was seen, and none is in NOTES.md.
+1. **Anyone can pin the only desk with wheelchair access, without needing it.** A colleague who ticks it is then refused with "Every desk with what you need is taken that day", though three other desks are free. That follows from rule 2, and a manager can't overrule it.
+2. **People who haven't accepted their invitation count as teammates who are out.** With both of your working teammates in, and two more invited, the week says "2 of 4 teammates", and not that most of your team is in.
+3. **The week can recommend a day that you can't book.** If a teammate booked Tuesday before Tuesdays were closed, it's marked both "Best day" and "Closed".
+4. **A manager isn't told when an invitation can't be delivered.** If the relay refuses the address, inviting still succeeds, and the failure goes to the server's log.
+5. **Teams share colors once there are more than ten.** Two such teams that sit side by side look like one cluster on the plan.
+6. **Two desks can seem to share a name.** Beside desk "1", another can be named "1" followed by U+200B, though "1" and a space is refused.
+
+One thing is unexplained. A scene that leaves My days open and calls `wait(24h * 45)` fails with "The page sent more than 1000 requests with no time passing". That wait moves the clock in jumps, and I don't count it as a bug: with `move_clock`, or a second at a time past the session's end at 30 days, the page just asks you to sign in again.
