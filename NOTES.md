@@ -1,7 +1,7 @@
 # Notes
 
 ## Open questions
-- **What should adding a holiday do to the bookings that its date already has?** The ticket says that the office is empty on a holiday, but rule 1 says that nobody loses a confirmed day, and the ticket doesn't lift it. So the holiday is refused until everyone who is booked has canceled. Usual days fill dates 8 weeks ahead, so a holiday is easiest to add before then. The alternatives are to cancel those bookings, which needs a new exception to rule 1, or to keep them, as closing a weekday does, which leaves people in on a holiday.
+There are none.
 
 ## Rules that always hold
 1. Nobody loses a confirmed day, unless they cancel it, drop the usual weekday that booked it, or a manager disables their account.
@@ -19,7 +19,7 @@
 13. Adding or removing a holiday changes no booking.
 
 ## Other rules
-- A visitor sees only the sign-in form. People join by a manager's invitation.
+- A visitor sees only the sign-in form. People join by a manager's invitation. A manager isn't told if one can't be delivered, which only the server's log shows.
 - An employee sees the floor, everyone's name and team, who sits where on each day, and whether they've pinned it.
 - What you tick is shown only to you, though others can see what your desk has, and may work out from a refusal that you need it: a manager by stripping your desk, or a colleague by trying to pin it. Only managers see email addresses.
 - A booking's needs are kept for good, for past days and for leavers too.
@@ -27,16 +27,19 @@
 - You can change the name that's shown for you to any other, including a colleague's or one that's invisible. Only the People screen tells two such people apart.
 - A manager books like anyone else. An admin is a manager who also gives out roles.
 - Disabling an account frees its bookings and pins from today on, and ends its usual days. Enabling it restores none of them, and the person isn't told.
-- "Most of your team" is more than half of your teammates, not counting you. The days with the highest turnout are marked too, even if that's half or less.
+- "Most of your team" is more than half of your teammates, not counting you. People who haven't yet accepted their invitation count as teammates who are out. The days with the highest turnout are marked too, even if that's half or less.
 - A person is in at most one team. Deleting a team leaves its people in none, with their bookings.
+- There are ten team colors, so any more teams than that share them.
 - You can book an open day from today to 8 weeks ahead, by the office's time zone. A new office is open Monday to Friday, on UTC.
 - Closing a weekday stops new bookings, and keeps those already made.
 - A change of time zone is refused while it would end or reopen a day that has bookings.
 - If the machine's clock is set back past midnight, yesterday reopens and can be changed. If a desk that it depended on has gone since, bookings for that day and changes to the floor are refused until midnight.
 - A booking is refused for lack of a desk only if no way of moving the unpinned people would fit everyone.
 - You can pin a desk that someone has been given for a later day, if they haven't pinned it and can sit elsewhere.
+- You can pin a desk whose equipment you don't need, even the only one with wheelchair access. Someone who needs it is then refused.
 - Today's seating is never shuffled just to improve the clusters, and nobody can pin a desk that someone else has today. An unpinned person is still moved if that's the only way to give someone the equipment they need, even if that person then unticks it and pins the desk. Their screen shows it, but no mail is sent.
 - A manager can't overrule a pin. While a desk is pinned for today or later, it can't be removed, moved on the grid or stripped of what that person needs. It can be renamed, and its old name given to another desk.
+- Two desks' names may differ only by an invisible character, and so look the same.
 - A change to a desk is refused if it would leave anyone who is booked without a suitable one.
 - A later day is rearranged after each booking, cancellation, change of desks, move between teams and deletion of a team. Nobody is moved unless it makes room or improves the clusters.
 - A past day is drawn with the desks and teams as they are now.
@@ -59,8 +62,8 @@
 - On a narrow screen, My days starts with the usual days form and the missed days folded, above your confirmed days. Each takes one line, which gives your weekdays or how many were missed, and opens it.
 
 ### Holidays
-- Under Settings, a manager adds a holiday: one date, from today to 730 days ahead, and a name of up to 40 characters that isn't blank. It may fall on a closed weekday. Any other date or name is refused with the reason, as is a date that's already a holiday.
-- A date that anyone has booked is refused too, and the manager is told how many people would have to cancel.
+- Under Settings, a manager adds a holiday: one date, from today to 730 days ahead, and a name of up to 40 characters that isn't blank. One made of invisible characters is accepted. It may fall on a closed weekday. Any other date or name is refused with the reason, as is a date that's already a holiday.
+- Nobody loses a confirmed day to a holiday. So a date that anyone has booked is refused too, even if usual days booked it, and the manager is told how many people would have to cancel.
 - Settings lists the holidays from today on, in date order. A manager can remove one until it has passed.
 - The week and the day's seating show a holiday to everyone as "Closed: " and its name, even on a closed weekday or after it has passed. A request to book it is refused with "The office is closed that day."
 - Usual days skip a holiday. It isn't counted or listed as missed, even if you had canceled that date or been refused it.
