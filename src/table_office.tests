@@ -1,0 +1,74 @@
+// An office of tables, for tests of how well people are seated. Each table is six plain desks,
+// three wide and two deep. They stand four to a row, with a gap between.
+import random
+import time { Date }
+import server/scenarios { TestClient }
+import ../share/grid { Square }
+import ./account { signed_in }
+import ./days
+import ./desks
+import ./people { invited }
+import ./teams
+
+pub data TableOffice {
+  admin: TestClient,
+  people: List<TestClient>,
+  members: List<(Text, Text)>,  // Each person's team's id, and their own.
+}
+
+// People are dealt to the teams in turn, but aren't in them until `form_teams`.
+pub fn TableOffice.new(tables: Int, team_sizes: [Int]) -> TableOffice {
+  hired = List.filled_by(team_sizes.sum(), number => invited("p{number}"))
+  admin = signed_in("admin")  // Inviting signs in so often that an earlier session would end.
+  add_tables(admin, 0, tables)
+  team_ids = List.filled_by(team_sizes.size, team => admin.send(Server.teams.add("Team {team}")))
+  var members = List<(Text, Text)>()
+  for round in 0..(team_sizes.max() else 0) {
+    for team, size in team_sizes {
+      if round < size { members.push((team_ids[team], hired[members.size].1)) }
+    }
+  }
+
+  TableOffice { admin, people: hired.map(it => it.0), members }
+}
+
+pub fn add_tables(admin: TestClient, from: Int, until: Int) {
+  for number in from..until { add_table(admin, 1 + number % 4 * 4, 1 + number / 4 * 3) }
+}
+
+pub fn add_table(admin: TestClient, column: Int, row: Int) {
+  for place in 0..6 {
+    square = grid.square_at(column + place % 3, row + place / 3) else panic("it's off the grid")
+    _ = admin.send(Server.desks.add(square, []))
+  }
+}
+
+pub fn TableOffice.form_teams(self) {
+  for (team_id, person_id) in @members { @admin.send(Server.teams.add_member(team_id, person_id)) }
+}
+
+pub fn TableOffice.shuffled_people(self, seed: Int) -> List<TestClient> {
+  var people = copy @people, rng = random.new(seed)
+  rng.shuffle(edit people)
+  people
+}
+
+// `alone` counts people with no teammate beside them, and `split` teams at more than one table.
+pub data Clusters { present: Int, alone: Int = 0, split: Int = 0 }
+
+pub fn TableOffice.clusters(self, date: Date) -> Clusters {
+  squares = Map.of(@admin.send(Server.desks.list()), desk => (desk.id, desk.square))
+  seats = @admin.send(Server.days.seating(date)).seats
+  sitters = seats.map(seat => (seat.team?.id else never, squares.get(seat.desk_id) else never))
+  Clusters {
+    present: seats.size,
+    alone: sitters.count(((team, here)) => {
+      not sitters.any(((theirs, there)) => theirs == team and here.touches(there))
+    }),
+    split: @admin.send(Server.teams.directory()).teams.count(team => {
+      Set.of(sitters.filter(it => it.0 == team.id).map(it => table_at(it.1))).size > 1
+    }),
+  }
+}
+
+fn table_at(square: Square) -> (Int, Int) { (square.column / 4, square.row / 3) }
