@@ -1,8 +1,9 @@
 // How well people are seated on dates that they didn't book one at a time.
-import server/scenarios { wait }
+import random
+import server/scenarios { kill, start, wait }
 import ./calendar { monday, Weekday }
 import ./main { play }
-import ./table_office { Clusters, TableOffice }
+import ./table_office { add_tables, Clusters, TableOffice }
 import ./usual_days { save_usual, set_calendar }
 
 with scenarios
@@ -38,5 +39,35 @@ test "12 teams of six that save in a shuffled order get a table each" {
 
     wait(5m)
     expect_a_table_each(office, [1, 2, 3, 4])
+  })
+}
+
+// The last thing to change a date's seating, out of those that change many dates at once.
+type LastChange = saving | reopening | forming_teams | adding_tables
+
+test "whatever changes many dates at once, teams that could each have a table soon do" {
+  set_time_limit(5m)
+  play(() => {
+    last = each(LastChange.all)
+    var rng = random.new(Int(last))
+    team_sizes = List.filled_by(rng.between(8, 11), _ => rng.between(3, 6))
+    tables = team_sizes.size + rng.below(2)
+    early_tables = if last is :adding_tables { team_sizes.sum().ceil_div(6) } else { tables }
+    office = TableOffice(early_tables, team_sizes)
+    if last is not :forming_teams { office.form_teams() }
+
+    weekdays: List<Weekday> = [2, 3, 4, 5, 6, 7]
+    set_calendar(if last is :saving { weekdays } else { [1] })
+    for person in office.shuffled_people(rng.below(1000)) { _ = save_usual(person, weekdays) }
+    set_calendar(weekdays)
+    if last is :forming_teams | :adding_tables { wait(5m) }
+    if last is :forming_teams { office.form_teams() }
+    add_tables(office.admin, early_tables, tables)
+
+    // What's left to do isn't forgotten.
+    kill()
+    start([])
+    wait(5m)
+    expect_a_table_each(office, weekdays)
   })
 }
