@@ -2,6 +2,7 @@
 // one that it's given, a move at a time. The same day always gets the same answer.
 import random { Rng }
 import ./plan { Plan }
+import ./reunion
 import ./score { Score }
 
 // How much worse a move may make the seating, at the start of each attempt to shake it loose.
@@ -10,7 +11,7 @@ const tolerances = [6_000, 5_000, 4_000, 3_000, 1_500, 600]
 const tries_per_person = 300
 
 // Everyone in the plan must have a seat already. `effort` limits the search on a large, busy day.
-pub fn gather(edit plan: Plan, team_ids: [Text?], is_today: Bool, effort: Int) {
+pub fn gather(edit plan: Plan, team_ids: [Text?], is_today: Bool, effort: Int, is_thorough: Bool) {
   move_cost = if is_today { score.cost_of_moving_today } else { score.cost_of_moving }
   var best = Score(plan, team_ids, move_cost)
   for person in 0..plan.bookings.size {
@@ -18,6 +19,7 @@ pub fn gather(edit plan: Plan, team_ids: [Text?], is_today: Bool, effort: Int) {
   }
 
   if is_today { return }
+  if is_thorough { reunion.reunite_teams(edit plan, edit best, effort) }
 
   // Half of the tries are for plain improvements, and the attempts share the other half.
   tries = effort / best.effort_per_move() / 2
@@ -31,6 +33,7 @@ pub fn gather(edit plan: Plan, team_ids: [Text?], is_today: Bool, effort: Int) {
     if trial_score.total > best.total { (plan, best) = (trial, trial_score) }
   }
 
+  if is_thorough { reunion.reunite_teams(edit plan, edit best, effort) }
   tidy(edit plan, edit best)
 }
 

@@ -11,20 +11,22 @@ import ./plan { Plan }
 pub const full_effort = 15_000_000
 
 // Returns each booking's desk, as a position in `desks`, or none if they can't all be seated.
-// `team_ids` has the team of each booking's owner.
+// `team_ids` has the team of each booking's owner. A thorough search also moves whole teams, and
+// takes up to three times the effort.
 pub fn arrange(
   desks: List<(Text, Desk)>,
   bookings: List<Booking>,
   team_ids: [Text?],
   is_today: Bool,
   effort: Int = full_effort,
+  is_thorough: Bool = false,
 ) -> List<Int>? {
   claim if result is some(seats) { is_sound(desks, bookings, seats) }
 
   var plan = Plan(desks, bookings)
   matching.seat_everyone(edit plan)
   if plan.seats.any(seat => seat is none) { return none }
-  clusters.gather(edit plan, team_ids, is_today, effort)
+  clusters.gather(edit plan, team_ids, is_today, effort, is_thorough)
   plan.seats.map(seat => seat else panic("everyone has been seated"))
 }
 

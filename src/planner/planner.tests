@@ -212,13 +212,44 @@ test "six teams that book in any order end up with a table each" {
     seats = arrange(desks, bookings, teams(letters[..count]), is_today: false) else never
   }
 
+  expect tables_used(desks, letters, seats) == 6
+}
+
+// Adds up how many tables each team is at.
+fn tables_used(desks: [(Text, Desk)], letters: Str, seats: [Int]) -> Int {
   var teams_at_tables = Set<(u8, Int, Int)>()
   for person, seat in seats {
     square = desks[seat].1.square
     teams_at_tables.add((letters[person], square.column / 4, square.row / 3))
   }
 
-  expect teams_at_tables.size == 6
+  teams_at_tables.size
+}
+
+// Each has six desks, and they stand four to a row.
+fn tables(rows: Int) -> List<(Text, Desk)> {
+  floor(List.filled_by(3 * rows, row => if row % 3 == 2 { "" } else { "... ... ... ..." }))
+}
+
+test "however a full floor is mixed up, a thorough search gives each team a table" {
+  desks = tables(rows: 4)
+  var rng = random.new(each(0..8)), order = "abcdefghijklmnop".repeat(6).into_bytes()
+  rng.shuffle(edit order)
+  letters = order.utf8_lossy()
+  bookings = List.filled_by(desks.size, desk => seated(desk))
+  seats = arrange(desks, bookings, teams(letters), is_today: false, is_thorough: true) else never
+  expect tables_used(desks, letters, seats) == 16
+}
+
+test "a thorough search keeps to pins and needs, and moves nobody once it can do no better" {
+  for seed in 0..300 {
+    (desks, bookings) = random_day(seed)
+    team_ids = teams("ababab"[..bookings.size])
+    seats = arrange(desks, bookings, team_ids, is_today: false, is_thorough: true) else continue
+    expect all_seatings(desks, bookings).has(seats)
+    settled = List.filled_by(seats.size, at => Booking { ..bookings[at], desk_id: "{seats[at]}" })
+    expect arrange(desks, settled, team_ids, is_today: false, is_thorough: true) == seats
+  }
 }
 
 test "on the largest floor, filled at once, everyone has a teammate beside them" {

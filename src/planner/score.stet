@@ -17,7 +17,7 @@ pub const cost_of_moving = 60
 pub const cost_of_moving_today = 1_000_000
 
 // What two teammates are worth. It fades slowly with distance, to draw them across the room.
-fn closeness(a: Square, b: Square) -> Int { 1_000 / (1 + a.distance_squared(b)) }
+pub fn closeness(a: Square, b: Square) -> Int { 1_000 / (1 + a.distance_squared(b)) }
 
 data Place { square: Square, neighbors: List<Int>, equipment_count: Int, team: Int? = none }
 data Sitter { team: Int, previous_desk: Int?, desk: Int? = none }
@@ -92,6 +92,32 @@ pub fn Score.ways_to_join_team(self, person: Int) -> List<Int> {
   }
 
   desks
+}
+
+// Lists the people of each team that has more than one in.
+pub fn Score.teams(self) -> List<List<Int>> { @members.filter(team => team.size > 1) }
+
+// Whether this person's team sits in more than one group of touching desks.
+pub fn Score.is_team_split(self, person: Int) -> Bool {
+  team = @sitters[person].team
+  @group_around(@desk_of(person), desk => @places[desk].team == team).size < @members[team].size
+}
+
+// Lists `start`, and every desk that it's joined to by a chain of touching desks that belong.
+fn Score.group_around(self, start: Int, belongs: fn(Int) -> Bool) -> List<Int> {
+  var group: List<Int> = [start], is_found = List.filled(@places.size, false), done = 0
+  is_found[start] = true
+  while done < group.size {
+    for neighbor in @places[group[done]].neighbors {
+      if is_found[neighbor] or not belongs(neighbor) { continue }
+      is_found[neighbor] = true
+      group.push(neighbor)
+    }
+
+    done += 1
+  }
+
+  group
 }
 
 // Scoring a move looks at each teammate, and at a few dozen desks nearby.
