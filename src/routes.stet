@@ -39,6 +39,7 @@ pub fn add(edit router: backend.Router) {
   router.background(() => account_mail.send_codes(database))
   router.background(() => account_mail.send_links(database))
   router.background(() => usual_days.keep_booking())
+  router.background(() => usual_days.keep_following_up())
 }
 
 // Says who sent each request.

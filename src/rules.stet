@@ -9,7 +9,8 @@ pub State is saved_state.Stored {
 
   fn rules(before: State, after: State, edit tx: Tx) {
     // A new table won't compile until it's listed here. Give it a rule too. The refusals and the
-    // count of saves have none, since they only decide who is tried, and in what order.
+    // count of saves have none, since they only decide who is tried, and in what order. Nor do the
+    // follow-ups, which only decide when a date is searched.
     State {
       calendar: _,
       holidays: _,
@@ -22,6 +23,7 @@ pub State is saved_state.Stored {
       refusals: _,
       cancellations: _,
       usual_saves: _,
+      follow_ups: _,
     } = after
 
     (caller, is_manager) = (copy tx.user_id, tx.role >= Role.staff.rank())

@@ -1,6 +1,7 @@
 // What the server saves. Rows are held in memory, and each change is synced to a log on disk before
 // the reply is sent.
 part access        // who may see what
+part follow_ups    // how a seating is improved later
 part ledger        // how bookings are written
 part open_dates    // which dates can be booked
 part rules         // what every change has to keep true
@@ -73,6 +74,15 @@ pub fn UsualDays.includes(self, date: Date) -> Bool { @since.has(date.weekday())
 // Why usual days couldn't book a date, or give it new needs. Only a later save tries again.
 pub data Refusal { reason: NoRoom, save_number: Int }
 
+// When a date is to be searched thoroughly. That's none if it has been, or has no need to be.
+pub data FollowUp { due: Moment? }
+
+pub data FollowUpIndexes { due: store.Due }
+
+pub FollowUpIndexes is store.Indexes<Date, FollowUp> {
+  fn add_keys(edit self, _date: Date, follow_up: FollowUp) { @due.add(follow_up.due) }
+}
+
 pub type HolidayName = Text
   where not it.is_blank() and it.char_count() <= 40, "Enter a name of up to 40 characters."
 
@@ -96,6 +106,10 @@ pub type State {
   cancellations: store.Table<(Date, Text), ()> = store.Table(),  // the same
 
   usual_saves: Int = 0,
+
+  // A later date that has bookings, and no row here, is waiting to be given a time.
+  pub readonly follow_ups: store.Table<Date, FollowUp, store.InMemory, FollowUpIndexes> =
+    store.Table(),
 }
 
 pub State is store.Tables

@@ -66,7 +66,19 @@ export mutation save(
 }
 
 // Runs until the server stops. All eight weeks take seven batches, which have to fit in five
-// minutes.
+// minutes, along with the last one's follow-ups.
 pub fn keep_booking() {
-  jobs.every(database, "book usual days", 30s, (db, tx) => db.book_usual_days(tx))
+  jobs.every(database, "book usual days", 30s, (db, tx) => {
+    db.book_usual_days(tx)
+    db.schedule_follow_ups(tx)
+  })
+}
+
+// This also runs until the server stops.
+pub fn keep_following_up() {
+  jobs.when_due(
+    database,
+    db => db.follow_ups.times(it => it.due),
+    (db, tx, date) => db.follow_up(tx, date),
+  )
 }

@@ -75,13 +75,11 @@ fn State.revise_days_of(edit self, person_id: Text, today: Date) {
   claim if (old self).shares_no_desk() { @shares_no_desk() }
 
   dates = @usual_dates_of(person_id, today)
-  for date in dates {
-    @revise(date, person_id, today, planner.full_effort / dates.size)
-  }
+  for date in dates { @revise(date, person_id, today, :brief(dates.size)) }
 }
 
 // Brings a usual booking into line with what its owner has now saved, if there's room.
-fn State.revise(edit self, date: Date, person_id: Text, today: Date, effort: Int) {
+fn State.revise(edit self, date: Date, person_id: Text, today: Date, search: Search) {
   proved require date > today and @bookings.row((date, person_id))?.is_usual != false
   claim only_revises_days_of(old self, self, person_id, today)
   claim if (old self).shares_no_desk() { @shares_no_desk() }
@@ -92,10 +90,10 @@ fn State.revise(edit self, date: Date, person_id: Text, today: Date, effort: Int
   @refusals.remove(key)
   if not usual.includes(date) {
     @bookings.remove(key)
-    _ = @rearrange(date, today, effort)  // Those who are left already have desks.
+    _ = @rearrange(date, today, search)  // Those who are left already have desks.
   } else if held.needs != usual.needs {
     @bookings.put(key, usual.booking(held.desk_id))
-    if @rearrange(date, today, effort) { return }
+    if @rearrange(date, today, search) { return }
     reason =
       NoRoom(@desks.all().to_list(), usual.booking(held.desk_id), @bookings.count_under(date))
     @refusals.put(key, Refusal { reason, save_number: usual.save_number })
@@ -136,11 +134,11 @@ fn State.serve_each(edit self, dates: [Date], today: Date) {
   claim only_adds_usual_days(old self, self, today)
   claim if (old self).shares_no_desk() { @shares_no_desk() }
 
-  for date in dates { @serve(date, today, planner.full_effort / dates.size) }
+  for date in dates { @serve(date, today, :brief(dates.size)) }
 }
 
 // Books or refuses everyone who is waiting for this date, and then arranges it once.
-fn State.serve(edit self, date: Date, today: Date, effort: Int) {
+fn State.serve(edit self, date: Date, today: Date, search: Search) {
   proved require date > today and @is_open_on(date)
   claim only_adds_usual_days(old self, self, today)
   claim if (old self).shares_no_desk() { @shares_no_desk() }
@@ -165,7 +163,7 @@ fn State.serve(edit self, date: Date, today: Date, effort: Int) {
     }
   }
 
-  if answers.has(none) and not @rearrange(date, today, effort) {
+  if answers.has(none) and not @rearrange(date, today, search) {
     panic("those who are admitted fit")
   }
 }

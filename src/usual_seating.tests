@@ -1,10 +1,11 @@
 // How well people are seated on dates that they didn't book one at a time.
 import random
-import server/scenarios { kill, start, wait }
-import ./calendar { monday, Weekday }
+import server/scenarios { becomes_true, kill, start, wait }
+import ./bookings { who_sits }
+import ./calendar { day, monday, tuesday, Weekday }
 import ./main { play }
 import ./table_office { add_tables, Clusters, TableOffice }
-import ./usual_days { save_usual, set_calendar }
+import ./usual_days { save_usual, set_calendar, set_clock }
 
 with scenarios
 
@@ -69,5 +70,26 @@ test "whatever changes many dates at once, teams that could each have a table so
     start([])
     wait(5m)
     expect_a_table_each(office, weekdays)
+  })
+}
+
+test "a date whose search is still to come at midnight is left as it is" {
+  set_time_limit(5m)
+  play(() => {
+    office = TableOffice(tables: 16, team_sizes: List.filled(15, 5))
+    office.form_teams()
+    set_calendar([1])
+    for person in office.people { _ = save_usual(person, [2]) }
+    set_calendar()
+    expect becomes_true(1m, () => office.clusters(tuesday).present == 75)
+    expect office.clusters(tuesday).split > 0
+    seating = who_sits(office.admin, tuesday)
+
+    kill()
+    set_clock(tuesday, 0s)
+    start([])
+    wait(5m)
+    expect who_sits(office.admin, tuesday) == seating
+    expect office.clusters(day("2027-03-09")) == Clusters { present: 75 }
   })
 }
