@@ -6,6 +6,7 @@ import ./account { signed_in }
 import ./bookings { booking }
 import ./calendar { monday, Weekday }
 import ./desks
+import ./holidays { adding, removing }
 import ./main { play }
 import ./people { invited }
 import ./teams
@@ -24,10 +25,13 @@ test "a save just after weekdays reopen is accepted, and whoever was waiting goe
       admin.send(Server.teams.add_member(team_ids[number % team_count], id))
     }
 
-    // Only Sunday is open at first, so most of these saves have little or nothing to book.
+    // To keep the test short, these saves have nothing to book.
+    sundays = calendar.within_reach(monday).filter(date => date.weekday() == 7)
+    for date in sundays { admin.send(adding(date)) }
     weekdays = [Weekday(1), 2, 3, 4, 5, 6, 7][..last_weekday].list()
     set_calendar([7])
     for (person, _) in hired[..headcount - 1] { _ = save_usual(person, weekdays) }
+    for date in sundays { admin.send(removing(date)) }
     set_calendar(weekdays)
 
     dates = 8 * weekdays.size

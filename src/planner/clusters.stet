@@ -14,19 +14,26 @@ const tries_per_person = 300
 pub fn gather(edit plan: Plan, team_ids: [Text?], is_today: Bool, effort: Int, is_thorough: Bool) {
   move_cost = if is_today { score.cost_of_moving_today } else { score.cost_of_moving }
   var best = Score(plan, team_ids, move_cost)
+  tries = effort / best.effort_per_move() / 2
+
+  // Usually few people are at a new desk, but it's everyone when usual days fill a date.
+  var first_tries = 0
   for person in 0..plan.bookings.size {
-    if best.is_at_new_desk(person) { try_every_desk(edit plan, edit best, person) }
+    if first_tries > tries and not is_today { break }
+    if not best.is_at_new_desk(person) { continue }
+    try_every_desk(edit plan, edit best, person)
+    first_tries += plan.desks.size
   }
 
   if is_today { return }
   if is_thorough { reunion.reunite_teams(edit plan, edit best, effort) }
 
-  // Half of the tries are for plain improvements, and the attempts share the other half.
-  tries = effort / best.effort_per_move() / 2
+  // Half of the effort is for plain improvements, and the attempts share the other half.
   climb(edit plan, edit best, tries)
   share = tries / (2 * tolerances.size)
   var rng = random.new(plan.bookings.size)
   for tolerance in tolerances {
+    if share < plan.desks.size { break }  // Even the shortest climb would take more.
     var trial = copy plan, trial_score = copy best
     shake(edit trial, edit trial_score, edit rng, tolerance, share)
     climb(edit trial, edit trial_score, share)

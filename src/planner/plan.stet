@@ -41,6 +41,7 @@ pub fn Plan.may_sit(self, person: Int, desk: Int) -> Bool { suits(@desks[desk], 
 
 // The desk that this person had before, if they had one and it's still there.
 pub fn Plan.previous_desk(self, person: Int) -> Int? {
+  if @bookings[person].desk_id.is_empty() { return none }  // This saves a search for each newcomer.
   @desks.find_where(((id, _)) => id == @bookings[person].desk_id)
 }
 
