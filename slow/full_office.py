@@ -53,19 +53,19 @@ def signed_in(name):
     return client
 
 
-def set_up_office(admin):
+def set_up_office(admin, headcount=PEOPLE, team_count=TEAMS):
     for number in range(DESKS):
         square = {"column": number % COLUMNS + 1, "row": number // COLUMNS + 1}
         admin.call("desks/add", square=square, kinds=["monitor"])
     people = []
-    for number in range(PEOPLE):
+    for number in range(headcount):
         admin.call("people/invite", name=f"p{number}", email=f"p{number}@example.com", role="member")
         [code] = wait_for(lambda: mailed_codes()[number:])
         Client().call("reset/set_password", code=code, password=PASSWORD)
         people.append(signed_in(f"p{number}"))
-    teams = [admin.call("teams/add", name=f"Team {number}") for number in range(TEAMS)]
+    teams = [admin.call("teams/add", name=f"Team {number}") for number in range(team_count)]
     for number, person in enumerate(admin.call("teams/directory")["people"]):
-        admin.call("teams/add_member", id=teams[number % TEAMS], person_id=person["id"])
+        admin.call("teams/add_member", id=teams[number % team_count], person_id=person["id"])
     return people
 
 
@@ -139,7 +139,6 @@ def fill_with_usual_days(admin, people, today):
 
 
 def main():
-    wait_for(is_serving)
     admin = signed_in("admin")
     people = set_up_office(admin)
     today = datetime.date.today()
@@ -157,14 +156,21 @@ def main():
     fill_with_usual_days(admin, people, today)
 
 
-program = os.path.abspath(sys.argv[1])
-settings = {"PORT": PORT, "ADMIN_EMAIL": "admin@example.com", "ADMIN_PASSWORD": PASSWORD, "SMTP": "log"}
-with tempfile.TemporaryDirectory() as folder:
-    os.chdir(folder)
-    with open("server.log", "w") as output:
-        server = subprocess.Popen([program], env=settings, stdout=output, stderr=output)
-    try:
-        main()
-    finally:
-        server.terminate()
-        server.wait()
+def with_server(scene):
+    program, start = os.path.abspath(sys.argv[1]), os.getcwd()
+    settings = {"PORT": PORT, "ADMIN_EMAIL": "admin@example.com", "ADMIN_PASSWORD": PASSWORD, "SMTP": "log"}
+    with tempfile.TemporaryDirectory() as folder:
+        os.chdir(folder)
+        with open("server.log", "w") as output:
+            server = subprocess.Popen([program], env=settings, stdout=output, stderr=output)
+        try:
+            wait_for(is_serving)
+            scene()
+        finally:
+            server.terminate()
+            server.wait()
+            os.chdir(start)
+
+
+if __name__ == "__main__":
+    with_server(main)
