@@ -1,0 +1,50 @@
+// Where people are seated when they book on the day itself, and so can't be moved afterward.
+import server/scenarios { TestClient, wait }
+import ./account { signed_in }
+import ./bookings { booking, who_sits }
+import ./calendar { monday }
+import ./days
+import ./desks { add_desk }
+import ./main { play }
+import ./people { invited }
+import ./table_office { add_table, Clusters, TableOffice }
+import ./teams
+
+with scenarios
+
+fn desk_today(person: TestClient) -> Text {
+  person.send(Server.days.seating(monday)).seats.first_where(it => it.is_mine)?.desk_id else never
+}
+
+test "teams that book today get a table each, and nobody's desk changes" {
+  set_time_limit(2m)
+  play(() => {
+    (tables, teams, size, seed) = each((4, 4, 4, 0), (16, 15, 5, 0), (16, 15, 5, 1))
+    office = TableOffice(tables, team_sizes: List.filled(teams, size))
+    office.form_teams()
+    people = if seed == 0 { office.people } else { office.shuffled_people(seed) }
+    first_desks = people.map(person => {
+      person.send(booking(monday))
+      desk_today(person)
+    })
+
+    expect office.clusters(monday) == Clusters { present: teams * size }
+    wait(5m)
+    expect people.map(person => desk_today(person)) == first_desks
+  })
+}
+
+test "a team's first person passes over a lone desk, unless it's the one that they need" {
+  play(() => {
+    (admin, hired) = (signed_in("admin"), ["ann", "bo", "cy"].map(name => invited(name)))
+    _ = add_desk(admin, 1, [:standing])
+    add_table(admin, column: 3, row: 1)
+    team_ids = ["Design", "Sales"].map(name => admin.send(Server.teams.add(name)))
+    for position, (person, id) in hired {
+      admin.send(Server.teams.add_member(team_ids[position / 2], id))
+      person.send(booking(monday, if position == 2 { [:standing] } else { [] }))
+    }
+
+    expect who_sits(admin, monday) == "ann:2 bo:3 cy:1"
+  })
+}
