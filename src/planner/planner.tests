@@ -374,3 +374,78 @@ test "however short the search, nobody sits alone while their team has a desk to
     }
   }
 }
+
+// ## Booking on the day itself
+
+// Counts the free desks that a chain of touching ones joins to this one, and this one too.
+fn free_group_size(desks: [(Text, Desk)], free: [Int], start: Int) -> Int {
+  var group: List<Int> = [start]
+  loop {
+    group.push(
+      free.first_where(desk => {
+        not group.has(desk)
+          and group.any(other => are_neighbors(desks[desk].1.square, desks[other].1.square))
+      }) else return group.size
+    )
+  }
+}
+
+test "today a newcomer sits beside their team, or else starts it where there's the most room" {
+  var firsts = 0, joiners = 0
+  for seed in 0..150 {
+    var rng = random.new(seed), bookings = List<Booking>(), letters = ""
+    squares = List.filled_by(36, _ => "    ...msb"[rng.below(10)]).utf8_lossy()
+    desks = floor(List.filled_by(4, row => squares[9 * row..9 * row + 9]))
+    for _ in desks {
+      letter = "aaabbcdef-"[rng.below(10)]
+      needs = kinds_for("....ms"[rng.below(6)])
+      held = bookings.map(booking => booking.desk_id.to_int() else never)
+      free = List.filled_by(desks.size, desk => desk).filter(desk => not held.has(desk))
+      suitable = free.filter(desk => needs.all(kind => desks[desk].1.equipment.has(kind)))
+      pin = rng.choice(suitable) else continue
+      booking = if rng.chance(0.15) { pinned(pin) } else { newcomer(needs) }
+      teammates = held.filter(desk => letters[held.find(desk) else never] == letter)
+      letters.push(letter)
+
+      seats = arrange(desks, bookings + [booking], teams(letters), is_today: true) else never
+      seat = seats[held.size]
+      expect seats[..held.size] == held and suitable.has(seat)
+      bookings.push(Booking { ..booking, desk_id: "{seat}" })
+      if letter == '-' or booking.is_pinned { continue }
+
+      beside = suitable.filter(desk => {
+        teammates.any(theirs => are_neighbors(desks[desk].1.square, desks[theirs].1.square))
+      })
+
+      if teammates.is_empty() {
+        expect free_group_size(desks, free, seat)
+          == suitable.map(desk => free_group_size(desks, free, desk)).max()
+        firsts += 1
+      } else if not beside.is_empty() {
+        expect beside.has(seat)
+        joiners += 1
+      }
+    }
+  }
+
+  expect firsts > 500 and joiners > 500
+}
+
+test "today a free desk beside a teammate beats one across the aisle from many more" {
+  row = "........................"
+  desks = floor(List.filled(8, row) + ["", row, "", "", "", "", "", "..."])
+  held = List.filled_by(192, desk => desk) + [216, 217]
+  bookings = held.map(desk => seated(desk)) + [newcomer()]
+  seats = arrange(desks, bookings, teams("a".repeat(195)), is_today: true) else never
+  expect seats[194] == 218
+}
+
+test "today anyone who isn't new, or has no team, isn't sent to the largest group" {
+  expect picture([". ..."], [newcomer()], "-", is_today: true) == "-..."
+  expect picture([". ..."], [seated(0)], "a", is_today: true) == "a..."
+  expect picture([". ..."], [seated(9)], "a", is_today: true) == "a..."  // Their desk has gone.
+}
+
+test "today the largest group's equipment is left for those who need it" {
+  expect picture([". sm."], [newcomer()], "a", is_today: true) == "...a"
+}
