@@ -1,6 +1,7 @@
 // Draws teammates together. Finding the very best seating would take too long, so this improves the
 // one that it's given, a move at a time. The same day always gets the same answer.
 import random { Rng }
+import ./arrivals
 import ./plan { Plan }
 import ./reunion
 import ./score { Score }
@@ -21,7 +22,12 @@ pub fn gather(edit plan: Plan, team_ids: [Text?], is_today: Bool, effort: Int, i
   for person in 0..plan.bookings.size {
     if first_tries > tries and not is_today { break }
     if not best.is_at_new_desk(person) { continue }
-    try_every_desk(edit plan, edit best, person)
+    if is_today and plan.is_newcomer(person) and team_ids[person] is not none {
+      seat_arrival(edit plan, edit best, person)
+    } else {
+      try_every_desk(edit plan, edit best, person)
+    }
+
     first_tries += plan.desks.size
   }
 
@@ -42,6 +48,18 @@ pub fn gather(edit plan: Plan, team_ids: [Text?], is_today: Bool, effort: Int, i
 
   if is_thorough { reunion.reunite_teams(edit plan, edit best, effort) }
   tidy(edit plan, edit best)
+}
+
+// The score only chooses among the desks that an arrival may have, unless there are none.
+fn seat_arrival(edit plan: Plan, edit current: Score, person: Int) {
+  desks = arrivals.desks_for(plan, current, person)
+  first = desks.first() else return try_every_desk(edit plan, edit current, person)
+  if first != current.desk_of(person) {
+    current.move(person, first, displaced: none)
+    plan.move(person, first)
+  }
+
+  for desk in desks { try_move(edit plan, edit current, person, desk, 0) }
 }
 
 // The tries can run out anywhere, and leave someone apart from their team or moved for nothing.

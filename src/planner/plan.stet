@@ -39,9 +39,11 @@ pub fn Plan.new(take desks: List<(Text, Desk)>, take bookings: List<Booking>) ->
 
 pub fn Plan.may_sit(self, person: Int, desk: Int) -> Bool { suits(@desks[desk], @bookings[person]) }
 
+pub fn Plan.is_newcomer(self, person: Int) -> Bool { @bookings[person].desk_id.is_empty() }
+
 // The desk that this person had before, if they had one and it's still there.
 pub fn Plan.previous_desk(self, person: Int) -> Int? {
-  if @bookings[person].desk_id.is_empty() { return none }  // This saves a search for each newcomer.
+  if @is_newcomer(person) { return none }
   @desks.find_where(((id, _)) => id == @bookings[person].desk_id)
 }
 

@@ -104,7 +104,7 @@ pub fn Score.is_team_split(self, person: Int) -> Bool {
 }
 
 // Lists `start`, and every desk that it's joined to by a chain of touching desks that belong.
-fn Score.group_around(self, start: Int, belongs: fn(Int) -> Bool) -> List<Int> {
+pub fn Score.group_around(self, start: Int, belongs: fn(Int) -> Bool) -> List<Int> {
   var group: List<Int> = [start], is_found = List.filled(@places.size, false), done = 0
   is_found[start] = true
   while done < group.size {
