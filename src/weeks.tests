@@ -8,6 +8,7 @@ import ./calendar { monday, thursday, tuesday, wednesday }
 import ./main { play }
 import ./office { setting }
 import ./sample { small_office }
+import ./usual_days { canceling }
 import ./people
 
 with scenarios, test_tabs
@@ -50,6 +51,30 @@ test "half isn't most, ties are all best, and a day that has passed isn't recomm
     expect tab.is_visible("Your team's best turnout so far is on Tuesday and Wednesday.")
     expect tab.texts(css(".turnout p")) == [2, 1, 1, 0, 0].map(n => "{n} of 2 teammates")
     expect tab.is_visible("2 people booked") and not tab.is_visible("Book Monday, Mar 1")
+  })
+}
+
+test "a closed day shows who is in, but is never the best day" {
+  play(() => {
+    sample.Office { admin, ann, bo, cy, di, .. } = small_office()
+    for person in [bo, cy] { person.send(booking(tuesday)) }
+    di.send(booking(wednesday))
+    _ = admin.send(setting(calendar.Calendar { open_days: [1, 3, 4, 5] }))
+
+    tab = ann.open_tab("/")
+    (tuesdays, wednesdays) = (css(".day:nth-child(2)"), css(".day:nth-child(3)"))
+    expect tab.is_visible("Most of your team is in on Tuesday.")
+    expect tab.has_text(tuesdays, "2 of 3 teammates") and tab.has_text(tuesdays, "Closed")
+    expect tab.count(css(".day .team-badge")) == 1 and tab.has_text(wednesdays, "Best day")
+
+    cy.send(canceling(tuesday))
+    tab.reload()
+    expect tab.is_visible("Your team's best turnout so far is on Wednesday.")
+
+    di.send(canceling(wednesday))
+    tab.reload()
+    expect tab.is_visible("Your teammates are coming in only on closed days.")
+    expect not tab.is_visible("Best day")
   })
 }
 
