@@ -8,6 +8,17 @@ pub fn has_most_of_team(week: Week, day: DaySummary) -> Bool {
 
 // Whether no day that's left in the week has more teammates in. Several days can tie.
 pub fn is_best_day(week: Week, day: DaySummary) -> Bool {
+  // Nobody is sent to a day that has passed, or that the office is closed on.
+  claim if result { day.status is :open | :too_early }
+
+  // Nor does such a day keep any other from being best.
+  claim if day.status is :open | :too_early and day.teammates_in.size > 0 {
+    result
+      == not (any other in week.days {
+        other.status is :open | :too_early and other.teammates_in.size > day.teammates_in.size
+      })
+  }
+
   turnout = day.teammates_in.size
   day.status is not :past
     and turnout > 0
