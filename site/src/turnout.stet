@@ -6,7 +6,7 @@ pub fn has_most_of_team(week: Week, day: DaySummary) -> Bool {
   day.teammates_in.size * 2 > week.teammates.size
 }
 
-// Whether no day that's left in the week has more teammates in. Several days can tie.
+// Whether no open day that's left in the week has more teammates in. Several days can tie.
 pub fn is_best_day(week: Week, day: DaySummary) -> Bool {
   // Nobody is sent to a day that has passed, or that the office is closed on.
   claim if result { day.status is :open | :too_early }
@@ -20,10 +20,12 @@ pub fn is_best_day(week: Week, day: DaySummary) -> Bool {
   }
 
   turnout = day.teammates_in.size
-  day.status is not :past
+  may_recommend(day)
     and turnout > 0
-    and days_left(week).all(other => other.teammates_in.size <= turnout)
+    and week.days.all(other => not may_recommend(other) or other.teammates_in.size <= turnout)
 }
+
+fn may_recommend(day: DaySummary) -> Bool { day.status is not :past and day.status is not :closed }
 
 pub fn advice(week: Week) -> Text {
   team = week.team else return "You aren't in a team yet. An office manager can put you in one."
@@ -36,6 +38,8 @@ pub fn advice(week: Week) -> Text {
     "Most of your team is in on {weekdays(popular)}."
   } else if not best.is_empty() {
     "Your team's best turnout so far is on {weekdays(best)}."
+  } else if days_left(week).any(day => not day.teammates_in.is_empty()) {
+    "Your teammates are coming in only on closed days."
   } else {
     "None of your teammates has a day coming up this week."
   }
