@@ -3,8 +3,10 @@ import calls { ExportCall }
 import server/scenarios { TestClient, kill, start, wait }
 import ./account { joined, signed_in }
 import ./bookings { booking, refusal, who_sits }
-import ./calendar { day, monday, saturday, tuesday }
+import ./calendar { Calendar, day, monday, saturday, tuesday }
+import ./days
 import ./main { play }
+import ./office { setting }
 import ./usual_days {
   booked_days, canceling, march, missed_days, Outcome, plain_desks, save_usual, set_calendar,
   set_clock,
@@ -79,6 +81,25 @@ test "a holiday can be removed until it has passed, by the office's time zone" {
     }
 
     expect listed(admin) == []
+  })
+}
+
+test "a new time zone is refused while it would end or reopen a holiday" {
+  play(() => {
+    admin = signed_in("admin")
+    set_clock(monday, 13h)
+    admin.send(adding(monday))
+    why = "It's a different date there right now, which would end or reopen a holiday. Try again at another time of day."
+    expect refusal(admin, setting(Calendar { time_zone: "Pacific/Kiritimati" })) == why
+    expect admin.send(Server.office.settings()).time_zone == "UTC"
+
+    to_new_york = setting(Calendar { time_zone: "America/New_York" })
+    set_clock(tuesday, 1h)
+    expect refusal(admin, to_new_york) == why
+    set_clock(tuesday, 6h)
+    expect refusal(admin, to_new_york) is none
+    expect admin.send(Server.days.seating(monday)).holiday_name == "Good Friday"
+    expect refusal(admin, removing(monday)) == "That holiday has already passed."
   })
 }
 
