@@ -80,6 +80,10 @@ pub State is saved_state.Stored {
     kept_dates = tx.keeps_rule("a new time zone doesn't end or reopen a booked day", is_harmless)
     proved require kept_dates
 
+    is_as_past = keeps_holidays_past(after, today, new_today)
+    kept_holidays = tx.keeps_rule("a new time zone doesn't end or reopen a holiday", is_as_past)
+    proved require kept_holidays
+
     only_own_ticks = last_needs.all_changes(before.last_needs, (id, _, _) => id == caller)
     kept_ticks = tx.keeps_rule("only your own ticks are remembered for you", only_own_ticks)
     proved require kept_ticks
@@ -291,6 +295,12 @@ fn keeps_holidays_apart(before: State, after: State) -> Bool {
 // A day that's ended early is lost, though its row is still there.
 fn keeps_booked_dates(after: State, today: Date, new_today: Date) -> Bool {
   today == new_today or not after.is_booked_between(min(today, new_today), max(today, new_today))
+}
+
+// Each holiday has passed just if it had before.
+fn keeps_holidays_past(after: State, today: Date, new_today: Date) -> Bool {
+  today == new_today
+    or after.holidays.all().keys().all(date => (date < today) == (date < new_today))
 }
 
 fn State.has_suitable_desk(self, booking: Booking) -> Bool {

@@ -200,6 +200,24 @@ test "a new time zone doesn't end or reopen a booked day" {
   })
 }
 
+// Returns whether the rules allow a move between these zones at this time of day in UTC.
+fn may_change_zone(from: Text, to: Text, date: Date, at: Duration) -> Bool {
+  var before = sample_state(), tx = saved_state.fake_tx("bo", date.start_of_day() + at, manager)
+  before.calendar.time_zone = from
+  var after = copy before
+  after.calendar.time_zone = to
+  saved_state.run_rules(before, after, edit tx)
+  tx.broken_rule is none
+}
+
+test "a new time zone doesn't end or reopen a holiday, even by skipping over it" {
+  // At 10:30 in UTC, it's still the day before in the first, and the day after in the second.
+  (west, east) = ("Pacific/Pago_Pago", "Pacific/Kiritimati")
+  (from, to) = each((west, east), (east, west))
+  dates = day("2027-03-24").through(day("2027-03-27"))
+  expect dates.map(date => may_change_zone(from, to, date, 630m)) == [true, false, false, true]
+}
+
 test "only your own ticks are remembered for you" {
   expect is_allowed("bo", current => current.last_needs.put("bo", [:dock]))
   expect not is_allowed("cy", manager, current => current.last_needs.put("bo", [:dock]))
