@@ -35,12 +35,20 @@ export mutation update(
 
   old_today = db.today(tx)
   db.calendar = Calendar { time_zone: typed.time_zone, open_days }
-  new_today = db.today(tx)
+  (from, until) = (min(old_today, db.today(tx)), max(old_today, db.today(tx)))
 
   // Someone would lose the rest of their day, or get back one whose desk may have gone since.
-  if db.has_bookings(staff, from: min(old_today, new_today), until: max(old_today, new_today)) {
+  if db.has_bookings(staff, from, until) {
     fail calls.invalid(
       "It's a different date there right now, which would upset a day that has bookings. Try again at another time of day.",
+      field: "time_zone",
+    )
+  }
+
+  // A holiday that's reopened could be removed, though its day has passed.
+  if db.holidays.all().keys().any(date => from <= date < until) {
+    fail calls.invalid(
+      "It's a different date there right now, which would end or reopen a holiday. Try again at another time of day.",
       field: "time_zone",
     )
   }
