@@ -4,13 +4,14 @@ import tasks
 import server/scenarios { set_disk_fault, wait }
 import ../share/grid { Square }
 import ./account { joined, signed_in }
-import ./bookings { booking, refusal, who_sits }
+import ./bookings { booking, Choice, refusal, who_sits }
 import ./calendar { tuesday }
 import ./desks { add_desk, desk_named, Details }
 import ./holidays { adding, removing }
 import ./main { play }
 import ./people { invited }
-import ./usual_days { april_27, missed_days, plain_desks, save_usual, saving, set_clock }
+import ./sample
+import ./usual_days { april_27, canceling, missed_days, plain_desks, save_usual, saving, set_clock }
 import ./days
 
 with scenarios
@@ -237,5 +238,28 @@ test "a save races the removal of a holiday, and doesn't jump the line" {
     wait(1m)
     expect answers.all(answer => answer is none) and who_sits(ann, tuesday) == "bo:1"
     expect missed_days(ann)[0] == "3/2 Every desk is taken that day."
+  })
+}
+
+test "a pin and a cancellation race a date's follow-up, and both hold" {
+  play(() => {
+    office = sample.small_office()
+    for person in [office.ann, office.bo, office.ed, office.flo] { _ = save_usual(person, [2]) }
+
+    // The job runs every half minute, and Tuesday's follow-up is due a second later.
+    now = scenarios.checkpoint().at
+    wait(Duration.from_ms(30_000 - now % 30_000) + each(990ms, 1s, 1010ms))
+    pin = Edit.of(Choice {}, Choice { pinned_desk_id: office.desk(6) })
+    answers = simulate(only: [], () => tasks.map_index(2, racer => {
+      if racer == 0 {
+        refusal(office.ann, Server.bookings.change(tuesday, pin))
+      } else {
+        refusal(office.ed, canceling(tuesday))
+      }
+    }))
+
+    wait(1m)
+    expect answers.all(answer => answer is none)
+    expect who_sits(office.ann, tuesday).starts_with("ann:6* bo:5 flo:")
   })
 }
