@@ -2,14 +2,16 @@
 // is followed up with a thorough search, in a change of its own.
 part of state
 
-// These are a second apart, so that other changes get their turn between them.
+// These are a second apart, so that other changes get their turn between them. Any that are still
+// to come get a new time, in case the clock has been set back.
 pub fn State.schedule_follow_ups(edit self, tx: Tx) {
   claim identical(self, State { ..old self, follow_ups: @follow_ups })
 
   today = @today(tx)
   var due = tx.now
   for date in calendar.within_reach(today) {
-    if date <= today or @follow_ups.has(date) or @bookings.count_under(date) == 0 { continue }
+    is_done = @follow_ups.get(date) == FollowUp { due: none }
+    if date <= today or is_done or @bookings.count_under(date) == 0 { continue }
     due += 1s
     @follow_ups.put(date, FollowUp { due })
   }

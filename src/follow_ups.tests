@@ -24,3 +24,13 @@ test "a date is followed up once after a brief search or an upgrade, but not if 
   db.schedule_follow_ups(tx)
   expect db.dates_due() == [wednesday]
 }
+
+test "a follow-up isn't put off by a clock that has since been set back" {
+  var db = State {}
+  db.bookings.insert((wednesday, "bo"), Booking { desk_id: "1", needs: [], is_pinned: false })
+  for date in [tuesday, monday] {
+    db.schedule_follow_ups(saved_state.fake_tx("", date.start_of_day()))
+  }
+
+  expect db.follow_ups.get(wednesday)?.due == monday.start_of_day() + 1s
+}
