@@ -17,6 +17,9 @@ There are none.
 11. Nobody's usual days cost anyone else a confirmed day, a pinned desk or the equipment that they need.
 12. Nobody can book a holiday, by hand or by usual days, and the office is empty on one.
 13. Adding or removing a holiday changes no booking.
+14. Improving the clusters never costs anyone a confirmed day, a pin or their equipment, and never moves anyone on the day itself.
+15. Usual days serve people in their usual order, however many dates are waiting.
+16. No change of time zone ends or reopens a holiday.
 
 ## Other rules
 - A visitor sees only the sign-in form. People join by a manager's invitation. A manager isn't told if one can't be delivered, which only the server's log shows.
@@ -27,21 +30,24 @@ There are none.
 - You can change the name that's shown for you to any other, including a colleague's or one that's invisible. Only the People screen tells two such people apart.
 - A manager books like anyone else. An admin is a manager who also gives out roles.
 - Disabling an account frees its bookings and pins from today on, and ends its usual days. Enabling it restores none of them, and the person isn't told.
-- "Most of your team" is more than half of your teammates, not counting you. People who haven't yet accepted their invitation count as teammates who are out. The days with the highest turnout are marked too, even if that's half or less.
+- "Most of your team" is more than half of your teammates, not counting you. People who haven't yet accepted their invitation count as teammates who are out.
+- Of the open days that are left in a week, those with the highest turnout are marked "Best day", even if that's half or less. A closed day never is, and isn't named as the best turnout. It still shows who is in, and can be named in "Most of your team is in on…". If the week has neither to name, but a teammate has a closed day coming up, it says "Your teammates are coming in only on closed days."
 - A person is in at most one team. Deleting a team leaves its people in none, with their bookings.
 - There are ten team colors, so any more teams than that share them.
 - You can book an open day from today to 8 weeks ahead, by the office's time zone. A new office is open Monday to Friday, on UTC.
 - Closing a weekday stops new bookings, and keeps those already made.
-- A change of time zone is refused while it would end or reopen a day that has bookings.
+- A change of time zone is refused while it would end or reopen a day that has bookings, or a holiday, and the manager is told which.
 - If the machine's clock is set back past midnight, yesterday reopens and can be changed. If a desk that it depended on has gone since, bookings for that day and changes to the floor are refused until midnight.
 - A booking is refused for lack of a desk only if no way of moving the unpinned people would fit everyone.
 - You can pin a desk that someone has been given for a later day, if they haven't pinned it and can sit elsewhere.
 - You can pin a desk whose equipment you don't need, even the only one with wheelchair access. Someone who needs it is then refused.
 - Today's seating is never shuffled just to improve the clusters, and nobody can pin a desk that someone else has today. An unpinned person is still moved if that's the only way to give someone the equipment they need, even if that person then unticks it and pins the desk. Their screen shows it, but no mail is sent.
+- Someone in a team who books today, with no pin and no teammate in yet, gets a desk in the largest group of touching free desks that has one to suit them. Teammates who book later sit beside their team if a suitable desk is free there. Among the desks that qualify, it prefers those closest to their team, with the least spare equipment and the fewest strangers around.
 - A manager can't overrule a pin. While a desk is pinned for today or later, it can't be removed, moved on the grid or stripped of what that person needs. It can be renamed, and its old name given to another desk.
 - Two desks' names may differ only by an invisible character, and so look the same.
 - A change to a desk is refused if it would leave anyone who is booked without a suitable one.
 - A later day is rearranged after each booking, cancellation, change of desks, move between teams and deletion of a team. Nobody is moved unless it makes room or improves the clusters.
+- Usual days, a manager's changes to desks and teams, and disabling an account seat people roughly at first. Each later date that they touched is then seated as well as one booked by hand, within five minutes of the last such change or reopened weekday. So your desk may change again in that time. A date that becomes today first is left as it is.
 - A past day is drawn with the desks and teams as they are now.
 - Two desks are next to each other if their squares touch, at a side or a corner.
 - The grid has up to 24 columns and 16 rows.
@@ -49,6 +55,7 @@ There are none.
 ### Usual days
 - You choose your usual weekdays and one set of needs, with no pin. Saving books each such open date from tomorrow to the 8-week limit. Each is accepted or refused as a booking by hand would be, and a refusal doesn't stop the others.
 - A save says how many of those dates it booked, and how many are missed, whether they were refused or you canceled them. A date that you already had counts as neither.
+- Even on the largest floor, with everyone waiting for every date, a save takes under five seconds, and holds nobody else up for longer.
 - A date that comes within reach, or whose weekday reopens, is booked within five minutes. After the server has been off, it catches up from tomorrow on. Nothing new is booked on a closed weekday, but it stays among your usual days.
 - Reopening a weekday retries a date that was refused before it closed only if you've saved since the refusal.
 - Whoever has had the weekday as usual for longest, without a break, goes first. Changing your needs or other weekdays keeps your place, and saving just after midnight doesn't jump the line. A booking by hand doesn't wait for the line.
