@@ -2,7 +2,7 @@
 """Times a save of usual days on the largest floor, just after six weekdays reopen for everyone else.
 A colleague books and cancels today throughout, until every date has had its follow-up.
 
-It takes several minutes. Run it with: stet build && slow/reopened_weekdays.py tmp/main
+It takes about ten minutes. Run it with: stet build && slow/reopened_weekdays.py tmp/main
 """
 import datetime, time
 from concurrent.futures import ThreadPoolExecutor

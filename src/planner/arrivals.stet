@@ -8,8 +8,8 @@ import ./score { Score }
 // for now counts as free.
 pub fn desks_for(plan: Plan, current: Score, person: Int) -> List<Int> {
   is_free = plan.occupants.map(occupant => occupant is none or occupant == person)
-  suitable = List.filled_by(plan.desks.size, desk => desk)
-    .filter(desk => is_free[desk] and plan.may_sit(person, desk))
+  desks = List.filled_by(plan.desks.size, desk => desk)
+  suitable = desks.filter(desk => is_free[desk] and plan.may_sit(person, desk))
   teammates = current.team_of(person).filter(other => other != person)
   if not teammates.is_empty() {
     beside = teammates.flat_map(teammate => current.neighbors_of(current.desk_of(teammate)))
