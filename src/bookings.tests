@@ -8,6 +8,8 @@ import ./days
 import ./desks { add_desk }
 import ./main { play }
 import ./sample
+import ./usual_days { march, set_calendar }
+import ./weeks
 
 with scenarios
 
@@ -74,6 +76,20 @@ test "someone else's unpinned desk can be pinned for a later day, but not for to
   })
 }
 
+test "someone who takes a desk today by needing it can then untick that, and pin it" {
+  play(() => {
+    (manager, ann, bo) = (signed_in("admin"), joined("ann"), joined("bo"))
+    (first, _) = (add_desk(manager, 1, [:standing]), add_desk(manager, 2, [:monitor, :dock]))
+    ann.send(booking(monday))
+    expect who_sits(ann, monday) == "ann:1"
+    bo.send(booking(monday, [:standing]))
+    expect who_sits(ann, monday) == "ann:2 bo:1"
+    pinning = Edit.of(Choice { needs: [:standing] }, Choice { pinned_desk_id: first })
+    _ = bo.send(Server.bookings.change(monday, pinning))
+    expect who_sits(ann, monday) == "ann:2 bo:1*"
+  })
+}
+
 test "a teammate's booking pulls you over on a later day, but not today" {
   play(() => {
     sample.Office { ed, flo, .. } = sample.small_office()
@@ -100,6 +116,22 @@ test "a booking that can't work is explained" {
     expect refusal(ann, booking(tuesday, pin: "")) == "That desk has been removed."
     ann.send(booking(tuesday))
     expect refusal(ann, booking(tuesday)) == "You've already booked that day."
+  })
+}
+
+test "a booking on a weekday that has closed can be changed and canceled, but not made again" {
+  play(() => {
+    ann = sample.small_office().ann
+    ann.send(booking(tuesday))
+    set_calendar([1, 3, 4, 5])
+    standing = Choice { needs: [:standing] }
+    _ = ann.send(Server.bookings.change(tuesday, Edit.of(Choice {}, standing)))
+    expect who_sits(ann, tuesday) == "ann:6"
+
+    ann.send(Server.bookings.cancel(tuesday, Seen.of(standing)))
+    expect refusal(ann, booking(tuesday)) == "The office is closed that day."
+    expect ann.send(Server.weeks.overview(none)).days.map(it => it.date)
+      == [march(1), march(3), march(4), march(5)]
   })
 }
 

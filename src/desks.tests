@@ -1,7 +1,10 @@
 import test_tabs { css }
 import server/scenarios { TestClient, wait }
 import ./account { joined, signed_in }
+import ./bookings { booking }
+import ./calendar { tuesday }
 import ./main { play }
+import ./sample
 
 with scenarios
 
@@ -104,6 +107,18 @@ test "two desks can't share a square or a name" {
     renaming = Edit.of(desk_named(manager, "1").details, Details { name: " 2", equipment: [] })
     expect manager.send(Server.desks.update(first, renaming)) fails e
       and e.message == "Another desk has that name."
+  })
+}
+
+test "a pin stays with a desk that's renamed, though a new desk takes its old name" with test_tabs {
+  play(() => {
+    office = sample.small_office()
+    office.ann.send(booking(tuesday, pin: office.desk(3)))
+    seen = desk_named(office.admin, "3").details
+    renaming = Edit.of(seen, Details { ..seen, name: "Window" })
+    _ = office.admin.send(Server.desks.update(office.desk(3), renaming))
+    expect add_desk(office.admin, 8) == desk_named(office.admin, "3").id
+    expect office.ann.open_tab("/my-days").texts(css(".desk-link")) == ["Desk Window (pinned)"]
   })
 }
 

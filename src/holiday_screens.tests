@@ -61,6 +61,20 @@ test "a holiday shows after it has passed, and on a closed weekday" {
   })
 }
 
+test "stepping from day to day stops on a holiday, and skips the weekend" {
+  play(() => {
+    sample.Office { admin, ann, .. } = small_office()
+    admin.send(adding(march(26)))
+    tab = ann.open_tab("/days/2027-03-25")
+    tab.click("Next day")
+    expect tab.address() == "/days/2027-03-26"
+    tab.click("Next day")
+    expect tab.address() == "/days/2027-03-29"
+    tab.click("Previous day")
+    expect tab.address() == "/days/2027-03-26" and tab.is_visible("Closed: Good Friday")
+  })
+}
+
 // ## Settings
 
 fn add_holiday(tab: BrowserTab, date: Str, name: Str) {

@@ -1,7 +1,12 @@
 import test_tabs
 import server/scenarios
 import ./account { joined, signed_in }
+import ./bookings { booking }
+import ./calendar { monday, tuesday, wednesday }
+import ./holidays { adding, removing }
 import ./main { play }
+import ./sample
+import ./usual_days { canceling, set_calendar, set_clock }
 
 with scenarios
 
@@ -30,5 +35,28 @@ test "the calendar needs a manager, a real time zone and an open day" {
       and e.message == "Choose a time zone from the list."
     expect manager.send(setting(Calendar { open_days: [] })) fails e
       and e.message == "Choose at least one open day."
+  })
+}
+
+test "a time zone that would skip a booked day or a holiday is refused, with the open days" {
+  play(() => {
+    sample.Office { admin, ann, .. } = sample.small_office()
+    set_clock(monday, 12h)
+    set_calendar(time_zone: "Pacific/Pago_Pago")
+    set_clock(tuesday, 10h + 30m)
+    expect admin.send(Server.office.today()) == monday
+    ann.send(booking(monday))
+    admin.send(adding(tuesday))
+
+    expect set_calendar([1, 2], "Pacific/Kiritimati") fails e
+      and e.message.contains("a day that has bookings")
+    ann.send(canceling(monday))
+    expect set_calendar([1, 2], "Pacific/Kiritimati") fails e and e.message.contains("a holiday")
+    expect admin.send(Server.office.settings())
+      == Settings { time_zone: "Pacific/Pago_Pago", open_days: [1, 2, 3, 4, 5] }
+
+    admin.send(removing(tuesday))
+    set_calendar([1, 2], "Pacific/Kiritimati")
+    expect admin.send(Server.office.today()) == wednesday
   })
 }

@@ -1,5 +1,5 @@
 import test_tabs { css }
-import server/scenarios
+import server/scenarios { TestClient }
 import ./account { signed_in }
 import ./main { play }
 import ./people { invited }
@@ -48,6 +48,21 @@ test "a screen that's behind can't undo a move, or put someone in a deleted team
     manager.send(Server.teams.remove_member(design, ann))
     expect manager.send(Server.teams.directory()).people[1].team_id is none
   })
+}
+
+test "a new team gets the first of the colors that are used least" {
+  play(() => {
+    manager = signed_in("admin")
+    added = List.filled_by(11, number => add_team(manager, "Team {number}"))
+    expect added.map(team => team.color) == [0, 1, 2, 3, 4, 5, 6, 7, 8, 9, 0]
+    manager.send(Server.teams.remove(Seen.of(added[3])))
+    expect add_team(manager, "Last").color == 3
+  })
+}
+
+fn add_team(manager: TestClient, name: TeamName) -> Team {
+  id = manager.send(Server.teams.add(name))
+  manager.send(Server.teams.directory()).teams.first_where(team => team.id == id) else never
 }
 
 test "an employee can't change the teams" with test_tabs {

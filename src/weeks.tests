@@ -9,7 +9,7 @@ import ./main { play }
 import ./office { setting }
 import ./sample { small_office }
 import ./usual_days { canceling }
-import ./people
+import ./people { id_of }
 
 with scenarios, test_tabs
 
@@ -75,6 +75,37 @@ test "a closed day shows who is in, but is never the best day" {
     tab.reload()
     expect tab.is_visible("Your teammates are coming in only on closed days.")
     expect not tab.is_visible("Best day")
+  })
+}
+
+test "the week says if you have no teammates or no team, or if it's over" {
+  play(() => {
+    sample.Office { admin, ann, ed, .. } = small_office()
+    admin.send(Server.teams.add_member(admin.send(Server.teams.add("Legal")), id_of(admin, "flo")))
+    expect ed.open_tab("/").is_visible("You're the only one in Sales so far.")
+    expect admin.open_tab("/")
+      .is_visible("You aren't in a team yet. An office manager can put you in one.")
+    expect ann.open_tab("/?week=2027-02-22").is_visible("This week is over.")
+  })
+}
+
+test "a teammate who hasn't accepted counts as out, until their invitation is withdrawn" {
+  play(() => {
+    sample.Office { admin, ann, bo, cy, .. } = small_office()
+    for person in [bo, cy] { person.send(booking(tuesday)) }
+    tab = ann.open_tab("/")
+    expect tab.is_visible("Most of your team is in on Tuesday.")
+
+    admin.send(Server.people.invite("gus", "gus@example.com", :member))
+    design = ann.send(Server.weeks.overview(none)).team else never
+    admin.send(Server.teams.add_member(design.id, id_of(admin, "gus")))
+    tab.reload()
+    expect tab.has_text(css(".day:nth-child(2)"), "2 of 4 teammates")
+    expect tab.is_visible("Your team's best turnout so far is on Tuesday.")
+
+    admin.send(Server.people.withdraw(id_of(admin, "gus")))
+    tab.reload()
+    expect tab.is_visible("Most of your team is in on Tuesday.")
   })
 }
 
