@@ -8,7 +8,6 @@
 .sign-in-again[open] { display: grid; gap: 1rem }
 .sign-in-again > .row { order: -1 }
 .sign-in-again::backdrop { background: var(--background) }
-fieldset[name=code] { display: contents }
 
 .lobby { padding-top: 12vh }
 .lobby > hgroup { display: grid; justify-items: center; text-align: center }

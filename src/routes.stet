@@ -36,7 +36,6 @@ pub fn add(edit router: backend.Router) {
   usual_days.add_routes(edit router)
   weeks.add_routes(edit router)
   backend.add_sign_out(edit router, database)
-  router.background(() => account_mail.send_codes(database))
   router.background(() => account_mail.send_links(database))
   router.background(() => usual_days.keep_booking())
   router.background(() => usual_days.keep_following_up())
