@@ -8,7 +8,7 @@ pub table Role | label: Str {
   admin        | "Admin"
 }
 
-// The gap is for roles that you add later, since a saved rank can't change its meaning.
+// A saved rank can't change its meaning, so the gap leaves room for another role.
 pub table Role.rank(self) -> Int {
   :member => 0
   :staff  => 1
