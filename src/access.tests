@@ -2,13 +2,15 @@ import calls { Edit, Seen }
 import server/access_test { Customer }
 import server/scenarios { anonymous }
 import server/two_worlds
-import ./account { joined, signed_in }
-import ./bookings { booking, Choice, refusal }
-import ./calendar { tuesday }
-import ./desks { add_desk, desk_named, Details }
+import ./bookings { Choice }
+import ./desks { Details }
 import ./main { play }
-import ./people { invited }
-import ./usual_days { save_usual, saving }
+import ./people
+import ./usual_days
+import ./helpers/accounts { invited, invited_with_id, signed_in }
+import ./helpers/dates { tuesday }
+import ./helpers/floors { add_desk, desk_named }
+import ./helpers/requests { booking, canceling, refusal, save_usual, saving }
 
 // This fails if a user can see or change what's another's, or use what's only for staff. It finds
 // each export by itself. The list has what the whole office is meant to share.
@@ -34,7 +36,7 @@ test "each route keeps users apart" with scenarios {
 test "only staff can tell what a member's email address is" with scenarios {
   set_time_limit(5m)
   two_worlds.run(play, worlds => {
-    (admin, (bo, _)) = (signed_in("admin"), invited("bo"))
+    (admin, bo) = (signed_in("admin"), invited("bo"))
     _ = worlds.secretly_either(
       owner: admin,
       outsiders: [bo, anonymous()],
@@ -48,7 +50,7 @@ test "a colleague can't tell what you ticked, if you'd get the same desk either 
     with scenarios {
   set_time_limit(5m)
   two_worlds.run(play, worlds => {
-    (admin, ann, bo) = (signed_in("admin"), joined("ann"), joined("bo"))
+    (admin, ann, bo) = (signed_in("admin"), invited("ann"), invited("bo"))
     for column in 1..=2 { _ = add_desk(admin, column, [:monitor, :wheelchair_access]) }
     _ = worlds.secretly_either(
       owner: ann,
@@ -70,7 +72,7 @@ test "no refusal tells a colleague or a manager what you ticked" with scenarios 
   // A manager who takes one kind from her desk has to be refused if she needs it, and so finds out.
   // The scene takes both, which still compares that refusal's words.
   two_worlds.run(play, except: ["POST /_calls/desks/update"], worlds => {
-    (admin, ann, bo) = (signed_in("admin"), joined("ann"), joined("bo"))
+    (admin, ann, bo) = (signed_in("admin"), invited("ann"), invited("bo"))
     (hers, _) = (add_desk(admin, 1, [:monitor, :wheelchair_access]), add_desk(admin, 2))
     pin = if is_pinned { some(hers) } else { none }
     _ = worlds.secretly_either(
@@ -98,7 +100,7 @@ test "neither a colleague nor a manager can tell your usual days, their needs or
     with scenarios {
   set_time_limit(5m)
   two_worlds.run(play, except: ["POST /_calls/desks/update"], worlds => {
-    (admin, ann, bo) = (signed_in("admin"), joined("ann"), joined("bo"))
+    (admin, ann, bo) = (signed_in("admin"), invited("ann"), invited("bo"))
     for column in 1..=2 { _ = add_desk(admin, column, [:standing]) }
     _ = worlds.secretly_either(
       owner: ann,
@@ -122,10 +124,10 @@ const only_for_admins = """
 // This is called for each of two users, on one server, and leaves every export something to work
 // on.
 fn set_up_users(name: Str) -> Customer {
-  (user, signed_out, admin) = (joined(name), joined("old-{name}"), signed_in("admin"))
+  (user, signed_out, admin) = (invited(name), invited("old-{name}"), signed_in("admin"))
   expect signed_out.post("/_calls/sign_out", "").status() == 204
-  ((clerk, _), (leaver, leaver_id)) =
-    (invited("clerk-{name}", :staff), invited("left-{name}", :staff))
+  (clerk, (leaver, leaver_id)) =
+    (invited("clerk-{name}", :staff), invited_with_id("left-{name}", :staff))
   admin.send(Server.people.invite("No show", "no-show-{name}@example.com", :member))
   for person in admin.send(Server.people.list()) {
     if person.is_invited { admin.send(Server.people.withdraw(person.id)) }
@@ -135,7 +137,7 @@ fn set_up_users(name: Str) -> Customer {
   user.send(booking(tuesday))
   _ = user.send(Server.bookings.change(tuesday, Edit.of(Choice {}, Choice { needs: [:monitor] })))
   _ = save_usual(user, [if name == access_test.names[0] { 3 } else { 4 }])
-  user.send(usual_days.canceling(user.send(Server.usual_days.mine()).dates[0]))
+  user.send(canceling(user.send(Server.usual_days.mine()).dates[0]))
   Customer {
     people: [user],
     staff: [copy admin, copy clerk],  // They may see every user's data.

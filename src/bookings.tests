@@ -1,41 +1,21 @@
 // These call the server directly, as anyone could.
-import calls { ExportCall }
 import test_tabs { css }
-import server/scenarios { TestClient, anonymous, kill, start, wait }
-import ./account { joined, signed_in }
-import ./calendar { day, monday, saturday, tuesday }
+import server/scenarios { anonymous, kill, start, wait }
 import ./days
-import ./desks { add_desk }
 import ./main { play }
-import ./sample
-import ./usual_days { march, set_calendar }
 import ./weeks
+import ./helpers/accounts { invited, signed_in }
+import ./helpers/dates { day, march, monday, saturday, tuesday }
+import ./helpers/floors { add_desk }
+import ./helpers/requests { booking, canceling, refusal, set_calendar }
+import ./helpers/sample
+import ./helpers/summaries { who_sits }
 
 with scenarios
 
-pub fn booking(date: Date, needs: List<Equipment> = [], pin: Text? = none) -> ExportCall<()> {
-  Server.bookings.book(date, Choice { needs, pinned_desk_id: pin })
-}
-
-// Lists who is at which desk, as in "ann:1 bo:2*", where a star is a pin.
-pub fn who_sits(client: TestClient, date: Date) -> Text {
-  names = Map.of(client.send(Server.desks.list()), desk => (desk.id, desk.details.name))
-  seats = client.send(Server.days.seating(date)).seats.map(seat => {
-    "{seat.name}:{names.get(seat.desk_id) else "gone"}{if seat.is_pinned { "*" } else { "" }}"
-  })
-
-  seats.join(" ")
-}
-
-// Returns what the person is told, or none if the call succeeds.
-pub fn refusal<T: Owned>(client: TestClient, call: ExportCall<T>) -> Text? {
-  _ = client.send(call) catch error { return error.message }
-  none
-}
-
 test "someone who needs a desk gets it, and whoever had it keeps their day" {
   play(() => {
-    (manager, ann, bo) = (signed_in("admin"), joined("ann"), joined("bo"))
+    (manager, ann, bo) = (signed_in("admin"), invited("ann"), invited("bo"))
     _ = (add_desk(manager, 1, [:standing]), add_desk(manager, 2, [:monitor, :dock]))
     ann.send(booking(tuesday))
     expect who_sits(ann, tuesday) == "ann:1"
@@ -47,7 +27,7 @@ test "someone who needs a desk gets it, and whoever had it keeps their day" {
 
 test "a pin holds against another pin and against a need, until it's given up" {
   play(() => {
-    (manager, ann, bo) = (signed_in("admin"), joined("ann"), joined("bo"))
+    (manager, ann, bo) = (signed_in("admin"), invited("ann"), invited("bo"))
     (standing, _) = (add_desk(manager, 1, [:standing]), add_desk(manager, 2))
     ann.send(booking(tuesday, pin: standing))
     expect refusal(bo, booking(tuesday, pin: standing)) == "ann has pinned that desk."
@@ -66,7 +46,7 @@ test "a pin holds against another pin and against a need, until it's given up" {
 
 test "someone else's unpinned desk can be pinned for a later day, but not for today" {
   play(() => {
-    (manager, ann, bo) = (signed_in("admin"), joined("ann"), joined("bo"))
+    (manager, ann, bo) = (signed_in("admin"), invited("ann"), invited("bo"))
     (first, _) = (add_desk(manager, 1), add_desk(manager, 2))
     for date in [monday, tuesday] { ann.send(booking(date)) }
     expect refusal(bo, booking(monday, pin: first))
@@ -78,7 +58,7 @@ test "someone else's unpinned desk can be pinned for a later day, but not for to
 
 test "someone who takes a desk today by needing it can then untick that, and pin it" {
   play(() => {
-    (manager, ann, bo) = (signed_in("admin"), joined("ann"), joined("bo"))
+    (manager, ann, bo) = (signed_in("admin"), invited("ann"), invited("bo"))
     (first, _) = (add_desk(manager, 1, [:standing]), add_desk(manager, 2, [:monitor, :dock]))
     ann.send(booking(monday))
     expect who_sits(ann, monday) == "ann:1"
@@ -104,7 +84,7 @@ test "a teammate's booking pulls you over on a later day, but not today" {
 
 test "a booking that can't work is explained" {
   play(() => {
-    (manager, ann) = (signed_in("admin"), joined("ann"))
+    (manager, ann) = (signed_in("admin"), invited("ann"))
     expect refusal(ann, booking(tuesday)) == "The office has no desks yet."
     desk = add_desk(manager, 1, [:monitor])
     expect refusal(ann, booking(saturday)) == "The office is closed that day."
@@ -137,7 +117,7 @@ test "a booking on a weekday that has closed can be changed and canceled, but no
 
 test "a day that has passed can't be booked, changed or canceled" {
   play(() => {
-    (manager, ann) = (signed_in("admin"), joined("ann"))
+    (manager, ann) = (signed_in("admin"), invited("ann"))
     _ = (add_desk(manager, 1), add_desk(manager, 2))
     ann.send(booking(monday))
     wait(15h)
@@ -150,27 +130,26 @@ test "a day that has passed can't be booked, changed or canceled" {
 
 test "nobody can change or cancel another's booking, not even a manager" {
   play(() => {
-    (manager, ann) = (signed_in("admin"), joined("ann"))
+    (manager, ann) = (signed_in("admin"), invited("ann"))
     _ = add_desk(manager, 1, [:dock])
     ann.send(booking(tuesday))
-    canceling = Server.bookings.cancel(tuesday, Seen.of(Choice {}))
     changing = Server.bookings.change(tuesday, Edit.of(Choice {}, Choice { needs: [:dock] }))
-    manager.send(canceling)
+    manager.send(canceling(tuesday))
     expect refusal(manager, changing) == "You have no booking that day."
-    expect anonymous().send(canceling) fails e and e.kind is :signed_out
+    expect anonymous().send(canceling(tuesday)) fails e and e.kind is :signed_out
     expect anonymous().send(Server.days.seating(tuesday)) fails e and e.kind is :signed_out
     expect who_sits(ann, tuesday) == "ann:1"
 
     // Nor can its owner, from a screen that's behind.
     _ = ann.send(changing)
-    expect ann.send(canceling) fails e and e.code == "changed_elsewhere"
+    expect ann.send(canceling(tuesday)) fails e and e.code == "changed_elsewhere"
   })
 }
 
 test "a booking and the moves it causes are saved together, through crashes and lost replies" {
   set_time_limit(2m)
   play(() => {
-    (manager, ann, bo) = (signed_in("admin"), joined("ann"), joined("bo"))
+    (manager, ann, bo) = (signed_in("admin"), invited("ann"), invited("bo"))
     (first, _) = (add_desk(manager, 1), add_desk(manager, 2))
     ann.send(booking(tuesday))
     same_call = bo.with_header("idempotency-key", "tuesday")

@@ -6,19 +6,21 @@ import time { Date }
 import server/scenarios { move_clock, Reply, TestClient, wait }
 import ../share/equipment { Equipment }
 import ../share/grid
-import ./account { signed_in }
 import ./bookings { Choice }
-import ./calendar { monday, saturday, Weekday }
+import ./calendar { Weekday }
 import ./days
 import ./desks { Details, PlacedDesk }
-import ./holidays { adding, removing }
+import ./holidays
 import ./main { play }
 import ./office { Settings }
 import ./people
 import ./plain_office { Answer, PlainDesk, PlainOffice, PlainPerson, Request, Seats }
-import ./sample { small_office }
 import ./teams
 import ./usual_days { Routine }
+import ./helpers/accounts { signed_in }
+import ./helpers/dates { monday, saturday }
+import ./helpers/requests { adding_holiday, removing_holiday }
+import ./helpers/sample { small_office }
 
 const steps_per_day = 40
 
@@ -352,8 +354,8 @@ fn Week.send(self, caller: Text, request: Request) -> Reply {
       seen = Settings { time_zone: "UTC", open_days: @plain.open_days }
       client.post_call(Server.office.update(Edit.of(seen, Settings { ..seen, open_days })))
     }
-    :add_holiday(date) => client.post_call(adding(date))
-    :remove_holiday(date) => client.post_call(removing(date))
+    :add_holiday(date) => client.post_call(adding_holiday(date))
+    :remove_holiday(date) => client.post_call(removing_holiday(date))
     :add_desk(square, kinds) => client.post_call(Server.desks.add(square, kinds))
     :move_desk(id, square) => client.post_call(Server.desks.move(id, square))
     :equip_desk(id, kinds) => {

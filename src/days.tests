@@ -1,13 +1,14 @@
-// The day's screen. sample.tests has a picture of the office.
+// The day's screen. helpers/sample.tests has a picture of the office.
 import test_tabs { css }
 import server/scenarios { becomes_true, wait }
 import ../share/grid { Square }
-import ./account { signed_in }
-import ./bookings { booking, who_sits }
-import ./calendar { monday, tuesday, wednesday }
-import ./main { play }
-import ./sample { small_office }
 import ./desks
+import ./main { play }
+import ./helpers/accounts { signed_in }
+import ./helpers/dates { monday, tuesday, wednesday }
+import ./helpers/requests { booking }
+import ./helpers/sample { small_office }
+import ./helpers/summaries { who_sits }
 
 with scenarios, test_tabs
 

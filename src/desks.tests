@@ -1,22 +1,13 @@
 import test_tabs { css }
-import server/scenarios { TestClient, wait }
-import ./account { joined, signed_in }
-import ./bookings { booking }
-import ./calendar { tuesday }
+import server/scenarios { wait }
 import ./main { play }
-import ./sample
+import ./helpers/accounts { invited, signed_in }
+import ./helpers/dates { tuesday }
+import ./helpers/floors { add_desk, desk_named }
+import ./helpers/requests { booking }
+import ./helpers/sample
 
 with scenarios
-
-// Adds a desk to the top row, and returns its id.
-pub fn add_desk(manager: TestClient, column: grid.Column, kinds: List<Equipment> = []) -> Text {
-  manager.send(Server.desks.add(Square { column, row: 1 }, kinds))
-}
-
-pub fn desk_named(client: TestClient, name: Str) -> PlacedDesk {
-  all_desks = client.send(Server.desks.list())
-  copy (all_desks.first_where(desk => desk.details.name == name) else panic("no such desk"))
-}
 
 test "a manager adds, equips, renames, moves and removes desks" with test_tabs {
   play(() => {
@@ -142,7 +133,7 @@ test "a desk that has changed isn't edited or removed from a screen that's behin
 
 test "an employee can't change the desks" {
   play(() => {
-    (id, ann) = (add_desk(signed_in("admin"), 1), joined("ann"))
+    (id, ann) = (add_desk(signed_in("admin"), 1), invited("ann"))
     seen = desk_named(ann, "1")
     renaming = Edit.of(seen.details, Details { name: "Mine", equipment: [] })
     expect add_desk(ann, 2) fails e and e.kind is :forbidden

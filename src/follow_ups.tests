@@ -1,4 +1,4 @@
-import ./calendar { monday, tuesday, wednesday }
+import ./helpers/dates { monday, tuesday, wednesday }
 
 fn State.dates_due(self) -> List<Date> {
   @follow_ups.all().to_list().filter(((_, it)) => it.due is not none).map(row => row.0)

@@ -1,20 +1,19 @@
 // What the page shows and sends for holidays.
 import test_tabs { BrowserTab, css }
 import server/scenarios { becomes_true }
-import ./account { joined, signed_in }
-import ./bookings { booking, who_sits }
-import ./calendar { saturday, tuesday, wednesday }
-import ./holidays { adding, removing }
 import ./main { play }
-import ./sample { small_office }
-import ./usual_days { march, save_usual, set_clock }
+import ./helpers/accounts { signed_in }
+import ./helpers/dates { march, saturday, set_clock, tuesday, wednesday }
+import ./helpers/requests { adding_holiday, booking, removing_holiday, save_usual }
+import ./helpers/sample { small_office }
+import ./helpers/summaries { who_sits }
 
 with scenarios, test_tabs
 
 test "the week and the day's seating show a holiday, with nobody in and nothing to book" {
   play(() => {
     sample.Office { admin, ann, bo, .. } = small_office()
-    admin.send(adding(march(26)))
+    admin.send(adding_holiday(march(26)))
     _ = save_usual(bo, [4, 5])
 
     tab = ann.open_tab("/?week=2027-03-22")
@@ -27,7 +26,7 @@ test "the week and the day's seating show a holiday, with nobody in and nothing 
     expect tab.is_visible("Closed: Good Friday") and tab.is_visible("0 of 6 desks taken")
     expect tab.count(css("main form, main button")) == 0
 
-    admin.send(removing(march(26)))
+    admin.send(removing_holiday(march(26)))
     expect becomes_true(5s, () => tab.is_visible("Book this day"))
     expect not tab.is_visible("Closed: Good Friday")
   })
@@ -38,7 +37,7 @@ test "a booking from a page that was opened before the holiday was added is refu
     sample.Office { admin, ann, .. } = small_office()
     tab = ann.open_tab("/?week=2027-03-22")
     tab.click("Book Friday, Mar 26")
-    admin.send(adding(march(26)))
+    admin.send(adding_holiday(march(26)))
     tab.click("Book this day")
     expect tab.is_visible("The office is closed that day.") and who_sits(ann, march(26)) == ""
   })
@@ -47,8 +46,8 @@ test "a booking from a page that was opened before the holiday was added is refu
 test "a holiday shows after it has passed, and on a closed weekday" {
   play(() => {
     sample.Office { admin, ann, .. } = small_office()
-    admin.send(adding(tuesday, "Moving day"))
-    admin.send(adding(saturday, "Open house"))
+    admin.send(adding_holiday(tuesday, "Moving day"))
+    admin.send(adding_holiday(saturday, "Open house"))
     set_clock(wednesday, 9h)
 
     tab = ann.open_tab("/")
@@ -64,7 +63,7 @@ test "a holiday shows after it has passed, and on a closed weekday" {
 test "stepping from day to day stops on a holiday, and skips the weekend" {
   play(() => {
     sample.Office { admin, ann, .. } = small_office()
-    admin.send(adding(march(26)))
+    admin.send(adding_holiday(march(26)))
     tab = ann.open_tab("/days/2027-03-25")
     tab.click("Next day")
     expect tab.address() == "/days/2027-03-26"
@@ -110,7 +109,7 @@ test "a manager adds holidays under Settings, sees them earliest first, and remo
 test "Settings says why a holiday is refused" {
   play(() => {
     sample.Office { admin, ann, .. } = small_office()
-    admin.send(adding(saturday, "Open house"))
+    admin.send(adding_holiday(saturday, "Open house"))
     ann.send(booking(wednesday))
     tab = admin.open_tab("/settings")
     refusals: List<(Text, Text, Text)> = [

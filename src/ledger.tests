@@ -1,19 +1,22 @@
 // What happens to people's bookings when a manager changes the office under them.
 import calls { Edit, Seen }
 import server/scenarios { wait }
-import ./account { joined, signed_in }
-import ./bookings { booking, Choice, refusal, who_sits }
-import ./calendar { monday, tuesday, wednesday }
-import ./desks { add_desk, desk_named, Details }
+import ./bookings { Choice }
+import ./calendar
+import ./desks { Details }
 import ./main { play }
-import ./office { setting }
-import ./people { invited }
+import ./people
 import ./teams
+import ./helpers/accounts { invited, invited_with_id, signed_in }
+import ./helpers/dates { monday, tuesday, wednesday }
+import ./helpers/floors { add_desk, desk_named }
+import ./helpers/requests { booking, refusal, set_calendar }
+import ./helpers/summaries { who_sits }
 
 test "when a desk goes, its people are moved on every day, unless one of them can't be"
     with scenarios {
   play(() => {
-    (admin, ann) = (signed_in("admin"), joined("ann"))
+    (admin, ann) = (signed_in("admin"), invited("ann"))
     _ = (add_desk(admin, 1, [:dock]), add_desk(admin, 2, [:monitor]))
     ann.send(booking(monday))
     ann.send(booking(wednesday, [:dock]))
@@ -34,7 +37,7 @@ test "when a desk goes, its people are moved on every day, unless one of them ca
 
 test "a pinned desk can't be moved, removed or stripped until its day has passed" with scenarios {
   play(() => {
-    (admin, ann) = (signed_in("admin"), joined("ann"))
+    (admin, ann) = (signed_in("admin"), invited("ann"))
     (id, _) = (add_desk(admin, 1, [:dock]), add_desk(admin, 2, [:dock]))
     ann.send(booking(monday, [:dock], pin: id))
     seen = desk_named(admin, "1")
@@ -54,7 +57,8 @@ test "a pinned desk can't be moved, removed or stripped until its day has passed
 test "teammates are brought together by a new team, a new desk, a moved desk or a cancellation"
     with scenarios {
   play(() => {
-    (admin, (ann, ann_id), (bo, bo_id)) = (signed_in("admin"), invited("ann"), invited("bo"))
+    (admin, (ann, ann_id), (bo, bo_id)) =
+      (signed_in("admin"), invited_with_id("ann"), invited_with_id("bo"))
     ids = [add_desk(admin, 1), add_desk(admin, 7), add_desk(admin, 9)]
     ann.send(booking(tuesday))
     bo.send(booking(tuesday, pin: ids[2]))
@@ -76,7 +80,7 @@ test "teammates are brought together by a new team, a new desk, a moved desk or 
 
 test "disabling an account frees its days from today on, and nobody else's" with scenarios {
   play(() => {
-    (admin, (ann, ann_id)) = (signed_in("admin"), invited("ann"))
+    (admin, (ann, ann_id)) = (signed_in("admin"), invited_with_id("ann"))
     _ = (add_desk(admin, 1), add_desk(admin, 2))
     for date in [monday, tuesday, wednesday] { ann.send(booking(date)) }
     admin.send(booking(tuesday))
@@ -89,13 +93,13 @@ test "disabling an account frees its days from today on, and nobody else's" with
 
 test "a new calendar doesn't take away a day that's booked" with scenarios {
   play(() => {
-    (admin, ann) = (signed_in("admin"), joined("ann"))
+    (admin, ann) = (signed_in("admin"), invited("ann"))
     _ = (add_desk(admin, 1), add_desk(admin, 2))
     ann.send(booking(monday))
     wait(3h)
-    expect admin.send(setting(Calendar { time_zone: "Pacific/Auckland" })) fails e
+    expect set_calendar(time_zone: "Pacific/Auckland") fails e
       and e.message.starts_with("It's a different date there")
-    _ = admin.send(setting(Calendar { time_zone: "Europe/Paris", open_days: [2] }))
+    set_calendar([2], "Europe/Paris")
     expect refusal(admin, booking(monday)) == "The office is closed that day."
     expect who_sits(ann, monday) == "ann:1"
   })

@@ -2,20 +2,20 @@
 import calls { Edit }
 import test_tabs { css }
 import server/scenarios
-import ./account { signed_in }
-import ./bookings { booking }
-import ./calendar { tuesday, wednesday }
-import ./desks { add_desk, Details }
-import ./holidays
+import ./account
+import ./desks { Details }
 import ./main { play }
-import ./people { invited }
 import ./teams
+import ./helpers/accounts { invited, signed_in }
+import ./helpers/dates { tuesday, wednesday }
+import ./helpers/floors { add_desk }
+import ./helpers/requests { adding_holiday, booking }
 
 test "every screen fits its window, with the longest names that are accepted"
     with scenarios, test_tabs {
   set_time_limit(3m)
   play(() => {
-    (admin, (ann, _)) = (signed_in("admin"), invited("ann"))
+    (admin, ann) = (signed_in("admin"), invited("ann"))
     word = each("WWWWWWWWWW", "WWWWWWWWW ")
     _ = ann.send(Server.account.rename(Edit.of("ann", word.repeat(10))))
     team_id = admin.send(Server.teams.add(word.repeat(4)))
@@ -32,7 +32,7 @@ test "every screen fits its window, with the longest names that are accepted"
 
     admin.send(booking(tuesday, pin: desk_id))
     ann.send(booking(tuesday))
-    admin.send(holidays.adding(wednesday, word.repeat(4)))
+    admin.send(adding_holiday(wednesday, word.repeat(4)))
 
     tab = admin.open_tab("/")
     var too_wide = List<(Int, Text)>()

@@ -1,6 +1,7 @@
-// Scenes run the real main on a simulated network, disk and clock. days.tests has examples.
+// Scenes run the real main on a simulated network, disk and clock. days.tests has examples, and
+// helpers/ has what they share.
 import server/scenarios
-import ./account { joined }  // so that stet eval has it
+import ./helpers/accounts { invited, signed_in }  // so that stet eval has them
 
 // Starts the server, with its first admin and a simulated mail relay, and runs a scene.
 pub fn play(scene: fn()) {

@@ -1,15 +1,14 @@
 // What the page shows and sends for usual days.
 import test_tabs { BrowserTab, css }
 import server/scenarios { wait }
-import ./account { joined, signed_in }
-import ./bookings { booking }
-import ./calendar { tuesday }
-import ./desks { add_desk }
 import ./main { play }
-import ./sample
-import ./usual_days {
-  booked_days, march, plain_desks, Routine, save_usual, set_calendar, set_clock,
-}
+import ./usual_days { Routine }
+import ./helpers/accounts { invited, signed_in }
+import ./helpers/dates { march, set_clock, tuesday }
+import ./helpers/floors { add_desk, plain_desks }
+import ./helpers/requests { booking, canceling, save_usual, set_calendar }
+import ./helpers/sample
+import ./helpers/summaries { booked_days }
 
 with scenarios, test_tabs
 
@@ -37,7 +36,7 @@ test "you tick your days and needs, and are told how many were booked, even if a
 
 test "missed days are listed apart, and saving with nothing changed tries them again" {
   play(() => {
-    (desk_ids, ann, bo, cy) = (plain_desks(2), joined("ann"), joined("bo"), joined("cy"))
+    (desk_ids, ann, bo, cy) = (plain_desks(2), invited("ann"), invited("bo"), invited("cy"))
     ann.send(booking(march(9), pin: desk_ids[1]))
     for person in [bo, cy] { person.send(booking(march(16))) }
     tab = ann.open_tab("/my-days")
@@ -52,7 +51,7 @@ test "missed days are listed apart, and saving with nothing changed tries them a
     expect tab.texts(css(".missed-days small"))
       == ["Every desk is taken that day.", "You canceled this day."]
 
-    bo.send(usual_days.canceling(march(16)))
+    bo.send(canceling(march(16)))
     tick_and_save(tab, [])
     expect tab.is_visible("Saved: 1 day booked, 1 missed.")
     expect tab.texts(css(".missed-days strong")) == ["Tuesday, Mar 23"]
@@ -61,7 +60,7 @@ test "missed days are listed apart, and saving with nothing changed tries them a
 
 test "dropping a weekday asks first, and keeps today and a day that you've pinned" {
   play(() => {
-    (_, ann) = (plain_desks(2), joined("ann"))
+    (_, ann) = (plain_desks(2), invited("ann"))
     _ = save_usual(ann, [2])
     tab = ann.open_tab("/days/2027-03-16")
     tab.type("Where?", "Pin desk 2")
@@ -86,7 +85,7 @@ test "dropping a weekday asks first, and keeps today and a day that you've pinne
 
 test "a day that's booked while you're being asked isn't canceled until you're asked again" {
   play(() => {
-    (_, ann) = (plain_desks(1), joined("ann"))
+    (_, ann) = (plain_desks(1), invited("ann"))
     _ = save_usual(ann, [2])
     tab = ann.open_tab("/my-days")
     tick_and_save(tab, ["Tuesday"])
@@ -120,7 +119,7 @@ test "a form that you've begun keeps a weekday that you add elsewhere" {
 
 test "My days says where new needs couldn't be met" {
   play(() => {
-    (admin, ann) = (signed_in("admin"), joined("ann"))
+    (admin, ann) = (signed_in("admin"), invited("ann"))
     _ = (add_desk(admin, 1), add_desk(admin, 2, [:standing]))
     admin.send(booking(march(9), [:standing]))
     tab = ann.open_tab("/my-days")
@@ -141,9 +140,9 @@ test "My days says where new needs couldn't be met" {
 
 test "the week shows a refused usual day to its owner, even if that weekday has since closed" {
   play(() => {
-    (_, ann) = (plain_desks(1), joined("ann"))
+    (_, ann) = (plain_desks(1), invited("ann"))
     ann.send(booking(march(3)))
-    ann.send(usual_days.canceling(march(3)))
+    ann.send(canceling(march(3)))
     _ = save_usual(ann, [2, 3], [:dock])
     if each(false, true) { set_calendar([1]) }
     expect ann.open_tab("/").texts(css(".day .warning"))
@@ -162,7 +161,7 @@ fn is_in_sight(tab: BrowserTab, target: Str) -> Bool {
 
 test "on a phone your days start on the first screen, and you can change your usual days from there" {
   play(() => {
-    (_, ann) = (plain_desks(2), joined("ann"))
+    (_, ann) = (plain_desks(2), invited("ann"))
     tab = ann.open_tab("/")
     tab.resize(390, 800)
     tab.visit("/my-days")
@@ -184,7 +183,7 @@ test "on a phone your days start on the first screen, and you can change your us
 
 test "on a phone, missed days don't push your confirmed days off the first screen" {
   play(() => {
-    (_, ann, bo) = (plain_desks(1), joined("ann"), joined("bo"))
+    (_, ann, bo) = (plain_desks(1), invited("ann"), invited("bo"))
     _ = (save_usual(bo, [1, 3, 4, 5]), save_usual(ann, [1, 2, 3, 4, 5, 6, 7]))
     tab = ann.open_tab("/my-days")
     expect tab.is_visible("See Wednesday, Mar 3") and not tab.is_visible(css(".fold"))

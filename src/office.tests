@@ -1,12 +1,10 @@
 import test_tabs
 import server/scenarios
-import ./account { joined, signed_in }
-import ./bookings { booking }
-import ./calendar { monday, tuesday, wednesday }
-import ./holidays { adding, removing }
 import ./main { play }
-import ./sample
-import ./usual_days { canceling, set_calendar, set_clock }
+import ./helpers/accounts { invited, signed_in }
+import ./helpers/dates { monday, set_clock, tuesday, wednesday }
+import ./helpers/requests { adding_holiday, booking, canceling, removing_holiday, set_calendar }
+import ./helpers/sample
 
 with scenarios
 
@@ -23,18 +21,14 @@ test "a manager sets the time zone and the open days" with test_tabs {
   })
 }
 
-pub fn setting(changed: Calendar) -> calls.ExportCall<Settings> {
-  Server.office.update(Edit.of(Settings(Calendar {}), Settings(changed)))
-}
-
 test "the calendar needs a manager, a real time zone and an open day" {
   play(() => {
-    manager = signed_in("admin")
-    expect joined("ann").send(setting(Calendar { open_days: [6] })) fails e and e.kind is :forbidden
-    expect manager.send(setting(Calendar { time_zone: "Mars" })) fails e
+    saved = signed_in("admin").send(Server.office.settings())
+    change = Server.office.update(Edit.of(saved, Settings { ..saved, open_days: [6] }))
+    expect invited("ann").send(change) fails e and e.kind is :forbidden
+    expect set_calendar(time_zone: "Mars") fails e
       and e.message == "Choose a time zone from the list."
-    expect manager.send(setting(Calendar { open_days: [] })) fails e
-      and e.message == "Choose at least one open day."
+    expect set_calendar([]) fails e and e.message == "Choose at least one open day."
   })
 }
 
@@ -46,7 +40,7 @@ test "a time zone that would skip a booked day or a holiday is refused, with the
     set_clock(tuesday, 10h + 30m)
     expect admin.send(Server.office.today()) == monday
     ann.send(booking(monday))
-    admin.send(adding(tuesday))
+    admin.send(adding_holiday(tuesday))
 
     expect set_calendar([1, 2], "Pacific/Kiritimati") fails e
       and e.message.contains("a day that has bookings")
@@ -55,7 +49,7 @@ test "a time zone that would skip a booked day or a holiday is refused, with the
     expect admin.send(Server.office.settings())
       == Settings { time_zone: "Pacific/Pago_Pago", open_days: [1, 2, 3, 4, 5] }
 
-    admin.send(removing(tuesday))
+    admin.send(removing_holiday(tuesday))
     set_calendar([1, 2], "Pacific/Kiritimati")
     expect admin.send(Server.office.today()) == wednesday
   })

@@ -1,4 +1,4 @@
-import ./calendar { day, monday, saturday, tuesday }
+import ./helpers/dates { day, monday, saturday, tuesday }
 
 test "open days can be booked from today to eight weeks ahead" {
   office = State {}

@@ -3,16 +3,19 @@ import calls { Edit, Seen }
 import tasks
 import server/scenarios { set_disk_fault, wait }
 import ../share/grid { Square }
-import ./account { joined, signed_in }
-import ./bookings { booking, Choice, refusal, who_sits }
-import ./calendar { tuesday }
-import ./desks { add_desk, desk_named, Details }
-import ./holidays { adding, removing }
-import ./main { play }
-import ./people { invited }
-import ./sample
-import ./usual_days { april_27, canceling, missed_days, plain_desks, save_usual, saving, set_clock }
+import ./bookings { Choice }
 import ./days
+import ./desks { Details }
+import ./main { play }
+import ./people
+import ./helpers/accounts { invited, invited_with_id, signed_in }
+import ./helpers/dates { april_27, set_clock, tuesday }
+import ./helpers/floors { add_desk, desk_named, plain_desks }
+import ./helpers/requests {
+  adding_holiday, booking, canceling, refusal, removing_holiday, save_usual, saving,
+}
+import ./helpers/sample
+import ./helpers/summaries { missed_days, who_sits }
 
 with scenarios
 
@@ -42,7 +45,7 @@ const is_pinned = "ann has pinned this desk for March 2. Ask them to unpin it fi
 
 test "two people race for the only desk, and exactly one is confirmed" {
   play(() => {
-    racers = [signed_in("admin"), joined("ann")]
+    racers = [signed_in("admin"), invited("ann")]
     _ = add_desk(racers[0], 1)
     answers = race(2, i => refusal(racers[i], booking(tuesday)))
     expect answers.filter_map(answer => answer) == ["Every desk is taken that day."]
@@ -57,7 +60,7 @@ test "four people race for the last standing desk, and exactly one is confirmed"
     standing = add_desk(manager, 1, [:standing])
     for column in 2..=5 { _ = add_desk(manager, column) }
     names = ["ann", "bo", "cy", "di"]
-    racers = names.map(name => joined(name))
+    racers = names.map(name => invited(name))
     answers = race(racers.size, i => {
       pin = if i == 0 { some(standing) } else { none }
       refusal(racers[i], booking(tuesday, [:standing], pin))
@@ -77,7 +80,7 @@ test "four people race for the last standing desk, and exactly one is confirmed"
 test "a booking races the removal or stripping of the last suitable desk, and only one succeeds" {
   set_time_limit(2m)
   play(() => {
-    (manager, ann) = (signed_in("admin"), joined("ann"))
+    (manager, ann) = (signed_in("admin"), invited("ann"))
     _ = (add_desk(manager, 1, [:standing]), add_desk(manager, 2))
     (seen, is_removal) = (desk_named(manager, "1"), each(true, false))
     stripping = Edit.of(seen.details, Details { name: "1", equipment: [] })
@@ -99,7 +102,7 @@ test "a booking races the removal or stripping of the last suitable desk, and on
 
 test "a booking races the removal of a desk, and both succeed if another would do" {
   play(() => {
-    (manager, ann) = (signed_in("admin"), joined("ann"))
+    (manager, ann) = (signed_in("admin"), invited("ann"))
     _ = (add_desk(manager, 1, [:standing]), add_desk(manager, 2))
     _ = add_desk(manager, 3, [:dock, :standing])
     removal = Server.desks.remove(Seen.of(desk_named(manager, "1")))
@@ -117,7 +120,7 @@ test "a booking races the removal of a desk, and both succeed if another would d
 
 test "a pin races the removal of its desk, and only one succeeds" {
   play(() => {
-    (manager, ann) = (signed_in("admin"), joined("ann"))
+    (manager, ann) = (signed_in("admin"), invited("ann"))
     (id, _) = (add_desk(manager, 1), add_desk(manager, 2))
     removal = Server.desks.remove(Seen.of(desk_named(manager, "1")))
     answers = race(2, racer => {
@@ -136,7 +139,7 @@ test "a pin races the removal of its desk, and only one succeeds" {
 
 test "a pin races a move of its desk, which stays put if the pin came first" {
   play(() => {
-    (manager, ann) = (signed_in("admin"), joined("ann"))
+    (manager, ann) = (signed_in("admin"), invited("ann"))
     id = add_desk(manager, 1)
     moving = Server.desks.move(id, Square { column: 5, row: 1 })
     answers = race(2, racer => {
@@ -151,7 +154,7 @@ test "a pin races a move of its desk, which stays put if the pin came first" {
 
 test "a booking races the disabling of its owner, and never leaves a desk blocked" {
   play(() => {
-    (manager, (ann, ann_id)) = (signed_in("admin"), invited("ann"))
+    (manager, (ann, ann_id)) = (signed_in("admin"), invited_with_id("ann"))
     _ = add_desk(manager, 1)
     disabling = Server.people.set_disabled(ann_id, true)
     answers = race(2, racer => {
@@ -167,7 +170,7 @@ test "a booking races the disabling of its owner, and never leaves a desk blocke
 
 test "two people save the same weekday for the only desk, and one gets every date" {
   play(() => {
-    (_, racers) = (plain_desks(1), [joined("ann"), joined("bo")])
+    (_, racers) = (plain_desks(1), [invited("ann"), invited("bo")])
     saves = racers.map(racer => saving(racer, [2]))
     expect race(2, i => refusal(racers[i], saves[i])).all(answer => answer is none)
     counts =
@@ -179,7 +182,7 @@ test "two people save the same weekday for the only desk, and one gets every dat
 test "two saves race the midnight booking, and neither jumps the line" {
   set_time_limit(2m)
   play(() => {
-    (_, first, racers) = (plain_desks(1), joined("cy"), [joined("ann"), joined("bo")])
+    (_, first, racers) = (plain_desks(1), invited("cy"), [invited("ann"), invited("bo")])
     _ = save_usual(first, [2])
     saves = racers.map(racer => saving(racer, [2]))
     set_clock(tuesday, 0s)
@@ -190,7 +193,7 @@ test "two saves race the midnight booking, and neither jumps the line" {
 
 test "a save races the disabling of its owner, and never leaves usual days running" {
   play(() => {
-    (_, manager, (ann, ann_id)) = (plain_desks(1), signed_in("admin"), invited("ann"))
+    (_, manager, (ann, ann_id)) = (plain_desks(1), signed_in("admin"), invited_with_id("ann"))
     (save, disabling) = (saving(ann, [2]), Server.people.set_disabled(ann_id, true))
     answers = race(2, racer => {
       if racer == 1 { return refusal(manager, disabling) }
@@ -209,9 +212,13 @@ test "a save races the disabling of its owner, and never leaves usual days runni
 
 test "a booking races a holiday on its date, and only one succeeds" {
   play(() => {
-    (_, manager, ann) = (plain_desks(1), signed_in("admin"), joined("ann"))
+    (_, manager, ann) = (plain_desks(1), signed_in("admin"), invited("ann"))
     answers = race(2, racer => {
-      if racer == 0 { refusal(ann, booking(tuesday)) } else { refusal(manager, adding(tuesday)) }
+      if racer == 0 {
+        refusal(ann, booking(tuesday))
+      } else {
+        refusal(manager, adding_holiday(tuesday))
+      }
     })
 
     is_holiday = ann.send(Server.days.seating(tuesday)).holiday_name is not none
@@ -227,12 +234,12 @@ test "a booking races a holiday on its date, and only one succeeds" {
 
 test "a save races the removal of a holiday, and doesn't jump the line" {
   play(() => {
-    (_, manager, ann, bo) = (plain_desks(1), signed_in("admin"), joined("ann"), joined("bo"))
-    manager.send(adding(tuesday))
+    (_, manager, ann, bo) = (plain_desks(1), signed_in("admin"), invited("ann"), invited("bo"))
+    manager.send(adding_holiday(tuesday))
     _ = save_usual(bo, [2])
     save = saving(ann, [2])
     answers = race(2, racer => {
-      if racer == 0 { refusal(ann, save) } else { refusal(manager, removing(tuesday)) }
+      if racer == 0 { refusal(ann, save) } else { refusal(manager, removing_holiday(tuesday)) }
     })
 
     wait(1m)

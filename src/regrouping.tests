@@ -2,14 +2,17 @@
 import calls { Edit, Seen }
 import server/scenarios { TestClient }
 import ../share/grid { Square }
-import ./account { signed_in }
-import ./bookings { booking, Choice, who_sits }
-import ./calendar { tuesday }
+import ./bookings { Choice }
 import ./days
-import ./desks { add_desk, desk_named }
+import ./desks
 import ./main { play }
-import ./people { invited }
+import ./people
 import ./teams { Team }
+import ./helpers/accounts { invited_with_id, signed_in }
+import ./helpers/dates { tuesday }
+import ./helpers/floors { add_desk, desk_named }
+import ./helpers/requests { booking }
+import ./helpers/summaries { who_sits }
 
 with scenarios
 
@@ -21,7 +24,7 @@ fn Split.new() -> Split {
   admin = signed_in("admin")
   for column in [1, 2, 8, 12, 20] { _ = add_desk(admin, column) }
   team_ids = ["Design", "Sales"].map(name => admin.send(Server.teams.add(name)))
-  hired = ["ann", "bo", "ed", "flo"].map(name => invited(name))
+  hired = ["ann", "bo", "ed", "flo"].map(name => invited_with_id(name))
   for position, (person, id) in hired {
     admin.send(Server.teams.add_member(team_ids[position / 2], id))
     person.send(booking(tuesday))

@@ -1,14 +1,14 @@
 // Where people are seated when they book on the day itself, and so can't be moved afterward.
 import server/scenarios { TestClient, wait }
-import ./account { signed_in }
-import ./bookings { booking, who_sits }
-import ./calendar { monday }
 import ./days
-import ./desks { add_desk }
 import ./main { play }
-import ./people { invited }
-import ./table_office { add_table, Clusters, TableOffice }
 import ./teams
+import ./helpers/accounts { invited_with_id, signed_in }
+import ./helpers/dates { monday }
+import ./helpers/floors { add_desk, add_table }
+import ./helpers/requests { booking }
+import ./helpers/summaries { who_sits }
+import ./helpers/table_office { Clusters, TableOffice }
 
 with scenarios
 
@@ -36,7 +36,7 @@ test "teams that book today get a table each, and nobody's desk changes" {
 
 test "a team's first person passes over a lone desk, unless it's the one that they need" {
   play(() => {
-    (admin, hired) = (signed_in("admin"), ["ann", "bo", "cy"].map(name => invited(name)))
+    (admin, hired) = (signed_in("admin"), ["ann", "bo", "cy"].map(name => invited_with_id(name)))
     _ = add_desk(admin, 1, [:standing])
     add_table(admin, column: 3, row: 1)
     team_ids = ["Design", "Sales"].map(name => admin.send(Server.teams.add(name)))

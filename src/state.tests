@@ -1,7 +1,8 @@
 // These tests break each rule in `State.rules` on purpose. The mutations never do, so nothing else
 // would notice if a rule were weakened or removed.
 
-import ./calendar { day, monday, saturday, thursday, tuesday, wednesday }
+import ./calendar
+import ./helpers/dates { day, monday, saturday, thursday, tuesday, wednesday }
 
 const manager = Role.staff.rank()
 

@@ -1,8 +1,7 @@
 import test_tabs { css }
 import server/scenarios { TestClient }
-import ./account { signed_in }
 import ./main { play }
-import ./people { invited }
+import ./helpers/accounts { invited, invited_with_id, signed_in }
 
 with scenarios
 
@@ -35,7 +34,7 @@ test "a manager makes teams, moves someone between them, and deletes one" with t
 
 test "a screen that's behind can't undo a move, or put someone in a deleted team" {
   play(() => {
-    (manager, (_, ann)) = (signed_in("admin"), invited("ann"))
+    (manager, (_, ann)) = (signed_in("admin"), invited_with_id("ann"))
     (sales, design) =
       (manager.send(Server.teams.add("Sales")), manager.send(Server.teams.add("Design")))
     manager.send(Server.teams.add_member(design, ann))
@@ -67,7 +66,8 @@ fn add_team(manager: TestClient, name: TeamName) -> Team {
 
 test "an employee can't change the teams" with test_tabs {
   play(() => {
-    (id, (ann, ann_id)) = (signed_in("admin").send(Server.teams.add("Sales")), invited("ann"))
+    (id, (ann, ann_id)) =
+      (signed_in("admin").send(Server.teams.add("Sales")), invited_with_id("ann"))
     for call in [
       Server.teams.add_member(id, ann_id),
       Server.teams.remove_member(id, ann_id),

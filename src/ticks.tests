@@ -2,12 +2,13 @@
 import test_tabs { css }
 import server/scenarios { wait }
 import ../share/equipment { Equipment }
-import ./account { signed_in }
-import ./bookings { booking, Choice }
-import ./calendar { monday, tuesday, wednesday }
+import ./bookings { Choice }
 import ./days
-import ./desks { add_desk }
 import ./main { play }
+import ./helpers/accounts { signed_in }
+import ./helpers/dates { monday, tuesday, wednesday }
+import ./helpers/floors { add_desk }
+import ./helpers/requests { booking }
 
 type Route = dialog_alone | dialog_then_plan | plan_alone
 

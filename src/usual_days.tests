@@ -1,58 +1,19 @@
 // A scene starts on Monday, March 1, so the last date within reach is April 26.
-import calls { Edit, ExportCall, Seen }
+import calls { Edit, Seen }
 import server/scenarios { TestClient, kill, move_clock, start, wait }
-import ./account { joined, signed_in }
-import ./bookings { booking, Choice, who_sits }
-import ./calendar { day, monday, thursday, tuesday }
+import ./bookings { Choice }
 import ./days
-import ./desks { add_desk }
 import ./main { play }
-import ./office { Settings }
-import ./people { invited }
-import ./sample
+import ./people
 import ./weeks
+import ./helpers/accounts { invited, invited_with_id, signed_in }
+import ./helpers/dates { april_27, day, march, monday, set_clock, thursday, tuesday }
+import ./helpers/floors { add_desk, plain_desks }
+import ./helpers/requests { booking, canceling, save_usual, saving, set_calendar }
+import ./helpers/sample
+import ./helpers/summaries { booked_days, missed_days, who_sits }
 
 with scenarios
-
-pub fn march(number: Int) -> Date { day("2027-03-{number.zero_pad(2)}") }
-
-// The call that a screen which is up to date would make.
-pub fn saving(
-  client: TestClient,
-  weekdays: List<Weekday>,
-  needs: List<Equipment> = [],
-) -> ExportCall<Outcome> {
-  Server.usual_days.save(Seen.of(client.send(Server.usual_days.mine())), Routine {
-    weekdays,
-    needs,
-  })
-}
-
-pub fn save_usual(
-  client: TestClient,
-  weekdays: List<Weekday>,
-  needs: List<Equipment> = [],
-) -> Outcome {
-  client.send(saving(client, weekdays, needs))
-}
-
-// Lists someone's bookings, as in "3/2 3/9h", where an h is a day that isn't marked "Usual".
-pub fn booked_days(client: TestClient) -> Text {
-  upcoming = client.send(Server.bookings.upcoming())
-  upcoming.map(it => "{it.date.month}/{it.date.day}{if it.is_usual { "" } else { "h" }}").join(" ")
-}
-
-pub fn missed_days(client: TestClient) -> List<Text> {
-  client.send(Server.usual_days.missed()).map(it => "{it.date.month}/{it.date.day} {it.reason}")
-}
-
-pub fn canceling(date: Date) -> ExportCall<()> { Server.bookings.cancel(date, Seen.of(Choice {})) }
-
-// Returns the desks' ids.
-pub fn plain_desks(count: Int) -> List<Text> {
-  admin = signed_in("admin")
-  List.filled_by(count, position => add_desk(admin, position + 1))
-}
 
 test "saving books each usual date from tomorrow to the limit, with the needs that were saved" {
   play(() => {
@@ -106,7 +67,7 @@ test "a day stops being usual when its needs or pin are changed by hand, even if
 
 test "a refused date is listed, and is tried again only when you save" {
   play(() => {
-    (desk_ids, ann, bo, cy) = (plain_desks(2), joined("ann"), joined("bo"), joined("cy"))
+    (desk_ids, ann, bo, cy) = (plain_desks(2), invited("ann"), invited("bo"), invited("cy"))
     ann.send(booking(march(9), pin: desk_ids[1]))
     for person in [bo, cy] { person.send(booking(march(16))) }
     expect save_usual(ann, [2]) == Outcome { booked: 6, missed: 1 }
@@ -124,7 +85,7 @@ test "a refused date is listed, and is tried again only when you save" {
 
 test "a date that you canceled stays canceled, however it was booked, until you book it by hand" {
   play(() => {
-    (_, ann) = (plain_desks(2), joined("ann"))
+    (_, ann) = (plain_desks(2), invited("ann"))
     for date in [march(9), march(10)] {
       ann.send(booking(date))
       ann.send(canceling(date))
@@ -143,7 +104,7 @@ test "a date that you canceled stays canceled, however it was booked, until you 
 
 test "a missed date is listed on the day itself, and not after" {
   play(() => {
-    (_, ann) = (plain_desks(1), joined("ann"))
+    (_, ann) = (plain_desks(1), invited("ann"))
     expect save_usual(ann, [2, 6], [:dock]) == Outcome { booked: 0, missed: 8 }
     wait(24h)
     expect missed_days(ann)[0] == "3/2 No desk in the office has everything you ticked."
@@ -156,7 +117,7 @@ test "a missed date is listed on the day itself, and not after" {
 
 test "a dropped weekday's dates come back with it, apart from one that you canceled" {
   play(() => {
-    (_, ann) = (plain_desks(2), joined("ann"))
+    (_, ann) = (plain_desks(2), invited("ann"))
     _ = save_usual(ann, [2])
     ann.send(canceling(march(23)))
     _ = (save_usual(ann, [2]), save_usual(ann, []))
@@ -181,7 +142,7 @@ fn desks_and_needs(client: TestClient) -> List<(Text, List<Equipment>, Bool)> {
 
 test "new needs apply wherever they can be met, and the next save tries the rest again" {
   play(() => {
-    (admin, ann, bo) = (signed_in("admin"), joined("ann"), joined("bo"))
+    (admin, ann, bo) = (signed_in("admin"), invited("ann"), invited("bo"))
     _ = (add_desk(admin, 1), add_desk(admin, 2, [:standing]))
     bo.send(booking(march(9), [:standing]))
     _ = save_usual(ann, [2])
@@ -201,7 +162,7 @@ test "new needs apply wherever they can be met, and the next save tries the rest
 
 test "new needs leave today alone, and a day that was booked by hand" {
   play(() => {
-    ann = joined("ann")
+    ann = invited("ann")
     _ = add_desk(signed_in("admin"), 1, [:dock])
     ann.send(booking(march(9)))
     _ = save_usual(ann, [2])
@@ -213,7 +174,7 @@ test "new needs leave today alone, and a day that was booked by hand" {
 
 test "a save from a screen that's behind changes nothing" {
   play(() => {
-    (_, ann) = (plain_desks(1), joined("ann"))
+    (_, ann) = (plain_desks(1), invited("ann"))
     _ = save_usual(ann, [2])
     late = saving(ann, [])
     if each(true, false) { _ = save_usual(ann, [2, 5]) } else { wait(24h) }
@@ -224,19 +185,6 @@ test "a save from a screen that's behind changes nothing" {
 }
 
 // ## Staying booked
-
-// Sets the clock to that long after the date's midnight in UTC.
-pub fn set_clock(date: Date, time_of_day: Duration) {
-  move_clock(Duration.from_ms((date.start_of_day() + time_of_day).ms() - scenarios.checkpoint().at))
-}
-
-pub fn set_calendar(open_days: List<Weekday> = [1, 2, 3, 4, 5], time_zone: Text = "UTC") {
-  admin = signed_in("admin")
-  saved = admin.send(Server.office.settings())
-  _ = admin.send(Server.office.update(Edit.of(saved, Settings { time_zone, open_days })))
-}
-
-pub const april_27 = day("2027-04-27")
 
 test "a date is booked within five minutes of the office's midnight, and not before" {
   play(() => {
@@ -254,7 +202,7 @@ test "a date is booked within five minutes of the office's midnight, and not bef
 
 test "a server that was off catches up, and whoever has had the weekday for longest goes first" {
   play(() => {
-    (_, ann, bo) = (plain_desks(1), joined("ann"), joined("bo"))
+    (_, ann, bo) = (plain_desks(1), invited("ann"), invited("bo"))
     _ = save_usual(bo, [2])
     expect save_usual(ann, [2]) == Outcome { booked: 0, missed: 8 }
     _ = save_usual(bo, [2, 5])
@@ -272,7 +220,7 @@ test "after months off, the server catches up on all eight weeks from tomorrow, 
   play(() => {
     every_day: List<Weekday> = [1, 2, 3, 4, 5, 6, 7]
     set_calendar(every_day)
-    _ = (plain_desks(1), save_usual(joined("ann"), every_day))
+    _ = (plain_desks(1), save_usual(invited("ann"), every_day))
     kill()
     set_clock(day("2027-06-01"), 6h)
     start([])
@@ -284,7 +232,7 @@ test "after months off, the server catches up on all eight weeks from tomorrow, 
 
 test "new needs keep your place, and a break loses it, even if the clock goes back" {
   play(() => {
-    (ann, bo) = (joined("ann"), joined("bo"))
+    (ann, bo) = (invited("ann"), invited("bo"))
     _ = add_desk(signed_in("admin"), 1, [:dock])
     _ = (save_usual(bo, [2]), save_usual(ann, [2]))
     move_clock(-1h)
@@ -298,7 +246,7 @@ test "new needs keep your place, and a break loses it, even if the clock goes ba
 
 test "saving just after midnight, or just after a weekday reopens, doesn't jump the line" {
   play(() => {
-    (_, ann, bo) = (plain_desks(1), joined("ann"), joined("bo"))
+    (_, ann, bo) = (plain_desks(1), invited("ann"), invited("bo"))
     _ = save_usual(bo, [2])
     was_closed = each(false, true)
     if was_closed { set_calendar([1]) }
@@ -316,7 +264,7 @@ test "saving just after midnight, or just after a weekday reopens, doesn't jump 
 
 test "dates are still booked after a clock that jumped ahead is put right" {
   play(() => {
-    (_, ann) = (plain_desks(1), joined("ann"))
+    (_, ann) = (plain_desks(1), invited("ann"))
     move_clock(240h)
     wait(2m)
     move_clock(-240h)
@@ -330,7 +278,7 @@ test "dates are still booked after a clock that jumped ahead is put right" {
 test "a crash or a bad disk at midnight only delays the booking" {
   set_time_limit(2m)
   play(() => {
-    (_, ann, bo) = (plain_desks(1), joined("ann"), joined("bo"))
+    (_, ann, bo) = (plain_desks(1), invited("ann"), invited("bo"))
     _ = (save_usual(bo, [2]), save_usual(ann, [2]))
     simulate(() => {
       set_clock(tuesday, 0s)
@@ -347,7 +295,7 @@ test "a crash or a bad disk at midnight only delays the booking" {
 
 test "nothing new is booked on a closed weekday until it reopens" {
   play(() => {
-    (_, ann) = (plain_desks(2), joined("ann"))
+    (_, ann) = (plain_desks(2), invited("ann"))
     _ = save_usual(ann, [2])
     set_calendar([1, 3, 4, 5])
     wait(24h)
@@ -361,7 +309,7 @@ test "nothing new is booked on a closed weekday until it reopens" {
 
 test "reopening a weekday retries a refused date only if you've saved since" {
   play(() => {
-    (_, ann, bo) = (plain_desks(1), joined("ann"), joined("bo"))
+    (_, ann, bo) = (plain_desks(1), invited("ann"), invited("bo"))
     bo.send(booking(march(9)))
     _ = save_usual(ann, [2])
     set_calendar([1])
@@ -377,7 +325,7 @@ test "reopening a weekday retries a refused date only if you've saved since" {
 
 test "disabling an account ends its usual days, but what it canceled stays canceled" {
   play(() => {
-    (_, admin, (before, ann_id)) = (plain_desks(2), signed_in("admin"), invited("ann"))
+    (_, admin, (before, ann_id)) = (plain_desks(2), signed_in("admin"), invited_with_id("ann"))
     _ = save_usual(before, [2])
     before.send(canceling(march(23)))
     for is_disabled in [true, false] { admin.send(Server.people.set_disabled(ann_id, is_disabled)) }

@@ -3,7 +3,7 @@
 import random
 import tasks
 import ../share/grid
-import ./calendar { monday }
+import ./helpers/dates { monday, tuesday }
 
 const every_day: List<Weekday> = [1, 2, 3, 4, 5, 6, 7]
 
@@ -58,7 +58,7 @@ test "whatever the teams and the needs, no change that usual days make holds up 
   tx = saved_state.fake_tx("0", monday.start_of_day())
   _ = promptly(crowd.waiting(), db => db.book_usual_days(tx))
   booked = promptly(crowd.waiting(), db => { _ = db.save_usual_days(tx, every_day, []) })
-  expect booked.days_of("0", monday).size == 56 and not booked.is_awaited(calendar.tuesday)
-  _ = promptly(booked, db => db.follow_up(tx, calendar.tuesday))
+  expect booked.days_of("0", monday).size == 56 and not booked.is_awaited(tuesday)
+  _ = promptly(booked, db => db.follow_up(tx, tuesday))
   _ = promptly(booked, db => { _ = db.save_usual_days(tx, [], []) })
 }

@@ -1,11 +1,12 @@
 // How well people are seated on dates that they didn't book one at a time.
 import random
 import server/scenarios { becomes_true, kill, start, wait }
-import ./bookings { who_sits }
-import ./calendar { day, monday, tuesday, Weekday }
+import ./calendar { Weekday }
 import ./main { play }
-import ./table_office { add_tables, Clusters, TableOffice }
-import ./usual_days { save_usual, set_calendar, set_clock }
+import ./helpers/dates { day, monday, set_clock, tuesday }
+import ./helpers/requests { save_usual, set_calendar }
+import ./helpers/summaries { who_sits }
+import ./helpers/table_office { add_tables, Clusters, TableOffice }
 
 with scenarios
 

@@ -1,15 +1,15 @@
-// The week's screen. sample.tests says who is in which team.
+// The week's screen. helpers/sample.tests says who is in which team.
 import calls { Edit }
 import test_tabs { css }
 import server/scenarios { becomes_true, wait }
-import ./account { joined, signed_in }
-import ./bookings { booking, who_sits }
-import ./calendar { monday, thursday, tuesday, wednesday }
+import ./account
 import ./main { play }
-import ./office { setting }
-import ./sample { small_office }
-import ./usual_days { canceling }
-import ./people { id_of }
+import ./people
+import ./helpers/accounts { id_of, invited, signed_in }
+import ./helpers/dates { monday, thursday, tuesday, wednesday }
+import ./helpers/requests { booking, canceling, set_calendar }
+import ./helpers/sample { small_office }
+import ./helpers/summaries { who_sits }
 
 with scenarios, test_tabs
 
@@ -56,10 +56,10 @@ test "half isn't most, ties are all best, and a day that has passed isn't recomm
 
 test "a closed day shows who is in, but is never the best day" {
   play(() => {
-    sample.Office { admin, ann, bo, cy, di, .. } = small_office()
+    sample.Office { ann, bo, cy, di, .. } = small_office()
     for person in [bo, cy] { person.send(booking(tuesday)) }
     di.send(booking(wednesday))
-    _ = admin.send(setting(calendar.Calendar { open_days: [1, 3, 4, 5] }))
+    set_calendar([1, 3, 4, 5])
 
     tab = ann.open_tab("/")
     (tuesdays, wednesdays) = (css(".day:nth-child(2)"), css(".day:nth-child(3)"))
@@ -161,9 +161,9 @@ test "a day is offered until its last desk is taken" {
 
 test "a closed day shows if it has bookings, and the weekend shows the week to come" {
   play(() => {
-    sample.Office { admin, ann, .. } = small_office()
+    ann = small_office().ann
     ann.send(booking(thursday))
-    _ = admin.send(setting(calendar.Calendar { open_days: [1, 2] }))
+    set_calendar([1, 2])
     expect ann.send(Server.weeks.overview(none)).days.map(day => day.date)
       == [monday, tuesday, thursday]
     wait(5 * 24h)
@@ -174,13 +174,15 @@ test "a closed day shows if it has bookings, and the weekend shows the week to c
 test "an empty office tells each person what comes next" {
   play(() => {
     expect signed_in("admin").open_tab("/").is_visible("Set up your office")
-    expect joined("ann").open_tab("/").is_visible("The office manager hasn't placed any desks yet.")
+    expect invited("ann")
+      .open_tab("/")
+      .is_visible("The office manager hasn't placed any desks yet.")
   })
 }
 
 test "the first and last weeks of the calendar can be asked for" {
   play(() => {
-    date = calendar.day(each("0000-01-01", "9999-12-31"))
+    date = dates.day(each("0000-01-01", "9999-12-31"))
     expect not signed_in("admin").send(Server.weeks.overview(date)).days.is_empty()
   })
 }

@@ -1,14 +1,14 @@
-// An office of tables, for tests of how well people are seated. Each table is six plain desks,
-// three wide and two deep. They stand four to a row, with a gap between.
+// An office of tables, for tests of how well people are seated. They stand four to a row, with a
+// gap between.
 import random
 import time { Date }
 import server/scenarios { TestClient }
-import ../share/grid { Square }
-import ./account { signed_in }
-import ./days
-import ./desks
-import ./people { invited }
-import ./teams
+import ../../share/grid { Square }
+import ../days
+import ../desks
+import ../teams
+import ./accounts { invited_with_id, signed_in }
+import ./floors { add_table }
 
 pub data TableOffice {
   admin: TestClient,
@@ -18,7 +18,7 @@ pub data TableOffice {
 
 // People are dealt to the teams in turn, but aren't in them until `form_teams`.
 pub fn TableOffice.new(tables: Int, team_sizes: [Int]) -> TableOffice {
-  hired = List.filled_by(team_sizes.sum(), number => invited("p{number}"))
+  hired = List.filled_by(team_sizes.sum(), number => invited_with_id("p{number}"))
   admin = signed_in("admin")  // Inviting signs in so often that an earlier session would end.
   add_tables(admin, 0, tables)
   team_ids = List.filled_by(team_sizes.size, team => admin.send(Server.teams.add("Team {team}")))
@@ -34,13 +34,6 @@ pub fn TableOffice.new(tables: Int, team_sizes: [Int]) -> TableOffice {
 
 pub fn add_tables(admin: TestClient, from: Int, until: Int) {
   for number in from..until { add_table(admin, 1 + number % 4 * 4, 1 + number / 4 * 3) }
-}
-
-pub fn add_table(admin: TestClient, column: Int, row: Int) {
-  for place in 0..6 {
-    square = grid.square_at(column + place % 3, row + place / 3) else panic("it's off the grid")
-    _ = admin.send(Server.desks.add(square, []))
-  }
 }
 
 pub fn TableOffice.form_teams(self) {

@@ -5,12 +5,11 @@
 //
 // Ann, Bo, Cy and Di are in Design, Ed and Flo are in Sales, and the admin has no team.
 import server/scenarios { TestClient }
-import ../share/equipment { Equipment }
-import ../share/grid { Square }
-import ./account { signed_in }
-import ./desks
-import ./people { invited }
-import ./teams
+import ../../share/equipment { Equipment }
+import ../../share/grid { Square }
+import ../desks
+import ../teams
+import ./accounts { invited_with_id, signed_in }
 
 pub data Office {
   admin: TestClient,
@@ -50,7 +49,7 @@ pub fn small_office() -> Office {
 }
 
 fn hire(admin: TestClient, name: Str, team_id: Str) -> TestClient {
-  (client, id) = invited(name)
+  (client, id) = invited_with_id(name)
   admin.send(Server.teams.add_member(team_id, id))
   client
 }
