@@ -6,10 +6,10 @@ import ./bookings
 import ./calendar { Weekday }
 import ./desks
 import ./main { play }
-import ./teams
 import ./usual_days { Outcome }
-import ./helpers/accounts { invited_with_id, signed_in }
+import ./helpers/accounts { signed_in }
 import ./helpers/dates { monday }
+import ./helpers/hiring { hire }
 import ./helpers/requests { adding_holiday, booking, removing_holiday, save_usual, set_calendar }
 
 test "a save just after weekdays reopen is accepted, and whoever was waiting goes first"
@@ -17,33 +17,31 @@ test "a save just after weekdays reopen is accepted, and whoever was waiting goe
   set_time_limit(5m)
   play(() => {
     (headcount, team_count, last_weekday) = each((384, 2, 5), (384, 4, 7), (385, 2, 5))
-    hired = List.filled_by(headcount, number => invited_with_id("p{number}"))
+    roster: List<(Text, Text)> =
+      List.filled_by(headcount, number => ("p{number}", "Team {number % team_count}"))
+    people = hire(roster).map(person => person.client)
     admin = signed_in("admin")
     for square in whole_grid().squares() { _ = admin.send(Server.desks.add(square, [])) }
-    team_ids = List.filled_by(team_count, team => admin.send(Server.teams.add("Team {team}")))
-    for number, (_, id) in hired {
-      admin.send(Server.teams.add_member(team_ids[number % team_count], id))
-    }
 
     // To keep the test short, these saves have nothing to book.
     sundays = calendar.within_reach(monday).filter(date => date.weekday() == 7)
     for date in sundays { admin.send(adding_holiday(date)) }
     weekdays = [Weekday(1), 2, 3, 4, 5, 6, 7][..last_weekday].list()
     set_calendar([7])
-    for (person, _) in hired[..headcount - 1] { _ = save_usual(person, weekdays) }
+    for person in people[..headcount - 1] { _ = save_usual(person, weekdays) }
     for date in sundays { admin.send(removing_holiday(date)) }
     set_calendar(weekdays)
 
     dates = 8 * weekdays.size
-    expect save_usual(hired[headcount - 1].0, weekdays)
+    expect save_usual(people[headcount - 1], weekdays)
       == if headcount == 384 {
         Outcome { booked: dates }
       } else {
         Outcome { booked: 0, missed: dates }
       }
 
-    for (person, _) in hired[..384] { expect person.send(Server.bookings.upcoming()).size == dates }
-    hired[0].0.send(booking(monday))
+    for person in people[..384] { expect person.send(Server.bookings.upcoming()).size == dates }
+    people[0].send(booking(monday))
   })
 }
 

@@ -8,9 +8,10 @@ import ./desks
 import ./main { play }
 import ./people
 import ./teams { Team }
-import ./helpers/accounts { invited_with_id, signed_in }
+import ./helpers/accounts { signed_in }
 import ./helpers/dates { tuesday }
 import ./helpers/floors { add_desk, desk_named }
+import ./helpers/hiring { hire }
 import ./helpers/requests { booking }
 import ./helpers/summaries { who_sits }
 
@@ -23,15 +24,10 @@ data Split { admin: TestClient, ann: TestClient, ann_id: Text, design: Team }
 fn Split.new() -> Split {
   admin = signed_in("admin")
   for column in [1, 2, 8, 12, 20] { _ = add_desk(admin, column) }
-  team_ids = ["Design", "Sales"].map(name => admin.send(Server.teams.add(name)))
-  hired = ["ann", "bo", "ed", "flo"].map(name => invited_with_id(name))
-  for position, (person, id) in hired {
-    admin.send(Server.teams.add_member(team_ids[position / 2], id))
-    person.send(booking(tuesday))
-  }
-
+  hires = hire([("ann", "Design"), ("bo", "Design"), ("ed", "Sales"), ("flo", "Sales")])
+  for person in hires { person.client.send(booking(tuesday)) }
   expect who_sits(admin, tuesday) == "ann:1 bo:2 ed:3 flo:4"
-  (ann, ann_id) = hired[0]
+  (ann, ann_id) = (hires[0].client, hires[0].id)
   Split { design: admin.send(Server.teams.directory()).teams[0], admin, ann, ann_id }
 }
 

@@ -2,10 +2,10 @@
 import server/scenarios { TestClient, wait }
 import ./days
 import ./main { play }
-import ./teams
-import ./helpers/accounts { invited_with_id, signed_in }
+import ./helpers/accounts { signed_in }
 import ./helpers/dates { monday }
 import ./helpers/floors { add_desk, add_table }
+import ./helpers/hiring { hire }
 import ./helpers/requests { booking }
 import ./helpers/summaries { who_sits }
 import ./helpers/table_office { Clusters, TableOffice }
@@ -22,7 +22,7 @@ test "teams that book today get a table each, and nobody's desk changes" {
     (tables, teams, size, seed) = each((4, 4, 4, 0), (16, 15, 5, 0), (16, 15, 5, 1))
     office = TableOffice(tables, team_sizes: List.filled(teams, size))
     office.form_teams()
-    people = if seed == 0 { office.people } else { office.shuffled_people(seed) }
+    people = if seed == 0 { office.people() } else { office.shuffled_people(seed) }
     first_desks = people.map(person => {
       person.send(booking(monday))
       desk_today(person)
@@ -36,15 +36,12 @@ test "teams that book today get a table each, and nobody's desk changes" {
 
 test "a team's first person passes over a lone desk, unless it's the one that they need" {
   play(() => {
-    (admin, hired) = (signed_in("admin"), ["ann", "bo", "cy"].map(name => invited_with_id(name)))
+    [ann, bo, cy] = hire([("ann", "Design"), ("bo", "Design"), ("cy", "Sales")]) else never
+    admin = signed_in("admin")
     _ = add_desk(admin, 1, [:standing])
     add_table(admin, column: 3, row: 1)
-    team_ids = ["Design", "Sales"].map(name => admin.send(Server.teams.add(name)))
-    for position, (person, id) in hired {
-      admin.send(Server.teams.add_member(team_ids[position / 2], id))
-      person.send(booking(monday, if position == 2 { [:standing] } else { [] }))
-    }
-
+    for person in [ann, bo] { person.client.send(booking(monday)) }
+    cy.client.send(booking(monday, [:standing]))
     expect who_sits(admin, monday) == "ann:2 bo:3 cy:1"
   })
 }

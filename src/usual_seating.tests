@@ -14,7 +14,7 @@ fn expect_a_table_each(office: TableOffice, weekdays: [Weekday]) {
   dates = calendar.within_reach(monday)[1..].filter(date => weekdays.has(date.weekday()))
   expect dates.size == 8 * weekdays.size
   for date in dates {
-    expect (date, office.clusters(date)) == (date, Clusters { present: office.people.size })
+    expect (date, office.clusters(date)) == (date, Clusters { present: office.people().size })
   }
 }
 
@@ -25,7 +25,7 @@ test "15 teams of five get a table each, five minutes after they save or their w
     office.form_teams()
     were_closed = each(false, true)
     if were_closed { set_calendar([1]) }
-    for person in office.people { _ = save_usual(person, [1, 2, 3, 4, 5]) }
+    for person in office.people() { _ = save_usual(person, [1, 2, 3, 4, 5]) }
     if were_closed { set_calendar() }
     wait(5m)
     expect_a_table_each(office, [1, 2, 3, 4, 5])
@@ -80,7 +80,7 @@ test "a date whose search is still to come at midnight is left as it is" {
     office = TableOffice(tables: 16, team_sizes: List.filled(15, 5))
     office.form_teams()
     set_calendar([1])
-    for person in office.people { _ = save_usual(person, [2]) }
+    for person in office.people() { _ = save_usual(person, [2]) }
     set_calendar()
     expect becomes_true(1m, () => office.clusters(tuesday).present == 75)
     expect office.clusters(tuesday).split > 0

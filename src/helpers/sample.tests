@@ -8,8 +8,8 @@ import server/scenarios { TestClient }
 import ../../share/equipment { Equipment }
 import ../../share/grid { Square }
 import ../desks
-import ../teams
-import ./accounts { invited_with_id, signed_in }
+import ./accounts { signed_in }
+import ./hiring { hire }
 
 pub data Office {
   admin: TestClient,
@@ -33,23 +33,18 @@ const layout: List<(Square, List<Equipment>)> = [
   (Square { column: 5, row: 1 }, [:standing]),
 ]
 
-pub fn small_office() -> Office {
-  admin = signed_in("admin")
-  (design, sales) = (admin.send(Server.teams.add("Design")), admin.send(Server.teams.add("Sales")))
-  Office {
-    ann: hire(admin, "ann", design),
-    bo: hire(admin, "bo", design),
-    cy: hire(admin, "cy", design),
-    di: hire(admin, "di", design),
-    ed: hire(admin, "ed", sales),
-    flo: hire(admin, "flo", sales),
-    desk_ids: layout.map(((square, kinds)) => admin.send(Server.desks.add(square, kinds))),
-    admin,
-  }
-}
+const roster: List<(Text, Text)> = [
+  ("ann", "Design"),
+  ("bo", "Design"),
+  ("cy", "Design"),
+  ("di", "Design"),
+  ("ed", "Sales"),
+  ("flo", "Sales"),
+]
 
-fn hire(admin: TestClient, name: Str, team_id: Str) -> TestClient {
-  (client, id) = invited_with_id(name)
-  admin.send(Server.teams.add_member(team_id, id))
-  client
+pub fn small_office() -> Office {
+  [ann, bo, cy, di, ed, flo] = hire(roster).map(person => person.client) else never
+  admin = signed_in("admin")
+  desk_ids = layout.map(((square, kinds)) => admin.send(Server.desks.add(square, kinds)))
+  Office { admin, ann, bo, cy, di, ed, flo, desk_ids }
 }

@@ -7,41 +7,29 @@ import ../../share/grid { Square }
 import ../days
 import ../desks
 import ../teams
-import ./accounts { invited_with_id, signed_in }
+import ./accounts { signed_in }
 import ./floors { add_table }
+import ./hiring { dealt_to_teams, Hire, recruit }
 
-pub data TableOffice {
-  admin: TestClient,
-  people: List<TestClient>,
-  members: List<(Text, Text)>,  // Each person's team's id, and their own.
-}
+pub data TableOffice { admin: TestClient, hires: List<Hire> }
 
 // People are dealt to the teams in turn, but aren't in them until `form_teams`.
 pub fn TableOffice.new(tables: Int, team_sizes: [Int]) -> TableOffice {
-  hired = List.filled_by(team_sizes.sum(), number => invited_with_id("p{number}"))
-  admin = signed_in("admin")  // Inviting signs in so often that an earlier session would end.
+  hires = recruit(dealt_to_teams(team_sizes))
+  admin = signed_in("admin")
   add_tables(admin, 0, tables)
-  team_ids = List.filled_by(team_sizes.size, team => admin.send(Server.teams.add("Team {team}")))
-  var members = List<(Text, Text)>()
-  for round in 0..(team_sizes.max() else 0) {
-    for team, size in team_sizes {
-      if round < size { members.push((team_ids[team], hired[members.size].1)) }
-    }
-  }
-
-  TableOffice { admin, people: hired.map(it => it.0), members }
+  TableOffice { admin, hires }
 }
 
 pub fn add_tables(admin: TestClient, from: Int, until: Int) {
   for number in from..until { add_table(admin, 1 + number % 4 * 4, 1 + number / 4 * 3) }
 }
 
-pub fn TableOffice.form_teams(self) {
-  for (team_id, person_id) in @members { @admin.send(Server.teams.add_member(team_id, person_id)) }
-}
+pub fn TableOffice.form_teams(self) { hiring.form_teams(@hires) }
+pub fn TableOffice.people(self) -> List<TestClient> { @hires.map(person => person.client) }
 
 pub fn TableOffice.shuffled_people(self, seed: Int) -> List<TestClient> {
-  var people = copy @people, rng = random.new(seed)
+  var people = @people(), rng = random.new(seed)
   rng.shuffle(edit people)
   people
 }
