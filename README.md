@@ -53,7 +53,7 @@ On the day itself nobody is moved to improve the clusters, and the app can't kno
 - Which dates and names a holiday may have, that it isn't counted or listed as missed, and that usual days try its date once it's removed (src/holidays.tests).
 - Working out the office's date, that no booking moves anyone needlessly on the day itself, and where someone who books that day is seated (src/same_day_seating.tests).
 - How good the clusters are, and that each kind of change rearranges the day (src/regrouping.tests). The search is limited, and can miss the best seating, so a date booked by usual days may come out a little better or worse than one booked by hand. In the offices tried where every team could have a table, each has one within five minutes (src/usual_seating.tests). On drawn floors, even with no search at all, nobody is moved for nothing, or sits alone while there's a spare desk beside their team.
-- That on the largest floor, a save of usual days takes under five seconds, and so does each change that their jobs make (src/usual_ledger.tests counts steps, and slow/reopened_weekdays.py uses a clock).
+- That on the largest floor, a save of usual days takes under five seconds, and so does each change that their jobs make (src/largest_floor.tests counts steps, and slow/reopened_weekdays.py uses a clock).
 - That no reply or refusal names what you ticked, your usual days or what they missed, to a colleague or a manager, and that only managers see email addresses. Whether a request is refused can still give a need away (NOTES.md).
 - Races between bookings, between saves of usual days, and against a manager who removes, strips or moves the desk, disables the account, or adds or removes a holiday (src/races.tests). Those twelve races get about 1,600 runs in all, which is a sample of their orders. Another races the thorough search against a pin and a cancellation.
 - Lost replies, crashes, and everything that the page sends and shows, including that it asks for what you ticked (src/ticks.tests).

@@ -2,7 +2,6 @@
 import calls { Edit, Seen }
 import server/scenarios { wait }
 import ./bookings { Choice }
-import ./calendar
 import ./desks { Details }
 import ./main { play }
 import ./people
@@ -103,25 +102,4 @@ test "a new calendar doesn't take away a day that's booked" with scenarios {
     expect refusal(admin, booking(monday)) == "The office is closed that day."
     expect who_sits(ann, monday) == "ann:1"
   })
-}
-
-test "the largest floor, booked solid for eight weeks, can still lose a desk" {
-  set_time_limit(2m)
-  var db = State {}
-  squares =
-    grid.with_room_to_grow([Square { column: grid.max_columns, row: grid.max_rows }]).squares()
-  dates = monday.through(monday.plus_days(7 * calendar.weeks_ahead) else never)
-  for number, square in squares {
-    id: Text = "{number}"
-    db.desks.insert(id, Desk { name: id, square, equipment: [] })
-    db.employees.insert(id, Employee { name: id, team_id: "{number % 20}" })
-    if number == 0 { continue }
-    for date in dates {
-      db.bookings.insert((date, id), Booking { desk_id: id, needs: [], is_pinned: false })
-    }
-  }
-
-  db.desks.remove("7")
-  expect db.rearrange_all_days(saved_state.fake_tx("0", monday.start_of_day())) is none
-  expect db.bookings.size() == 383 * 57 and db.bookings_at("7", monday).is_empty()
 }
