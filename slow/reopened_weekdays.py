@@ -6,7 +6,7 @@ It takes about ten minutes. Run it with: stet build && slow/reopened_weekdays.py
 """
 import datetime, time
 from concurrent.futures import ThreadPoolExecutor
-from full_office import DESKS, book, save_usual_days, set_open_days, set_up_office, signed_in, with_server
+from harness import DESKS, book, save_usual_days, set_open_days, set_up_office, signed_in, with_server
 
 EVERY_DAY = list(range(1, 8))
 
