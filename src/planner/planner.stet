@@ -26,8 +26,8 @@ pub fn arrange(
   var plan = Plan(desks, bookings)
   matching.seat_everyone(edit plan)
   if plan.seats.any(seat => seat is none) { return none }
-  clusters.gather(edit plan, team_ids, is_today, effort, is_thorough)
-  plan.seats.map(seat => seat else panic("everyone has been seated"))
+  seating = clusters.gather(plan, team_ids, is_today, effort, is_thorough)
+  seating.plan.seats.map(seat => seat else panic("everyone has been seated"))
 }
 
 // Gives each newcomer the answer that they'd get by booking one after another, which is none if

@@ -2,28 +2,29 @@
 // step but the last can make the seating worse.
 import ./plan { Plan }
 import ./score { Score }
+import ./seating { Seating }
 
 // Tries each split team around every desk, and puts it wherever that helps most, if anywhere.
-pub fn reunite_teams(edit plan: Plan, edit current: Score, effort: Int) {
-  var tries_left = effort / current.effort_per_move()
+pub fn reunite_teams(edit seating: Seating, effort: Int) {
+  var tries_left = effort / seating.score.effort_per_move()
   loop {
-    start = current.total
-    for team in current.teams() {
-      if not current.is_team_split(team[0]) { continue }
-      var best = List<Int>(), best_total = current.total
-      for center in 0..plan.desks.size {
+    start = seating.score.total
+    for team in seating.score.teams() {
+      if not seating.score.is_team_split(team[0]) { continue }
+      var best = List<Int>(), best_total = seating.score.total
+      for center in 0..seating.plan.desks.size {
         if tries_left <= 0 { break }
-        patch = patch_around(plan, center, team.size)
-        way_back = move_team(edit plan, edit current, team, patch)
-        if current.total > best_total { (best, best_total) = (patch, current.total) }
-        for (person, desk) in way_back { move(edit plan, edit current, person, desk) }
+        patch = patch_around(seating.plan, center, team.size)
+        way_back = move_team(edit seating, team, patch)
+        if seating.score.total > best_total { (best, best_total) = (patch, seating.score.total) }
+        for (person, desk) in way_back { seating.move(person, desk) }
         tries_left -= 2 * team.size
       }
 
-      _ = move_team(edit plan, edit current, team, best)
+      _ = move_team(edit seating, team, best)
     }
 
-    if current.total == start { return }
+    if seating.score.total == start { return }
   }
 }
 
@@ -48,21 +49,16 @@ fn patch_around(plan: Plan, center: Int, size: Int) -> List<Int> {
 
 // Moves as many of the team into the patch as may go, starting with those who need the most.
 // Returns the moves that would undo it, in order.
-fn move_team(edit plan: Plan, edit current: Score, team: [Int], patch: [Int]) -> List<(Int, Int)> {
-  held = team.map(person => current.desk_of(person))
+fn move_team(edit seating: Seating, team: [Int], patch: [Int]) -> List<(Int, Int)> {
+  held = team.map(person => seating.score.desk_of(person))
   var wanted = patch.filter(desk => not held.has(desk)), origins = List<(Int, Int)>()
-  for person in team.sorted_by(person => -plan.bookings[person].needs.size) {
-    origin = current.desk_of(person)
+  for person in team.sorted_by(person => -seating.plan.bookings[person].needs.size) {
+    origin = seating.score.desk_of(person)
     if patch.has(origin) { continue }
-    at = wanted.find_where(desk => plan.may_move(person, desk)) else continue
-    move(edit plan, edit current, person, wanted.remove(at))
+    at = wanted.find_where(desk => seating.plan.may_move(person, desk)) else continue
+    seating.move(person, wanted.remove(at))
     origins.push((person, origin))
   }
 
   origins.reversed()
-}
-
-fn move(edit plan: Plan, edit current: Score, person: Int, desk: Int) {
-  current.move(person, desk, plan.occupants[desk])
-  plan.move(person, desk)
 }
