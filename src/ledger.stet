@@ -1,7 +1,7 @@
 // Only this and usual_ledger.stet write bookings. The mutations check first, and word the refusals.
 part of state
 
-import ./planner/planner
+import ./planner/planner { Search }
 
 // Saves the caller's booking and rearranges the day around it. Unless it's pinned, its desk is only
 // where they were before, and is "" if they're new. If this returns false there's no room, and the
@@ -19,7 +19,7 @@ pub fn State.book(edit self, tx: Tx, date: Date, take booking: Booking) -> Bool 
   is_usual = @bookings.get((date, tx.user_id)) == Booking { ..booking, is_usual: true }
   @last_needs.put(tx.user_id, booking.needs)
   @bookings.put((date, tx.user_id), Booking { ..booking, is_usual })
-  @rearrange(date, @today(tx), :by_hand)
+  @rearrange(date, @today(tx), :ordinary)
 }
 
 pub fn State.cancel(edit self, tx: Tx, date: Date) {
@@ -28,7 +28,7 @@ pub fn State.cancel(edit self, tx: Tx, date: Date) {
 
   @bookings.remove((date, tx.user_id))
   @cancellations.put((date, tx.user_id), ())
-  _ = @rearrange(date, @today(tx), :by_hand)  // Those who are left already have desks.
+  _ = @rearrange(date, @today(tx), :ordinary)  // Those who are left already have desks.
 }
 
 // Frees the days of someone whose account has been disabled, and ends their usual days.
@@ -121,10 +121,8 @@ fn State.days_of(self, person_id: Str, first_day: Date) -> List<Date> {
 
 pub fn State.today(self, tx: Tx) -> Date { @calendar.today(tx.now) }
 
-// A brief search shares one change's effort with its other dates, and is always followed up.
-type Search = by_hand | brief(date_count: Int) | thorough
-
-// Returns false, and changes nothing, if not everyone can be seated.
+// Returns false, and changes nothing, if not everyone can be seated. `search` is for a later date,
+// since today only ever gets the same-day one.
 fn State.rearrange(edit self, date: Date, today: Date, search: Search) -> Bool {
   claim only_reseats(old self, self, today)
   claim keeps_other_days(old self, self, date)
@@ -136,17 +134,11 @@ fn State.rearrange(edit self, date: Date, today: Date, search: Search) -> Bool {
   rows = @bookings.all().under(date).to_list()
   bookings = rows.map(((_, booking)) => booking)
   team_ids = rows.map((((_, person_id), _)) => @employees.get(person_id)?.team_id)
-  seats = planner.arrange(
-    desks,
-    bookings,
-    team_ids,
-    is_today: date == today,
-    effort: if search is :brief(count) { planner.full_effort / count } else { planner.full_effort },
-    is_thorough: search is :thorough,
-  ) else return false
+  allowed = if date == today { Search.same_day } else { search }
+  seats = planner.arrange(desks, bookings, team_ids, allowed) else return false
 
   // A date that's only ever booked by hand is never followed up.
-  if search is :by_hand and rows.size <= 1 { @follow_ups.put(date, FollowUp { due: none }) }
+  if search is :ordinary and rows.size <= 1 { @follow_ups.put(date, FollowUp { due: none }) }
   if search is :brief(_) { @follow_ups.remove(date) }
   for person, (key, booking) in rows {
     invariant only_reseats(old self, self, today)

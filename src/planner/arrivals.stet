@@ -1,12 +1,33 @@
-// Where someone in a team may be put when they book on the day itself. Nobody will be moved to join
-// them, so the first has to leave room for the rest.
+// Seating on the day itself. Nobody will be moved to join their team, so the first of it to book
+// has to leave room for the rest.
 import ./plan { Plan }
 import ./score { Score }
+import ./seating { Seating }
+
+// Finds a better desk for each person who has just booked, or has had to move.
+pub fn choose_desks(edit seating: Seating, team_ids: [Text?]) {
+  for person, team_id in team_ids {
+    if not seating.score.is_at_new_desk(person) { continue }
+    if seating.plan.is_newcomer(person) and team_id is not none {
+      seat_with_team(edit seating, person)
+    } else {
+      seating.try_every_desk(person)
+    }
+  }
+}
+
+// The score only chooses among the desks that they may have, unless there are none.
+fn seat_with_team(edit seating: Seating, person: Int) {
+  desks = desks_for(seating.plan, seating.score, person)
+  first = desks.first() else return seating.try_every_desk(person)
+  seating.move(person, first)
+  for desk in desks { seating.try_move(person, desk) }
+}
 
 // Lists the free desks that suit them and are beside their team. If they're the first of it, it's
 // those in the largest group of touching free desks that has any. The one that they've been given
 // for now counts as free.
-pub fn desks_for(plan: Plan, current: Score, person: Int) -> List<Int> {
+fn desks_for(plan: Plan, current: Score, person: Int) -> List<Int> {
   is_free = plan.occupants.map(occupant => occupant is none or occupant == person)
   desks = List.filled_by(plan.desks.size, desk => desk)
   suitable = desks.filter(desk => is_free[desk] and plan.may_sit(person, desk))

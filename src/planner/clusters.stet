@@ -1,5 +1,6 @@
-// Draws teammates together. Finding the very best seating would take too long, so this improves the
-// one that it's given, a move at a time. The same day always gets the same answer.
+// Draws teammates together on a later day. Finding the very best seating would take too long, so
+// this improves the one that it's given, a move at a time. The same day always gets the same
+// answer.
 import random { Rng }
 import ./arrivals
 import ./plan { Plan }
@@ -12,58 +13,48 @@ import ./seating { Seating }
 const tolerances = [6_000, 5_000, 4_000, 3_000, 1_500, 600]
 const tries_per_person = 300
 
-// Everyone in the plan must have a seat already. `effort` limits the search on a large, busy day.
-pub fn gather(
-  take plan: Plan,
-  team_ids: [Text?],
-  is_today: Bool,
-  effort: Int,
-  is_thorough: Bool,
-) -> Seating {
-  move_cost = if is_today { score.cost_of_moving_today } else { score.cost_of_moving }
-  var seating = Seating(plan, team_ids, move_cost)
-  tries = effort / seating.score.effort_per_move() / 2
+// `effort` limits the search on a large, busy day.
+pub fn gather(edit seating: Seating, effort: Int) {
+  place_those_at_new_desks(edit seating, effort)
+  explore(edit seating, effort)
+  tidy(edit seating)
+}
 
-  // Usually few people are at a new desk, but it's everyone when usual days fill a date.
-  var first_tries = 0
+pub fn gather_thoroughly(edit seating: Seating, effort: Int) {
+  place_those_at_new_desks(edit seating, effort)
+  reunion.reunite_teams(edit seating, effort)
+  explore(edit seating, effort)
+  reunion.reunite_teams(edit seating, effort)
+  tidy(edit seating)
+}
+
+// How many moves can be tried with half of this effort.
+fn half_in_tries(effort: Int, current: Score) -> Int { effort / current.effort_per_move() / 2 }
+
+// Usually few people are at a new desk, but it's everyone when usual days fill a date.
+fn place_those_at_new_desks(edit seating: Seating, effort: Int) {
+  var tries_left = half_in_tries(effort, seating.score)
   for person in 0..seating.plan.bookings.size {
-    if first_tries > tries and not is_today { break }
+    if tries_left < 0 { return }
     if not seating.score.is_at_new_desk(person) { continue }
-    if is_today and seating.plan.is_newcomer(person) and team_ids[person] is not none {
-      seat_arrival(edit seating, person)
-    } else {
-      seating.try_every_desk(person)
-    }
-
-    first_tries += seating.plan.desks.size
+    seating.try_every_desk(person)
+    tries_left -= seating.plan.desks.size
   }
+}
 
-  if is_today { return seating }
-  if is_thorough { reunion.reunite_teams(edit seating, effort) }
-
-  // Half of the effort is for plain improvements, and the attempts share the other half.
+// Half of the effort is for plain improvements, and the attempts share the other half.
+fn explore(edit seating: Seating, effort: Int) {
+  tries = half_in_tries(effort, seating.score)
   climb(edit seating, tries)
   share = tries / (2 * tolerances.size)
   var rng = random.new(seating.plan.bookings.size)
   for tolerance in tolerances {
-    if share < seating.plan.desks.size { break }  // Even the shortest climb would take more.
+    if share < seating.plan.desks.size { return }  // Even the shortest climb would take more.
     var trial = copy seating
     shake(edit trial, edit rng, tolerance, share)
     climb(edit trial, share)
     if trial.score.total > seating.score.total { seating = trial }
   }
-
-  if is_thorough { reunion.reunite_teams(edit seating, effort) }
-  tidy(edit seating)
-  seating
-}
-
-// The score only chooses among the desks that an arrival may have, unless there are none.
-fn seat_arrival(edit seating: Seating, person: Int) {
-  desks = arrivals.desks_for(seating.plan, seating.score, person)
-  first = desks.first() else return seating.try_every_desk(person)
-  seating.move(person, first)
-  for desk in desks { seating.try_move(person, desk) }
 }
 
 // The tries can run out anywhere, and leave someone apart from their team or moved for nothing.

@@ -1,32 +1,48 @@
 // Works out one day's seating. Nothing in this folder reads the store or the clock.
 import ../../share/equipment
 import ../state { Booking, Desk }
+import ./arrivals
 import ./clusters
 import ./matching
 import ./no_room { NoRoom }
 import ./plan { Plan }
+import ./score
+import ./seating { Seating }
+
+// How to look for good clusters, once everyone fits.
+pub type Search =
+  | same_day                // Only chooses desks for those who need a new one.
+  | ordinary                // Moves one person at a time.
+  | brief(date_count: Int)  // The same, but one change's effort is shared among that many dates.
+  | thorough                // Also moves whole teams, and takes up to three times the effort.
 
 // How much one change may search, in the units of `Score.effort_per_move`. Other changes wait
 // meanwhile, so this comes to a fraction of a second.
-pub const full_effort = 15_000_000
+const full_effort = 15_000_000
 
 // Returns each booking's desk, as a position in `desks`, or none if they can't all be seated.
-// `team_ids` has the team of each booking's owner. A thorough search also moves whole teams, and
-// takes up to three times the effort.
+// `team_ids` has the team of each booking's owner.
 pub fn arrange(
   desks: List<(Text, Desk)>,
   bookings: List<Booking>,
   team_ids: [Text?],
-  is_today: Bool,
-  effort: Int = full_effort,
-  is_thorough: Bool = false,
+  search: Search,
 ) -> List<Int>? {
   claim if result is some(seats) { is_sound(desks, bookings, seats) }
 
   var plan = Plan(desks, bookings)
   matching.seat_everyone(edit plan)
   if plan.seats.any(seat => seat is none) { return none }
-  seating = clusters.gather(plan, team_ids, is_today, effort, is_thorough)
+
+  move_cost = if search is :same_day { score.cost_of_moving_today } else { score.cost_of_moving }
+  var seating = Seating(plan, team_ids, move_cost)
+  match search {
+    :same_day => arrivals.choose_desks(edit seating, team_ids)
+    :ordinary => clusters.gather(edit seating, full_effort)
+    :brief(date_count) => clusters.gather(edit seating, full_effort / date_count)
+    :thorough => clusters.gather_thoroughly(edit seating, full_effort)
+  }
+
   seating.plan.seats.map(seat => seat else panic("everyone has been seated"))
 }
 

@@ -44,7 +44,7 @@ fn teams(letters: Str) -> List<Text?> {
 // ## Fitting everyone in
 
 fn fit(desks: List<(Text, Desk)>, bookings: List<Booking>) -> List<Int>? {
-  arrange(desks, bookings, teams("-".repeat(bookings.size)), is_today: false)
+  arrange(desks, bookings, teams("-".repeat(bookings.size)), :ordinary)
 }
 
 test "an empty floor seats nobody" {
@@ -99,8 +99,8 @@ test "a day is refused only if there's no way to seat everyone" {
   for seed in 0..500 {
     (desks, bookings) = random_day(seed)
     acceptable = all_seatings(desks, bookings)
-    if arrange(desks, bookings, teams("abab-a"[..bookings.size]), is_today: seed % 2 == 0)
-        is some(seats) {
+    search = if seed % 2 == 0 { Search.same_day } else { Search.ordinary }
+    if arrange(desks, bookings, teams("abab-a"[..bookings.size]), search) is some(seats) {
       expect acceptable.has(seats)
     } else {
       expect acceptable.is_empty()
@@ -142,9 +142,9 @@ test "each newcomer is admitted just if they can be seated with all who came bef
 // ## Clusters
 
 // Shows the team at each desk, in reading order.
-fn picture(rows: [Str], bookings: List<Booking>, letters: Str, is_today: Bool = false) -> Text {
+fn picture(rows: [Str], bookings: List<Booking>, letters: Str, search: Search = :ordinary) -> Text {
   desks = floor(rows)
-  seats = arrange(desks, bookings, teams(letters), is_today) else panic("they don't fit")
+  seats = arrange(desks, bookings, teams(letters), search) else panic("they don't fit")
   var shown = List.filled(desks.size, u8('.'))
   for person, seat in seats { shown[seat] = letters[person] }
   shown.utf8_lossy()
@@ -170,12 +170,12 @@ test "nobody is moved unless it brings teammates closer" {
 }
 
 test "today a newcomer joins their team only if nobody has to get up" {
-  expect picture(["....."], [seated(4), newcomer()], "aa", is_today: true) == "...aa"
-  expect picture(["....."], [seated(0), seated(1), newcomer()], "aba", is_today: true) == "aba.."
+  expect picture(["....."], [seated(4), newcomer()], "aa", search: :same_day) == "...aa"
+  expect picture(["....."], [seated(0), seated(1), newcomer()], "aba", search: :same_day) == "aba.."
 }
 
 test "today someone still makes way for a person who needs their desk" {
-  expect picture(["s."], [seated(0), newcomer([:standing])], "ab", is_today: true) == "ba"
+  expect picture(["s."], [seated(0), newcomer([:standing])], "ab", search: :same_day) == "ba"
 }
 
 fn are_neighbors(here: grid.Square, there: grid.Square) -> Bool {
@@ -194,7 +194,7 @@ test "on a small floor, as many people have a teammate beside them as could" {
   for seed in 0..300 {
     (desks, bookings) = random_day(seed)
     letters = "ababab"[..bookings.size]
-    seats = arrange(desks, bookings, teams(letters), is_today: false) else continue
+    seats = arrange(desks, bookings, teams(letters), :ordinary) else continue
     best = all_seatings(desks, bookings).map(other => in_company(desks, letters, other)).max()
     expect in_company(desks, letters, seats) == best
   }
@@ -209,7 +209,7 @@ test "six teams that book in any order end up with a table each" {
   var seats = List<Int>()
   for count in 1..=36 {
     bookings = seats.map(seat => seated(seat)) + [newcomer()]
-    seats = arrange(desks, bookings, teams(letters[..count]), is_today: false) else never
+    seats = arrange(desks, bookings, teams(letters[..count]), :ordinary) else never
   }
 
   expect tables_used(desks, letters, seats) == 6
@@ -237,7 +237,7 @@ test "however a full floor is mixed up, a thorough search gives each team a tabl
   rng.shuffle(edit order)
   letters = order.utf8_lossy()
   bookings = List.filled_by(desks.size, desk => seated(desk))
-  seats = arrange(desks, bookings, teams(letters), is_today: false, is_thorough: true) else never
+  seats = arrange(desks, bookings, teams(letters), :thorough) else never
   expect tables_used(desks, letters, seats) == 16
 }
 
@@ -245,10 +245,10 @@ test "a thorough search keeps to pins and needs, and moves nobody once it can do
   for seed in 0..300 {
     (desks, bookings) = random_day(seed)
     team_ids = teams("ababab"[..bookings.size])
-    seats = arrange(desks, bookings, team_ids, is_today: false, is_thorough: true) else continue
+    seats = arrange(desks, bookings, team_ids, :thorough) else continue
     expect all_seatings(desks, bookings).has(seats)
     settled = List.filled_by(seats.size, at => Booking { ..bookings[at], desk_id: "{seats[at]}" })
-    expect arrange(desks, settled, team_ids, is_today: false, is_thorough: true) == seats
+    expect arrange(desks, settled, team_ids, :thorough) == seats
   }
 }
 
@@ -256,14 +256,17 @@ test "on the largest floor, filled at once, everyone has a teammate beside them"
   desks = floor(List.filled(grid.max_rows, "........................"))
   letters = "abcdefghijklmnopqrstuvwx".repeat(grid.max_rows)
   bookings = List.filled(desks.size, newcomer())
-  seats = arrange(desks, bookings, teams(letters), is_today: false) else never
+  seats = arrange(desks, bookings, teams(letters), :ordinary) else never
   expect in_company(desks, letters, seats) == grid.max_rows * grid.max_columns
 }
 
 // ## When the search is cut short
 
 // What each day gets from a manager's change, if eight weeks of weekdays have bookings.
-const shared_effort = full_effort / 40
+const brief_search = Search.brief(40)
+
+// So many dates share this that none gets any effort.
+const no_search = Search.brief(full_effort + 1)
 
 test "someone isn't moved along just for a teammate to take their desk" {
   // aa.bbb.cc-dd
@@ -272,8 +275,7 @@ test "someone isn't moved along just for a teammate to take their desk" {
   taken = List.filled_by(shown.size, desk => desk).filter(desk => shown[desk] != '.')
   (desks, letters) = (floor(["............", "............"]), shown.replace(".", ""))
   bookings = taken.map(desk => seated(desk))
-  seats =
-    arrange(desks, bookings, teams(letters), is_today: false, effort: shared_effort) else never
+  seats = arrange(desks, bookings, teams(letters), brief_search) else never
   last_c = letters.find_last('c') else never
   expect seats[last_c] == taken[last_c]
 }
@@ -282,8 +284,7 @@ test "two teammates are brought together, however many people with no team come 
   desks = floor(List.filled(grid.max_rows, "........................"))
   letters = "-".repeat(200) + "aa"
   bookings = List.filled_by(200, desk => seated(desk)) + [seated(240), pinned(383)]
-  seats =
-    arrange(desks, bookings, teams(letters), is_today: false, effort: shared_effort) else never
+  seats = arrange(desks, bookings, teams(letters), brief_search) else never
   expect in_company(desks, "aa", seats[200..]) == 2
 }
 
@@ -299,7 +300,7 @@ fn busy_day(rows: Int, seed: Int) -> BusyDay {
     team_ids.push(if rng.chance(0.15) { none } else { some("{rng.below(3 * rows)}") })
   }
 
-  for person, seat in arrange(desks, bookings, team_ids, is_today: false) else never {
+  for person, seat in arrange(desks, bookings, team_ids, :ordinary) else never {
     bookings[person] = Booking {
       ..seated(seat, bookings[person].needs),
       is_pinned: rng.chance(0.1),
@@ -313,8 +314,8 @@ fn busy_day(rows: Int, seed: Int) -> BusyDay {
   BusyDay { desks, bookings, team_ids }
 }
 
-fn BusyDay.rearranged(self, effort: Int) -> List<Int> {
-  arrange(@desks, @bookings, @team_ids, is_today: false, effort: effort) else never
+fn BusyDay.rearranged(self, search: Search) -> List<Int> {
+  arrange(@desks, @bookings, @team_ids, search) else never
 }
 
 // This is none unless a teammate of theirs is in.
@@ -330,8 +331,8 @@ fn BusyDay.could_move(self, person: Int, seat: Int) -> Bool {
 test "however short the search, nobody is moved if the clusters would be the same without that" {
   set_time_limit(3m)
   day = busy_day(rows: each(2, 5, grid.max_rows), seed: each(0..4))
-  for effort in [0, shared_effort, full_effort] {
-    seats = day.rearranged(effort)
+  for search in [no_search, brief_search, Search.ordinary] {
+    seats = day.rearranged(search)
     for person, seat in seats {
       previous = day.bookings[person].desk_id.to_int() else never
       if seat == previous { continue }
@@ -357,8 +358,8 @@ fn BusyDay.is_beside_team(self, seats: [Int], person: Int, seat: Int) -> Bool {
 test "however short the search, nobody sits alone while their team has a desk to spare beside it" {
   set_time_limit(3m)
   day = busy_day(rows: each(2, 5, grid.max_rows), seed: each(0..4))
-  for effort in [full_effort, shared_effort, 0] {
-    seats = day.rearranged(effort)
+  for search in [Search.ordinary, brief_search, no_search] {
+    seats = day.rearranged(search)
     for person, seat in seats {
       if day.cluster_of(person) is none or day.is_beside_team(seats, person, seat) { continue }
       for desk in 0..day.desks.size {
@@ -407,7 +408,7 @@ test "today a newcomer sits beside their team, or else starts it where there's t
       teammates = held.filter(desk => letters[held.find(desk) else never] == letter)
       letters.push(letter)
 
-      seats = arrange(desks, bookings + [booking], teams(letters), is_today: true) else never
+      seats = arrange(desks, bookings + [booking], teams(letters), :same_day) else never
       seat = seats[held.size]
       expect seats[..held.size] == held and suitable.has(seat)
       bookings.push(Booking { ..booking, desk_id: "{seat}" })
@@ -436,16 +437,16 @@ test "today a free desk beside a teammate beats one across the aisle from many m
   desks = floor(List.filled(8, row) + ["", row, "", "", "", "", "", "..."])
   held = List.filled_by(192, desk => desk) + [216, 217]
   bookings = held.map(desk => seated(desk)) + [newcomer()]
-  seats = arrange(desks, bookings, teams("a".repeat(195)), is_today: true) else never
+  seats = arrange(desks, bookings, teams("a".repeat(195)), :same_day) else never
   expect seats[194] == 218
 }
 
 test "today anyone who isn't new, or has no team, isn't sent to the largest group" {
-  expect picture([". ..."], [newcomer()], "-", is_today: true) == "-..."
-  expect picture([". ..."], [seated(0)], "a", is_today: true) == "a..."
-  expect picture([". ..."], [seated(9)], "a", is_today: true) == "a..."  // Their desk has gone.
+  expect picture([". ..."], [newcomer()], "-", search: :same_day) == "-..."
+  expect picture([". ..."], [seated(0)], "a", search: :same_day) == "a..."
+  expect picture([". ..."], [seated(9)], "a", search: :same_day) == "a..."  // Their desk has gone.
 }
 
 test "today the largest group's equipment is left for those who need it" {
-  expect picture([". sm."], [newcomer()], "a", is_today: true) == "...a"
+  expect picture([". sm."], [newcomer()], "a", search: :same_day) == "...a"
 }
