@@ -7,7 +7,7 @@ import ../share/equipment { Equipment }
 import ./account
 import ./calendar { weeks_ahead }
 import ./planner/no_room { NoRoom }
-import ./state { Booking, keeps_choices_except, State }
+import ./state { Booking, keeps_choices_except, no_desk_yet, State }
 
 // The part of a booking that its owner decides.
 pub data Choice { needs: List<Equipment> = [], pinned_desk_id: Text? = none }
@@ -121,7 +121,7 @@ fn save(edit db: State, tx: Tx, user: User, date: Date, choice: Choice) {
   }
 
   booking = Booking {
-    desk_id: choice.pinned_desk_id else db.own_booking(user, date)?.desk_id else "",
+    desk_id: choice.pinned_desk_id else db.own_booking(user, date)?.desk_id else no_desk_yet,
     needs,
     is_pinned: choice.pinned_desk_id is not none,
     is_usual: false,  // `book` keeps the mark if nothing has changed.

@@ -12,7 +12,7 @@ test "a date is followed up once after a brief search or an upgrade, but not if 
   // An earlier release saved these two.
   held = Booking { desk_id: "1", needs: [], is_pinned: false }
   for date in [monday, tuesday] { db.bookings.insert((date, "bo"), held) }
-  expect db.book(tx, wednesday, Booking { ..held, desk_id: "" })
+  expect db.book(tx, wednesday, Booking { ..held, desk_id: no_desk_yet })
   db.schedule_follow_ups(tx)
   expect db.dates_due() == [tuesday]
 

@@ -4,7 +4,7 @@ part of state
 import ./planner/planner { Search }
 
 // Saves the caller's booking and rearranges the day around it. Unless it's pinned, its desk is only
-// where they were before, and is "" if they're new. If this returns false there's no room, and the
+// where they were before, or else `no_desk_yet`. If this returns false there's no room, and the
 // change has to fail.
 pub fn State.book(edit self, tx: Tx, date: Date, take booking: Booking) -> Bool {
   claim keeps_choices_except(old self, self, date, tx.user_id)

@@ -52,6 +52,11 @@ pub DeskIndexes is store.Indexes<Text, Desk> {
 // `is_usual` is true if their usual days made it, and they haven't changed it by hand since.
 pub data Booking { desk_id: Text, needs: List<Equipment>, is_pinned: Bool, is_usual: Bool = false }
 
+// A new booking has this for its desk until its day is rearranged, which is before it's saved.
+pub const no_desk_yet = ""
+
+pub fn Booking.has_no_desk_yet(self) -> Bool { @desk_id == no_desk_yet }
+
 pub data BookingIndexes { desk: store.Index<(Text, Date)>, person: store.Index<Text> }
 
 pub BookingIndexes is store.Indexes<(Date, Text), Booking> {

@@ -144,7 +144,7 @@ fn State.serve(edit self, date: Date, today: Date, search: Search) {
   claim if (old self).shares_no_desk() { @shares_no_desk() }
 
   line = @line_for(date)
-  wanted = line.map(((_, usual)) => usual.booking(desk_id: ""))
+  wanted = line.map(((_, usual)) => usual.booking(no_desk_yet))
   answers = planner.admit(@desks.all().to_list(), @bookings.all().under(date).values(), wanted)
   for place, (person_id, usual) in line {
     invariant answers[..place].has(none) or identical(@bookings, old @bookings)

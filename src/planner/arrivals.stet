@@ -8,7 +8,7 @@ import ./seating { Seating }
 pub fn choose_desks(edit seating: Seating, team_ids: [Text?]) {
   for person, team_id in team_ids {
     if not seating.score.is_at_new_desk(person) { continue }
-    if seating.plan.is_newcomer(person) and team_id is not none {
+    if seating.plan.bookings[person].has_no_desk_yet() and team_id is not none {
       seat_with_team(edit seating, person)
     } else {
       seating.try_every_desk(person)

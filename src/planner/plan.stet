@@ -39,11 +39,9 @@ pub fn Plan.new(take desks: List<(Text, Desk)>, take bookings: List<Booking>) ->
 
 pub fn Plan.may_sit(self, person: Int, desk: Int) -> Bool { suits(@desks[desk], @bookings[person]) }
 
-pub fn Plan.is_newcomer(self, person: Int) -> Bool { @bookings[person].desk_id.is_empty() }
-
 // The desk that this person had before, if they had one and it's still there.
 pub fn Plan.previous_desk(self, person: Int) -> Int? {
-  if @is_newcomer(person) { return none }
+  if @bookings[person].has_no_desk_yet() { return none }
   @desks.find_where(((id, _)) => id == @bookings[person].desk_id)
 }
 

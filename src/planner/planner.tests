@@ -1,6 +1,7 @@
 import random
 import ../../share/equipment { Equipment }
 import ../../share/grid
+import ../state { no_desk_yet }
 
 // Reads a picture of a floor, in which `.` is a plain desk, `m` has a monitor, `s` is a standing
 // desk, and `b` has both. The desks' ids are their positions, in reading order.
@@ -27,7 +28,7 @@ fn kinds_for(letter: u8) -> List<Equipment> {
 }
 
 fn newcomer(needs: List<Equipment> = []) -> Booking {
-  Booking { desk_id: "", needs, is_pinned: false }
+  Booking { desk_id: no_desk_yet, needs, is_pinned: false }
 }
 
 fn seated(desk: Int, needs: List<Equipment> = []) -> Booking {
