@@ -67,7 +67,7 @@ To run it all:
 ## Reading the code
 - src/state.stet has the saved data. Its parts are rules.stet, ledger.stet and usual_ledger.stet, which write bookings, follow_ups.stet, which has a date searched thoroughly after a brief search, access.stet, which says who may see them, open_dates.stet, which says which dates can be booked, and terms.stet, which has the words that the claims use. Run `stet accept` after changing a saved type.
 - src/planner/ works out one day. matching.stet fits everyone in, and clusters.stet improves the score in score.stet, with reunion.stet to move whole teams and arrivals.stet for the day itself. They can only move people through plan.stet, which refuses a bad move.
-- The other files in src/ export what the screens in site/src/ call, and share/ is for both. src/usual_days.stet also has the job that looks for dates to book or follow up, every 30 seconds, and the one that follows them up.
+- The other files in src/ export what the screens in site/src/ call, and share/ is for both.
 
 The page uses Stet's look, data_table, zoomable, dialog, tabs, menus, toasts, tooltips and MultiSelect. The floor editor uses only the dragging of extra/sortable, since its lists put things in order and a floor has gaps. It scrolls rather than zooms, because a drag there moves a desk. There are too few commands to need shortcuts, and nothing to resize with panes.
 

@@ -32,5 +32,20 @@ test "a follow-up isn't put off by a clock that has since been set back" {
     db.schedule_follow_ups(saved_state.fake_tx("", date.start_of_day()))
   }
 
-  expect db.follow_ups.get(wednesday)?.due == monday.start_of_day() + 1s
+  expect db.follow_up_stage(wednesday) == :scheduled(monday.start_of_day() + 1s)
+}
+
+test "each stage is saved as earlier releases saved it" {
+  var db = State {}
+  now = monday.start_of_day()
+  saved_forms: List<(FollowUpStage, FollowUp?)> = [
+    (:scheduled(now), FollowUp { due: now }),
+    (:settled, FollowUp { due: none }),
+    (:wanted, none),
+  ]
+
+  for (stage, row) in saved_forms {
+    db.set_follow_up_stage(tuesday, stage)
+    expect db.follow_ups.get(tuesday) == row and db.follow_up_stage(tuesday) == stage
+  }
 }

@@ -137,9 +137,6 @@ fn State.rearrange(edit self, date: Date, today: Date, search: Search) -> Bool {
   allowed = if date == today { Search.same_day } else { search }
   seats = planner.arrange(desks, bookings, team_ids, allowed) else return false
 
-  // A date that's only ever booked by hand is never followed up.
-  if search is :ordinary and rows.size <= 1 { @follow_ups.put(date, FollowUp { due: none }) }
-  if search is :brief(_) { @follow_ups.remove(date) }
   for person, (key, booking) in rows {
     invariant only_reseats(old self, self, today)
     invariant keeps_other_days(old self, self, date)
@@ -177,5 +174,6 @@ fn State.rearrange(edit self, date: Date, today: Date, search: Search) -> Bool {
     }
   }
 
+  @note_search(date, search, headcount: rows.size)
   true
 }

@@ -36,8 +36,8 @@ pub fn add(edit router: backend.Router) {
   weeks.add_routes(edit router)
   backend.add_sign_out(edit router, database)
   router.background(() => account_mail.send_links(database))
-  router.background(() => usual_days.keep_booking())
-  router.background(() => usual_days.keep_following_up())
+  router.background(() => state.keep_booking_and_scheduling())
+  router.background(() => state.keep_following_up())
 }
 
 // Says who sent each request.

@@ -79,15 +79,6 @@ pub fn UsualDays.includes(self, date: Date) -> Bool { @since.has(date.weekday())
 // Why usual days couldn't book a date, or give it new needs. Only a later save tries again.
 pub data Refusal { reason: NoRoom, save_number: Int }
 
-// When a date is to be searched thoroughly. That's none if it has been, or has no need to be.
-pub data FollowUp { due: Moment? }
-
-pub data FollowUpIndexes { due: store.Due }
-
-pub FollowUpIndexes is store.Indexes<Date, FollowUp> {
-  fn add_keys(edit self, _date: Date, follow_up: FollowUp) { @due.add(follow_up.due) }
-}
-
 pub type HolidayName = Text
   where not it.is_blank() and it.char_count() <= 40, "Enter a name of up to 40 characters."
 
@@ -112,9 +103,8 @@ pub type State {
 
   usual_saves: Int = 0,
 
-  // A later date that has bookings, and no row here, is waiting to be given a time.
-  pub readonly follow_ups: store.Table<Date, FollowUp, store.InMemory, FollowUpIndexes> =
-    store.Table(),
+  // Only follow_ups.stet reads or writes these.
+  follow_ups: store.Table<Date, FollowUp, store.InMemory, FollowUpIndexes> = store.Table(),
 }
 
 pub State is store.Tables

@@ -3,10 +3,9 @@
 import calls { Seen }
 import time { Date }
 import server/backend { Now, Tx, User }
-import server/jobs
 import ../share/equipment { Equipment }
 import ./calendar { Weekday }
-import ./state { database, State }
+import ./state { State }
 
 pub data Routine { weekdays: List<Weekday> = [], needs: List<Equipment> = [] }
 
@@ -63,22 +62,4 @@ export mutation save(
     missed: db.open_dates_after(today).count(date => db.own_miss(user, date) is not none),
     unmet: db.own_usual_dates(user, today).count(date => db.has_own_unmet_needs(user, date)),
   }
-}
-
-// Runs until the server stops. All eight weeks take seven batches, which have to fit in five
-// minutes, along with the last one's follow-ups.
-pub fn keep_booking() {
-  jobs.every(database, "book usual days", 30s, (db, tx) => {
-    db.book_usual_days(tx)
-    db.schedule_follow_ups(tx)
-  })
-}
-
-// This also runs until the server stops.
-pub fn keep_following_up() {
-  jobs.when_due(
-    database,
-    db => db.follow_ups.times(it => it.due),
-    (db, tx, date) => db.follow_up(tx, date),
-  )
 }

@@ -39,7 +39,8 @@ pub fn State.save_usual_days(
 const dates_per_batch = 8
 
 // Tries the earliest open dates that anyone is waiting for. Nothing records how far this has got,
-// so it does the same for a midnight, a restart, a reopened date or a new time zone.
+// so it does the same for a midnight, a restart, a reopened date or a new time zone. The job that
+// calls it is in follow_ups.stet.
 pub fn State.book_usual_days(edit self, tx: Tx) {
   claim only_adds_usual_days(old self, self, @today(tx))
   claim if (old self).shares_no_desk() { @shares_no_desk() }
