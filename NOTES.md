@@ -4,7 +4,7 @@
 There are none.
 
 ## Rules that always hold
-These hold whatever makes the change, be it a booking, anyone's usual days, a manager or a search for better clusters.
+These hold whatever makes the change, be it a booking, anyone's usual days, a manager or a search for better clusters. src/rules.stet has their checks, under the same numbers.
 
 1. **Confirmed days.** Nobody loses a confirmed day, unless they cancel it, drop the usual weekday that booked it, or a manager disables their account.
 2. **Pins.** Nobody is moved from a desk that they've pinned, and that desk stays where it is. That holds for a manager's own pin too.

@@ -1,5 +1,6 @@
-// The rules in NOTES.md. They run after every change, whichever mutation made it, and nothing is
-// saved if one is broken.
+// The rules in NOTES.md, under the same numbers. They run after every change, whichever mutation or
+// job made it, and nothing is saved if one is broken. A `proved require` has `stet prove` show that
+// none of those can break its rule.
 part of state
 
 pub State is saved_state.Stored {
@@ -18,7 +19,7 @@ pub State is saved_state.Stored {
       teams: _,
       desks: _,
       bookings: _,
-      last_needs,
+      last_needs: _,
       usual_days: _,
       refusals: _,
       cancellations: _,
@@ -26,86 +27,22 @@ pub State is saved_state.Stored {
       follow_ups: _,
     } = after
 
-    (caller, is_manager) = (copy tx.user_id, tx.role >= Role.staff.rank())
     (today, new_today) = (before.calendar.today(tx.now), after.calendar.today(tx.now))
+    check_confirmed_days(before, after, edit tx)
+    check_pins(before, after, edit tx, today)
+    check_equipment(before, after, edit tx, today)
+    check_own_choices(before, after, edit tx)
+    check_just_what_was_asked(before, after, edit tx, today)
+    check_usual_days(before, after, edit tx, today)
+    check_past(before, after, edit tx, today, new_today)
+    check_holidays(before, after, edit tx)
+    check_office(before, after, edit tx)
 
-    is_permitted = is_manager or keeps_office(before, after, caller)
-    kept_office = tx.keeps_rule("only a manager changes the office", is_permitted)
-    proved require kept_office
-
-    kept_days =
-      tx.keeps_rule("nobody loses a confirmed day", keeps_days(before, after, caller, is_manager))
-    proved require kept_days
-
-    kept_choices =
-      tx.keeps_rule("people make only their own choices", keeps_choices(before, after, caller))
-    proved require kept_choices
-
-    kept_pins =
-      tx.keeps_rule("nobody is moved from a pinned desk", keeps_pins(before, after, caller))
-    proved require kept_pins
-
-    is_alone = changes_one_own_day(before, after, caller, today)
-    kept_own_days = tx.keeps_rule("a change to your own day changes nothing else", is_alone)
-    proved require kept_own_days
-
-    is_own = keeps_usual_days(before, after, caller, is_manager)
-    kept_usual_days = tx.keeps_rule("only you choose your usual days", is_own)
-    proved require kept_usual_days
-
-    is_as_saved = books_as_saved(before, after, today)
-    kept_to_saved = tx.keeps_rule("usual days book only what was saved", is_as_saved)
-    proved require kept_to_saved
-
-    is_remembered = keeps_cancellations(before, after, caller, today)
-    kept_cancellations = tx.keeps_rule("a date that you cancel is never forgotten", is_remembered)
-    proved require kept_cancellations
-
-    kept_needs =
-      tx.keeps_rule("a desk that's given has what's needed", gives_suitable_desks(before, after))
-    proved require kept_needs
-
-    kept_past =
-      tx.keeps_rule("a day that has passed never changes", keeps_past(before, after, today))
-    proved require kept_past
-
-    kept_empty = tx.keeps_rule("nobody is booked on a holiday", keeps_holidays_empty(before, after))
-    proved require kept_empty
-
-    is_apart = keeps_holidays_apart(before, after)
-    kept_bookings = tx.keeps_rule("adding or removing a holiday changes no booking", is_apart)
-    proved require kept_bookings
-
-    is_harmless = keeps_booked_dates(after, today, new_today)
-    kept_dates = tx.keeps_rule("a new time zone doesn't end or reopen a booked day", is_harmless)
-    proved require kept_dates
-
-    is_as_past = keeps_holidays_past(after, today, new_today)
-    kept_holidays = tx.keeps_rule("a new time zone doesn't end or reopen a holiday", is_as_past)
-    proved require kept_holidays
-
-    only_own_ticks = last_needs.all_changes(before.last_needs, (id, _, _) => id == caller)
-    kept_ticks = tx.keeps_rule("only your own ticks are remembered for you", only_own_ticks)
-    proved require kept_ticks
-
-    kept_squares = keeps_pinned_desks(before, after, today)
-    tx.guard_rule("a pinned desk stays where it is", kept_squares)
-
-    kept_equipment = keeps_desks_suitable(before, after, today)
-    tx.guard_rule("a booked desk keeps what's needed", kept_equipment)
-
-    // Those two are proved of any office in which everyone has a suitable desk, and it's proved to
-    // stay such an office. Only the tests that break a rule on purpose skip this.
+    // Rules 3, 4 and 11 are true of a new office, and these prove that they stay true. Only the
+    // tests that break a rule on purpose skip them.
     if not tx.skips_proof {
-      spec was_suited = before.suits_everyone_from(today)
-      proved require if was_suited { kept_squares }
-      proved require if was_suited { kept_equipment }
-      proved require if was_suited { after.suits_everyone_from(new_today) }
-
-      // The bookings' index by desk checks this one as well.
+      proved require if before.suits_everyone_from(today) { after.suits_everyone_from(new_today) }
       proved require if before.shares_no_desk() { after.shares_no_desk() }
-
-      // This is what the rule about holidays is for.
       proved require if before.is_empty_on_holidays() { after.is_empty_on_holidays() }
     }
   }
@@ -126,18 +63,14 @@ pub State is saved_state.Stored {
   }
 }
 
-// People may give or change their own name, and nothing else.
-fn keeps_office(before: State, after: State, caller: Str) -> Bool {
-  after.calendar == before.calendar
-    and after.holidays.all_changes(before.holidays, (_, _, _) => false)
-    and after.desks.all_changes(before.desks, (_, _, _) => false)
-    and after.teams.all_changes(before.teams, (_, _, _) => false)
-    and after.employees.all_changes(before.employees, (id, previous, current) => {
-      id == caller
-        and current is some(employee)
-        and employee.team_id == previous?.team_id
-        and employee.has_left == (previous?.has_left else false)
-    })
+// ## 1. Confirmed days
+
+fn check_confirmed_days(before: State, after: State, edit tx: Tx) {
+  kept_days = tx.keeps_rule(
+    "nobody loses a confirmed day",
+    keeps_days(before, after, tx.user_id, is_by_manager(tx)),
+  )
+  proved require kept_days
 }
 
 fn keeps_days(before: State, after: State, caller: Str, is_manager: Bool) -> Bool {
@@ -146,6 +79,83 @@ fn keeps_days(before: State, after: State, caller: Str, is_manager: Bool) -> Boo
       or owner == caller
       or (is_manager and after.employees.get(owner)?.has_left == true)
   })
+}
+
+// ## 2. Pins
+
+fn check_pins(before: State, after: State, edit tx: Tx, today: Date) {
+  kept_pins =
+    tx.keeps_rule("nobody is moved from a pinned desk", keeps_pins(before, after, tx.user_id))
+  proved require kept_pins
+
+  // This is proved of any office that keeps rule 3.
+  kept_squares = keeps_pinned_desks(before, after, today)
+  tx.guard_rule("a pinned desk stays where it is", kept_squares)
+  if not tx.skips_proof {
+    proved require if before.suits_everyone_from(today) { kept_squares }
+  }
+}
+
+fn keeps_pins(before: State, after: State, caller: Str) -> Bool {
+  after.bookings.all_changes(before.bookings, ((_, owner), previous, current) => {
+    (some(chosen), some(booking)) = (previous, current) else return true
+    owner == caller or not chosen.is_pinned or booking.desk_id == chosen.desk_id
+  })
+}
+
+fn keeps_pinned_desks(before: State, after: State, today: Date) -> Bool {
+  after.desks.all_changes(before.desks, (id, previous, current) => {
+    previous?.square == current?.square
+      or after.bookings_at(id, today).all(((_, booking)) => not booking.is_pinned)
+  })
+}
+
+// ## 3. Equipment
+
+fn check_equipment(before: State, after: State, edit tx: Tx, today: Date) {
+  kept_needs =
+    tx.keeps_rule("a desk that's given has what's needed", gives_suitable_desks(before, after))
+  proved require kept_needs
+
+  // This is proved of any office that has kept this rule so far.
+  kept_equipment = keeps_desks_suitable(before, after, today)
+  tx.guard_rule("a booked desk keeps what's needed", kept_equipment)
+  if not tx.skips_proof {
+    proved require if before.suits_everyone_from(today) { kept_equipment }
+  }
+}
+
+fn gives_suitable_desks(before: State, after: State) -> Bool {
+  after.bookings.all_changes(before.bookings, (_, _, current) => {
+    booking = current else return true
+    after.has_suitable_desk(booking)
+  })
+}
+
+fn keeps_desks_suitable(before: State, after: State, today: Date) -> Bool {
+  after.desks.all_changes(before.desks, (id, _, _) => {
+    after.bookings_at(id, today).all(((_, booking)) => after.has_suitable_desk(booking))
+  })
+}
+
+// ## 4. One desk each
+
+// A booking's key is its day and its owner, and `BookingIndexes` refuses a second one for a desk.
+
+// ## 5. Your own choices
+
+fn check_own_choices(before: State, after: State, edit tx: Tx) {
+  kept_choices =
+    tx.keeps_rule("people make only their own choices", keeps_choices(before, after, tx.user_id))
+  proved require kept_choices
+
+  only_own_usual_days = keeps_usual_days(before, after, tx.user_id, is_by_manager(tx))
+  kept_usual_days = tx.keeps_rule("only you choose your usual days", only_own_usual_days)
+  proved require kept_usual_days
+
+  only_own_ticks = after.last_needs.all_changes(before.last_needs, (id, _, _) => id == tx.user_id)
+  kept_ticks = tx.keeps_rule("only your own ticks are remembered for you", only_own_ticks)
+  proved require kept_ticks
 }
 
 // Another person's change can alter nothing in a booking but its desk. It can only add a usual one,
@@ -166,6 +176,51 @@ fn keeps_usual_days(before: State, after: State, caller: Str, is_manager: Bool) 
     owner == caller
       or (current is none and is_manager and after.employees.get(owner)?.has_left == true)
   })
+}
+
+// ## 6. Just what you asked for
+
+// A rule can't see the request, so the claims in bookings.stet and usual_days.stet say the rest.
+fn check_just_what_was_asked(before: State, after: State, edit tx: Tx, today: Date) {
+  only_one_own_day = changes_one_own_day(before, after, tx.user_id, today)
+  kept_own_days = tx.keeps_rule("a change to your own day changes nothing else", only_one_own_day)
+  proved require kept_own_days
+}
+
+// The rules about days, choices and pins let off the caller, since a rule can't see what they asked
+// for. This one narrows that to a single day, or to what their usual days ask for, in a change that
+// leaves the office alone. So booking one day can't upset another, and a manager's change to the
+// office can't upset their own.
+fn changes_one_own_day(before: State, after: State, caller: Str, today: Date) -> Bool {
+  after.bookings.all_changes(before.bookings, ((date, owner), previous, current) => {
+    if owner != caller or is_same_choice(previous, current) { return true }
+    is_by_usual_days = current?.is_usual else after.has_dropped((date, owner), previous, today)
+    is_same_office(before, after) and (is_by_usual_days or changes_only_day(before, after, date))
+  })
+}
+
+fn is_same_office(before: State, after: State) -> Bool {
+  after.calendar == before.calendar
+    and after.desks.all_changes(before.desks, (_, _, _) => false)
+    and after.teams.all_changes(before.teams, (_, _, _) => false)
+    and after.employees.all_changes(before.employees, (_, _, _) => false)
+}
+
+fn changes_only_day(before: State, after: State, date: Date) -> Bool {
+  after.bookings.all_changes(before.bookings, ((changed, _), _, _) => changed == date)
+}
+
+// ## 7. Usual days
+
+fn check_usual_days(before: State, after: State, edit tx: Tx, today: Date) {
+  kept_to_saved =
+    tx.keeps_rule("usual days book only what was saved", books_as_saved(before, after, today))
+  proved require kept_to_saved
+
+  cancellations_remain = keeps_cancellations(before, after, tx.user_id, today)
+  kept_cancellations =
+    tx.keeps_rule("a date that you cancel is never forgotten", cancellations_remain)
+  proved require kept_cancellations
 }
 
 // This doesn't let off the caller. A usual booking never takes the place of one that was by hand.
@@ -200,80 +255,61 @@ fn keeps_cancellations(before: State, after: State, caller: Str, today: Date) ->
     })
 }
 
-// Whether this was a usual booking for a later day, on a weekday that's no longer usual.
-fn State.has_dropped(self, key: (Date, Text), previous: Booking?, today: Date) -> Bool {
-  (date, owner) = key
-  previous?.is_usual == true
-    and date > today
-    and @usual_days.get(owner) is some(usual)
-    and not usual.since.has(date.weekday())
-}
+// ## 8. The line
 
-fn keeps_pins(before: State, after: State, caller: Str) -> Bool {
-  after.bookings.all_changes(before.bookings, ((_, owner), previous, current) => {
-    (some(chosen), some(booking)) = (previous, current) else return true
-    owner == caller or not chosen.is_pinned or booking.desk_id == chosen.desk_id
-  })
-}
+// `State.line_for` puts people in order. That's only tested, in usual_days.tests.
 
-// The rules about days, choices and pins let off the caller, since a rule can't see what they asked
-// for. This one narrows that to a single day, or to what their usual days ask for, in a change that
-// leaves the office alone. So booking one day can't upset another, and a manager's change to the
-// office can't upset their own.
-fn changes_one_own_day(before: State, after: State, caller: Str, today: Date) -> Bool {
-  after.bookings.all_changes(before.bookings, ((date, owner), previous, current) => {
-    if owner != caller or is_same_choice(previous, current) { return true }
-    is_by_usual_days = current?.is_usual else after.has_dropped((date, owner), previous, today)
-    is_same_office(before, after) and (is_by_usual_days or changes_only_day(before, after, date))
-  })
-}
+// ## 9. Today
 
-// Whether nothing differs that the booking's owner decides.
-fn is_same_choice(previous: Booking?, current: Booking?) -> Bool {
-  match (previous, current) {
-    (none, none) => true
-    (some(chosen), some(booking)) => booking.needs == chosen.needs
-      and booking.is_pinned == chosen.is_pinned
-      and booking.is_usual == chosen.is_usual
-      and (not chosen.is_pinned or booking.desk_id == chosen.desk_id)
-    else => false
-  }
-}
+// `State.rearrange` gives today only the same-day search, as same_day_seating.tests checks.
+// `State.follow_up` claims to leave today alone.
 
-fn is_same_office(before: State, after: State) -> Bool {
-  after.calendar == before.calendar
-    and after.desks.all_changes(before.desks, (_, _, _) => false)
-    and after.teams.all_changes(before.teams, (_, _, _) => false)
-    and after.employees.all_changes(before.employees, (_, _, _) => false)
-}
+// ## 10. The past
 
-fn changes_only_day(before: State, after: State, date: Date) -> Bool {
-  after.bookings.all_changes(before.bookings, ((changed, _), _, _) => changed == date)
-}
+fn check_past(before: State, after: State, edit tx: Tx, today: Date, new_today: Date) {
+  kept_past = tx.keeps_rule("a day that has passed never changes", keeps_past(before, after, today))
+  proved require kept_past
 
-fn keeps_pinned_desks(before: State, after: State, today: Date) -> Bool {
-  after.desks.all_changes(before.desks, (id, previous, current) => {
-    previous?.square == current?.square
-      or after.bookings_at(id, today).all(((_, booking)) => not booking.is_pinned)
-  })
-}
+  spared_bookings = tx.keeps_rule(
+    "a new time zone doesn't end or reopen a booked day",
+    zone_spares_bookings(after, today, new_today),
+  )
+  proved require spared_bookings
 
-fn gives_suitable_desks(before: State, after: State) -> Bool {
-  after.bookings.all_changes(before.bookings, (_, _, current) => {
-    booking = current else return true
-    after.has_suitable_desk(booking)
-  })
-}
-
-fn keeps_desks_suitable(before: State, after: State, today: Date) -> Bool {
-  after.desks.all_changes(before.desks, (id, _, _) => {
-    after.bookings_at(id, today).all(((_, booking)) => after.has_suitable_desk(booking))
-  })
+  spared_holidays = tx.keeps_rule(
+    "a new time zone doesn't end or reopen a holiday",
+    zone_spares_holidays(after, today, new_today),
+  )
+  proved require spared_holidays
 }
 
 fn keeps_past(before: State, after: State, today: Date) -> Bool {
   after.bookings.all_changes(before.bookings, ((date, _), _, _) => date >= today)
     and after.holidays.all_changes(before.holidays, (date, _, _) => date >= today)
+}
+
+// A day that's ended early is lost, though its row is still there.
+fn zone_spares_bookings(after: State, today: Date, new_today: Date) -> Bool {
+  today == new_today or not after.is_booked_between(min(today, new_today), max(today, new_today))
+}
+
+// Each holiday has passed just if it had before.
+fn zone_spares_holidays(after: State, today: Date, new_today: Date) -> Bool {
+  today == new_today
+    or after.holidays.all().keys().all(date => (date < today) == (date < new_today))
+}
+
+// ## 11. Holidays
+
+fn check_holidays(before: State, after: State, edit tx: Tx) {
+  kept_empty = tx.keeps_rule("nobody is booked on a holiday", keeps_holidays_empty(before, after))
+  proved require kept_empty
+
+  changed_no_booking = tx.keeps_rule(
+    "adding or removing a holiday changes no booking",
+    holidays_change_no_booking(before, after),
+  )
+  proved require changed_no_booking
 }
 
 // Neither a booking nor a holiday can be added on a date that has the other.
@@ -287,20 +323,61 @@ fn keeps_holidays_empty(before: State, after: State) -> Bool {
 }
 
 // This rules out even a move to another desk.
-fn keeps_holidays_apart(before: State, after: State) -> Bool {
+fn holidays_change_no_booking(before: State, after: State) -> Bool {
   after.holidays.all_changes(before.holidays, (_, _, _) => false)
     or after.bookings.all_changes(before.bookings, (_, _, _) => false)
 }
 
-// A day that's ended early is lost, though its row is still there.
-fn keeps_booked_dates(after: State, today: Date, new_today: Date) -> Bool {
-  today == new_today or not after.is_booked_between(min(today, new_today), max(today, new_today))
+// ## 12. The office
+
+// `State.invariants` adds that everyone's team exists.
+fn check_office(before: State, after: State, edit tx: Tx) {
+  is_permitted = is_by_manager(tx) or keeps_office(before, after, tx.user_id)
+  kept_office = tx.keeps_rule("only a manager changes the office", is_permitted)
+  proved require kept_office
 }
 
-// Each holiday has passed just if it had before.
-fn keeps_holidays_past(after: State, today: Date, new_today: Date) -> Bool {
-  today == new_today
-    or after.holidays.all().keys().all(date => (date < today) == (date < new_today))
+// People may give or change their own name, and nothing else.
+fn keeps_office(before: State, after: State, caller: Str) -> Bool {
+  after.calendar == before.calendar
+    and after.holidays.all_changes(before.holidays, (_, _, _) => false)
+    and after.desks.all_changes(before.desks, (_, _, _) => false)
+    and after.teams.all_changes(before.teams, (_, _, _) => false)
+    and after.employees.all_changes(before.employees, (id, previous, current) => {
+      id == caller
+        and current is some(employee)
+        and employee.team_id == previous?.team_id
+        and employee.has_left == (previous?.has_left else false)
+    })
+}
+
+// ## 13. Desks
+
+// `DeskIndexes` refuses a second desk with the same square or name.
+
+// ## What several rules, or other code, use
+
+fn is_by_manager(tx: Tx) -> Bool { tx.role >= Role.staff.rank() }
+
+// Whether nothing differs that the booking's owner decides.
+fn is_same_choice(previous: Booking?, current: Booking?) -> Bool {
+  match (previous, current) {
+    (none, none) => true
+    (some(chosen), some(booking)) => booking.needs == chosen.needs
+      and booking.is_pinned == chosen.is_pinned
+      and booking.is_usual == chosen.is_usual
+      and (not chosen.is_pinned or booking.desk_id == chosen.desk_id)
+    else => false
+  }
+}
+
+// Whether this was a usual booking for a later day, on a weekday that's no longer usual.
+fn State.has_dropped(self, key: (Date, Text), previous: Booking?, today: Date) -> Bool {
+  (date, owner) = key
+  previous?.is_usual == true
+    and date > today
+    and @usual_days.get(owner) is some(usual)
+    and not usual.since.has(date.weekday())
 }
 
 fn State.has_suitable_desk(self, booking: Booking) -> Bool {
