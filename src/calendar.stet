@@ -1,4 +1,5 @@
-// The office's date, and its open weekdays. open_dates.stet takes the holidays into account.
+// The office's date, and its open weekdays. A date is only open if it isn't a holiday either, which
+// open_dates.stet takes into account.
 import time { Date }
 import tzdata
 
@@ -20,8 +21,9 @@ pub fn Calendar.is_open_weekday(self, date: Date) -> Bool {
   @open_days.any(day => day == date.weekday())
 }
 
-// Looks forward if `step` is 1, and back if it's -1.
-pub fn Calendar.nearest_open_day(self, date: Date, step: Int) -> Date? {
+// The nearest other date on an open weekday, which may be a holiday. This looks forward if `step`
+// is 1, and back if it's -1.
+pub fn Calendar.nearest_on_open_weekday(self, date: Date, step: Int) -> Date? {
   for distance in 1..=7 {
     other = try date.plus_days(distance * step)
     if @is_open_weekday(other) { return other }

@@ -23,8 +23,8 @@ pub data Day {
   is_today: Bool,
   status: DayStatus,
   holiday_name: Text?,
-  previous_open_day: Date?,
-  next_open_day: Date?,
+  previous_date: Date?,  // These two skip a closed weekday, but stop on a holiday.
+  next_date: Date?,
   seats: List<Seat>,  // by name
   my_choice: Choice?,
   my_last_needs: List<Equipment>,
@@ -38,8 +38,8 @@ export query seating(user: User, db: State, now: Now, date: Date) -> Day {
     is_today: date == today,
     status: db.status(date, today),
     holiday_name: db.holidays.get(date),
-    previous_open_day: db.calendar.nearest_open_day(date, step: -1),
-    next_open_day: db.calendar.nearest_open_day(date, step: 1),
+    previous_date: db.calendar.nearest_on_open_weekday(date, step: -1),
+    next_date: db.calendar.nearest_on_open_weekday(date, step: 1),
     seats: seats.sorted_by(seat => unicode.name_key(seat.name)),
     my_choice: db.own_booking(user, date).map(booking => Choice(booking)),
     my_last_needs: db.own_last_needs(user),

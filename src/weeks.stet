@@ -27,10 +27,10 @@ pub data Week {
   my_last_needs: List<Equipment>,
 }
 
-// Gives the week that includes `date`, or by default the user's next working day.
+// Gives the week that includes `date`, or else `default_date`.
 export query overview(user: User, db: State, now: Now, date: Date?) -> Week {
   today = db.calendar.today(now)
-  monday = (date else next_working_day(db, user, today)).monday()
+  monday = (date else default_date(db, user, today)).monday()
   teammates = teammates_of(db, user)
   var days = List<DaySummary>()
   for offset in 0..7 {
@@ -50,9 +50,10 @@ export query overview(user: User, db: State, now: Now, date: Date?) -> Week {
   }
 }
 
-fn next_working_day(db: State, user: User, today: Date) -> Date {
+// This is today, unless the user isn't booked and its weekday is closed. It may be a holiday.
+fn default_date(db: State, user: User, today: Date) -> Date {
   if db.calendar.is_open_weekday(today) or db.own_booking(user, today) is not none { return today }
-  db.calendar.nearest_open_day(today, step: 1) else today
+  db.calendar.nearest_on_open_weekday(today, step: 1) else today
 }
 
 fn teammates_of(db: State, user: User) -> List<Colleague> {

@@ -30,11 +30,11 @@ view DayScreen(date: Date) at "/days/{date}" in Shell {
       </p>
     </hgroup>
     <nav class="row" aria-label="Days">
-      if @day.previous_open_day is some(other) {
+      if @day.previous_date is some(other) {
         <ArrowLink label="Previous day" icon={icons.chevron_left} href="/days/{other}"/>
       }
       <a class="button" href="/?week={date}">"Whole week"</a>
-      if @day.next_open_day is some(other) {
+      if @day.next_date is some(other) {
         <ArrowLink label="Next day" icon={icons.chevron_right} href="/days/{other}"/>
       }
     </nav>
