@@ -33,12 +33,12 @@ These are proved of every change that the server saves.
 - No past booking or holiday changes, and a new time zone can't end or reopen a holiday or a day that has bookings.
 - Only a manager changes the desks, the teams, the calendar and the holidays.
 
-It's also proved that a booking, your usual days and a holiday are saved just as they were asked for, and that booking or canceling one day leaves your other days alone. The search that later improves a date's clusters only moves unpinned people to other suitable desks, and never on the day itself. The week never picks a past or closed day as its "Best day".
+It's also proved that a booking, your usual days and a holiday are saved just as they were asked for, and that booking or canceling one day leaves your other days alone. The search that later improves a date's clusters only moves unpinned people to other suitable desks, and never on the day itself. The page never picks a "Best day" that the server calls past or closed.
 
 The proofs don't say which requests are accepted, so a server that refused everything would pass them. They trust Stet's libraries to store the data and to say who is calling. Those that a pinned desk stays put, that a booked desk keeps its equipment and that no desk is shared start from an empty office. So they don't cover data that another release saved, or a day that reopens because the clock is set back.
 
 ## What's only tested
-- People sit near their team, and someone who books today is seated as described above. The search is limited, so it can miss the best seating.
+- People sit near their team, and someone who books today is seated as described above. The search is limited, so it can miss the best seating, and a date booked by usual days may come out a little better or worse than one booked by hand.
 - Each request is accepted when it should be. Random weeks are compared with a plain model, and the planner with trying every seating of a small floor.
 - Usual days book every date that they should, within five minutes and in the right order, and a save takes under five seconds on the largest floor.
 - Nobody else is shown what you ticked or your usual days, only managers see email addresses, and only an admin gives out roles.
